@@ -1,0 +1,56 @@
+// Appointments, and the gaps between them.
+import json { Json }
+import ./minutes { Minute, Span }
+
+pub type AppointmentId = Size
+
+pub data Appointment {
+  key id: AppointmentId = 0,
+  title: Text,
+  span: Span,
+  // Lunch or a walk is time away from the desk, so it counts toward rest.
+  is_restful: Bool = false,
+  is_daily: Bool = false,
+  is_canceled: Bool = false,
+}
+
+pub Appointment is Json
+
+pub fn Appointment.occupies(self, minute: Int) -> Bool { not @is_canceled and @span.has(minute) }
+
+// Where appointments overlap, the one that began last has the minute, so that a short one inside a
+// long one still shows.
+pub fn appointment_at(appointments: [Appointment], minute: Minute) -> Appointment? {
+  claim (result is none) == is_free(appointments, minute)
+  claim if result is some(found) { appointments.has(found) and found.occupies(minute) }
+
+  appointments.filter(it => it.occupies(minute)).max_by(it => (it.span.start, -it.span.end))
+}
+
+pub spec fn is_free(appointments: [Appointment], minute: Int) -> Bool {
+  every it in appointments {
+    it.is_canceled or minute < it.span.start or it.span.end <= minute
+  }
+}
+
+// Returns the gap that a free minute is in: all the time around it, within `hours`, that no
+// appointment breaks.
+pub fn gap_around(appointments: [Appointment], hours: Span, minute: Int) -> Span {
+  require hours.has(minute)
+  claim hours.start <= result.start <= minute < result.end <= hours.end
+  claim if is_free(appointments, minute) {
+    every other in result.start..result.end { is_free(appointments, other) }
+  }
+
+  claim result.start == hours.start or not is_free(appointments, result.start - 1)
+  claim result.end == hours.end or not is_free(appointments, result.end)
+
+  var start = hours.start, end = hours.end
+  for appointment in appointments {
+    if appointment.is_canceled { continue }
+    if appointment.span.end <= minute { start = max(start, appointment.span.end) }
+    if appointment.span.start > minute { end = min(end, appointment.span.start) }
+  }
+
+  Span { start, end }
+}

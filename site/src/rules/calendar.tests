@@ -1,0 +1,33 @@
+import ./minutes { at }
+
+fn hours(start: Int, end: Int) -> Span { Span { start: at(start, 0), end: at(end, 0) } }
+
+// These are out of order, the call is inside the workshop, and the review is canceled.
+const booked: List<Appointment> = [
+  Appointment { title: "Call", span: hours(14, 15) },
+  Appointment { title: "Workshop", span: hours(13, 16) },
+  Appointment { title: "Review", span: hours(11, 12), is_canceled: true },
+  Appointment { title: "Stand-up", span: hours(9, 10) },
+]
+
+test "an appointment has its first minute, and not the one at which it ends" {
+  expect appointment_at(booked, at(8, 59)) is none
+  expect appointment_at(booked, at(9, 0))?.title == "Stand-up"
+  expect appointment_at(booked, at(10, 0)) is none
+}
+
+test "a short appointment inside a long one has its own minutes" {
+  expect appointment_at(booked, at(14, 30))?.title == "Call"
+  expect appointment_at(booked, at(15, 0))?.title == "Workshop"
+}
+
+test "a gap runs through a canceled appointment" {
+  expect appointment_at(booked, at(11, 30)) is none
+  expect gap_around(booked, hours(8, 17), at(10, 0)) == hours(10, 13)
+}
+
+test "the first and last gaps stop at the working hours" {
+  expect gap_around(booked, hours(8, 17), at(8, 59)) == hours(8, 9)
+  expect gap_around(booked, hours(8, 17), at(16, 0)) == hours(16, 17)
+  expect gap_around([], hours(8, 17), at(12, 0)) == hours(8, 17)
+}
