@@ -1,0 +1,94 @@
+// A run of minutes, each of which has one activity. The log of what has happened is a timeline, and
+// so is the plan for the rest of the day. There's no way to write a hole or an overlap in one.
+import json { Json }
+import ./calendar { AppointmentId }
+import ./minutes { Minute, Span, minutes_in_day }
+import ./todo { TaskId }
+
+// Only a plan has free time. Once such a minute has passed, it's logged as rest.
+pub type Activity =
+  | focus(TaskId)
+  | warm_up(TaskId)
+  | rest
+  | appointment(AppointmentId)
+  | interruption
+  | free
+
+pub Activity is Json
+
+// Returns the task that's being worked on. A warm-up belongs to its task.
+pub fn Activity.task_id(self) -> TaskId? {
+  match self {
+    :focus(id) | :warm_up(id) => id
+    :rest | :appointment(_) | :interruption | :free => none
+  }
+}
+
+pub fn Activity.is_work(self) -> Bool { @task_id() is not none }
+
+pub data Timeline { start: Minute = 0, minutes: List<Activity> = [] }
+  where start + minutes.size <= minutes_in_day
+
+pub Timeline is Json
+
+pub fn Timeline.end(self) -> Minute { @start + @minutes.size }
+
+pub fn Timeline.minutes_of(self, activity: Activity) -> Size {
+  @minutes.count(it => it == activity)
+}
+
+// Gives the minutes in `span` to another activity. Any that the timeline hasn't got are left out.
+pub fn Timeline.reassign(edit self, span: Span, activity: Activity) {
+  claim @start == old @start and @minutes.size == old @minutes.size
+  claim every i, was in old @minutes {
+    @minutes[i] == if span.has(@start + i) { activity } else { was }
+  }
+
+  for i in 0..@minutes.size {
+    if span.has(@start + i) { @minutes[i] = activity }
+  }
+}
+
+pub data Stretch { span: Span, activity: Activity }
+
+// Joins each run of minutes that have the same activity, which is how a timeline is shown.
+pub fn Timeline.stretches(self) -> List<Stretch> {
+  // The stretches cover the timeline from end to end, and each begins where the last one ended.
+  claim result.is_empty() == @minutes.is_empty()
+  claim if not result.is_empty() {
+    result[0].span.start == @start and result[result.size - 1].span.end == @end()
+  }
+
+  claim every i in 1..result.size { result[i].span.start == result[i - 1].span.end }
+
+  // Each one says what all of its minutes were.
+  claim every stretch in result {
+    every i, activity in @minutes {
+      if stretch.span.has(@start + i) { activity == stretch.activity }
+    }
+  }
+
+  var stretches = List<Stretch>(), start = @start
+  for i, activity in @minutes {
+    if @minutes.get(i + 1) == activity { continue }
+    end = @start + i + 1
+    stretches.push(Stretch { span: Span { start, end }, activity })
+    start = end
+  }
+
+  stretches
+}
+
+pub data Totals { tasks: Size, breaks: Size, appointments: Size, interruptions: Size }
+
+pub fn Timeline.totals(self) -> Totals {
+  // No minute is left out or counted twice.
+  claim result.tasks + result.breaks + result.appointments + result.interruptions == @minutes.size
+
+  Totals {
+    tasks: @minutes.count(it => it.is_work()),
+    breaks: @minutes.count(it => it is :rest | :free),
+    appointments: @minutes.count(it => it is :appointment(_)),
+    interruptions: @minutes.count(it => it is :interruption),
+  }
+}

@@ -1,0 +1,36 @@
+// The things that she means to do today.
+import json { Json }
+import ./minutes { minutes_in_day }
+
+// A task that outlasts its estimate is given this many more minutes at a time.
+pub const extension = 10
+
+pub type TaskId = Size
+pub type Estimate = Int where 1 <= it <= minutes_in_day, "Enter from 1 to 1440 minutes."
+pub type Status = open | done | postponed | removed
+pub Status is Json
+
+pub data Task {
+  key id: TaskId = 0,
+  title: Text,
+  estimate: Estimate,
+  needs_concentration: Bool = false,
+  status: Status = :open,
+  // A task with a lower rank comes earlier in the list.
+  rank: Int = 0,
+}
+
+pub Task is Json
+
+// Only she can say that a task is done, so there's always some of an open one left to plan.
+pub fn Task.minutes_left(self, focused: Size) -> Int {
+  claim if focused < @estimate { result == @estimate - focused } else { 1 <= result <= extension }
+
+  if focused < @estimate { return @estimate - focused }
+  extension - (focused - @estimate) % extension
+}
+
+test "a task that outlasts its estimate gets ten more minutes, and then ten more" {
+  email = Task { title: "Email", estimate: 15 }
+  expect [0, 14, 15, 24, 25].map(focused => email.minutes_left(focused)) == [15, 1, 10, 1, 10]
+}
