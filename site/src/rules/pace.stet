@@ -1,0 +1,85 @@
+// How she's doing: the rest that she's owed, and whether she has to warm up. A pace is never saved.
+// It's worked out from the log, so a correction there changes everything that follows from it.
+import json { Json }
+import ./calendar { Appointment }
+import ./timeline { Activity }
+import ./todo { TaskId }
+
+// Once she has stayed away this long with no rest owed, she has lost her place, and her gap starts
+// again when she's back.
+const long_absence = 10
+
+pub type FocusLength = Int where 10 <= it <= 180, "Enter from 10 to 180 minutes."
+pub type BreakLength = Int where 1 <= it <= 60, "Enter from 1 to 60 minutes."
+pub type GapLength = Int where 5 <= it <= 480, "Enter from 5 to 480 minutes."
+pub type WarmUpLength = Int where 1 <= it <= 30, "Enter from 1 to 30 minutes."
+
+// Her choices, in minutes. Each `focus` of work earns one `rest`.
+pub data Rhythm {
+  focus: FocusLength = 50,
+  rest: BreakLength = 10,
+  minimum_gap: GapLength = 45,
+  warm_up: WarmUpLength = 5,
+}
+
+pub Rhythm is Json
+
+pub data Pace {
+  // The rest that's owed, times `Rhythm.focus`, so that no fraction of a minute is rounded away.
+  strain: Int = 0,
+  warm_up_left: Int = 0,
+  // The task that she has in her head, which is the latest one since her last appointment.
+  thread: TaskId? = none,
+  last: Activity = :free,
+  // The minutes of rest in a row for which none was owed.
+  idle: Int = 0,
+  // The minutes since the latest appointment, interruption or long absence.
+  undisturbed: Size = 0,
+}
+
+pub fn Pace.rest_owed(self, rhythm: Rhythm) -> Int { @strain.ceil_div(rhythm.focus) }
+
+pub fn Pace.minutes_until_break(self, rhythm: Rhythm) -> Int {
+  rhythm.focus - @strain.ceil_div(rhythm.rest)
+}
+
+pub fn Pace.interrupt(edit self, rhythm: Rhythm) {
+  @warm_up_left = rhythm.warm_up
+  @undisturbed = 0
+  @last = :interruption
+}
+
+// Lets one minute go by.
+pub fn Pace.pass(edit self, activity: Activity, rhythm: Rhythm, appointments: [Appointment]) {
+  // A minute of break pays off a minute of rest. Rest can't be saved up for later.
+  claim if activity is :rest { @rest_owed(rhythm) == max(0, old @rest_owed(rhythm) - 1) }
+
+  // Neither work nor an interruption ever counts as rest.
+  claim if activity.is_work() or activity is :interruption { @strain >= old @strain }
+  claim if activity is :interruption { @warm_up_left == rhythm.warm_up }
+
+  is_resting = is_restful(activity, appointments)
+  @idle = if is_resting and @strain == 0 { @idle + 1 } else { 0 }
+  @undisturbed = if @idle >= long_absence { 0 } else { @undisturbed + 1 }
+  @last = activity
+  if is_resting { @strain = max(0, @strain - rhythm.focus) }
+
+  match activity {
+    :focus(id) | :warm_up(id) => {
+      @strain += rhythm.rest
+      @warm_up_left = max(0, @warm_up_left - 1)
+      @thread = id
+    }
+    :appointment(_) => (@thread, @undisturbed) = (none, 0)
+    :interruption => @interrupt(rhythm)
+    :rest | :free => {}
+  }
+}
+
+fn is_restful(activity: Activity, appointments: [Appointment]) -> Bool {
+  match activity {
+    :rest | :free => true
+    :appointment(id) => appointments.any(it => it.id == id and it.is_restful)
+    :focus(_) | :warm_up(_) | :interruption => false
+  }
+}
