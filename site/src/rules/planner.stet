@@ -1,0 +1,117 @@
+// Decides what each minute is for. The plan is that decision made for one minute after another, and
+// the timer makes the same decision as each minute comes, so the two agree.
+import ./calendar { Appointment, appointment_at, gap_around, is_free }
+import ./minutes { Minute, Span }
+import ./pace { Pace, Rhythm }
+import ./timeline { Activity, Timeline }
+import ./todo { Task, TaskId }
+
+// It isn't worth starting on a task for fewer minutes than this, unless that finishes it.
+const shortest_period = 10
+
+// What stays the same while a plan is made.
+pub data Planner {
+  // The open tasks, in her order.
+  tasks: List<Task>,
+  appointments: List<Appointment>,
+  // From when she was last disturbed until her day ends.
+  hours: Span,
+  rhythm: Rhythm,
+  no_break_before: Int = 0,
+}
+
+// What changes as the minutes go by.
+pub data Progress { pace: Pace, minutes_left: Map<TaskId, Int> }
+
+fn Progress.left(self, task: Task) -> Int { @minutes_left.get(task.id) else 0 }
+
+fn Progress.time_to_finish(self, task: Task) -> Int { @pace.warm_up_left + @left(task) }
+
+fn Progress.time_to_start(self, task: Task) -> Int {
+  @pace.warm_up_left + min(@left(task), shortest_period)
+}
+
+fn Progress.is_working_on(self, task: Task) -> Bool { @pace.last.task_id() == task.id }
+
+// The brief's two rules for a plan. Work never takes a minute of an appointment, and a task that
+// needs concentration is never in a gap that's shorter than her minimum.
+pub spec fn Planner.allows(self, minute: Int, activity: Activity) -> Bool {
+  id = activity.task_id() else return true
+  @hours.has(minute) and is_free(@appointments, minute) and any task in @tasks {
+    task.id == id
+      and (not task.needs_concentration
+        or gap_around(@appointments, @hours, minute).length() >= @rhythm.minimum_gap)
+  }
+}
+
+// Plans the rest of the day, supposing that each task takes just the time that it has left.
+pub fn Planner.plan(self, start: Minute, take progress: Progress) -> Timeline {
+  require @hours.has(start)
+  claim result.start == start and result.end() == @hours.end
+  claim every i, activity in result.minutes { @allows(start + i, activity) }
+
+  var minutes = List<Activity>()
+  for now in start..@hours.end {
+    activity = @decide(now, progress)
+    progress.pace.pass(activity, @rhythm, @appointments)
+    if activity is :focus(id) { progress.minutes_left.get_or_insert(id, 0) -= 1 }
+    minutes.push(activity)
+  }
+
+  Timeline { start, minutes }
+}
+
+pub fn Planner.decide(self, now: Minute, progress: Progress) -> Activity {
+  require @hours.has(now)
+  claim @allows(now, result)
+  claim (result is :appointment(_)) == not is_free(@appointments, now)
+
+  // She's never sent straight back to full focus while a warm-up is due.
+  claim if result is :focus(_) { progress.pace.warm_up_left <= 0 }
+
+  if appointment_at(@appointments, now) is some(found) { return :appointment(found.id) }
+
+  pace = progress.pace
+  task = @choose_task(now, progress) else return if pace.strain > 0 { :rest } else { :free }
+  if @needs_break_before(task, now, progress) { return :rest }
+  if pace.warm_up_left > 0 { :warm_up(task.id) } else { :focus(task.id) }
+}
+
+pub fn Planner.has_room_for(self, task: Task, gap: Span) -> Bool {
+  not task.needs_concentration or gap.length() >= @rhythm.minimum_gap
+}
+
+fn Planner.choose_task(self, now: Minute, progress: Progress) -> Task? {
+  gap = gap_around(@appointments, @hours, now)
+  room = gap.end - now
+  allowed = @tasks.filter(task => progress.left(task) > 0 and @has_room_for(task, gap))
+  worthwhile =
+    allowed.filter(task => progress.is_working_on(task) or progress.time_to_start(task) <= room)
+
+  // She stays with a task until it's done or its gap ends.
+  thread = progress.pace.thread
+  if worthwhile.first_where(task => thread == task.id) is some(task) { return task }
+
+  // A long gap goes to concentration, but the tail end of one is only a scrap.
+  is_scrap = room < @rhythm.minimum_gap and thread is not none
+  if not is_scrap and worthwhile.first_where(task => task.needs_concentration) is some(task) {
+    return task
+  }
+
+  // A scrap goes to a task that it can finish, a small one if possible, or else to part of a small
+  // one.
+  whole = worthwhile.filter(task => progress.time_to_finish(task) <= room)
+  whole.min_by(task => task.needs_concentration)
+    else worthwhile.first_where(task => not task.needs_concentration)
+}
+
+fn Planner.needs_break_before(self, task: Task, now: Minute, progress: Progress) -> Bool {
+  pace = progress.pace
+  if pace.strain == 0 or now < @no_break_before { return false }
+
+  // A break lasts until nothing is owed, and any that an appointment held up is taken after it.
+  if pace.last is :rest | :appointment(_) { return true }
+
+  needed = if progress.is_working_on(task) { 1 } else { progress.time_to_start(task) }
+  pace.minutes_until_break(@rhythm) < needed
+}
