@@ -1,17 +1,5 @@
-import ./todo { Estimate }
+import ./fixtures { call, deep, describe, small }
 
-fn small(title: Str, estimate: Estimate) -> Task { Task { title, estimate } }
-
-fn deep(title: Str, estimate: Estimate) -> Task {
-  Task { title, estimate, needs_concentration: true }
-}
-
-fn call(start: Minute, end: Minute) -> Appointment {
-  Appointment { title: "call", span: Span { start, end } }
-}
-
-// Plans a day of `length` minutes in the usual rhythm, which is 50 of focus to 10 of rest with a
-// minimum gap of 45, and says how long each stretch is.
 fn outline(
   length: Minute,
   take tasks: List<Task>,
@@ -27,21 +15,7 @@ fn outline(
   }
 
   progress = Progress { pace, minutes_left: Map.of(tasks, task => (task.id, task.estimate)) }
-  planner.plan(0, progress)
-    .stretches()
-    .map(stretch => {
-      name: Text = match stretch.activity {
-        :focus(id) => tasks[id].title
-        :warm_up(_) => "warm-up"
-        :rest => "break"
-        :appointment(_) => "call"
-        :interruption => "interruption"
-        :free => "free"
-      }
-
-      "{name} {stretch.span.length()}"
-    })
-    .join(", ")
+  describe(planner.plan(0, progress), tasks)
 }
 
 test "a day with no tasks has only its appointments" {

@@ -1,0 +1,233 @@
+// One working day: what she means to do, what has happened so far, and what she's doing now.
+import json { Json }
+import ./agenda { Agenda, Change }
+import ./calendar { appointment_at, gap_around, is_free }
+import ./minutes { Minute, Span, minutes_in_day }
+import ./pace { Pace }
+import ./planner { Planner, Progress }
+import ./timeline { Activity, Timeline }
+import ./todo { Task, TaskId }
+
+// How many minutes a break can be put off for, and how many are added to a day that has ended.
+pub const snooze = 10
+pub const overtime = 30
+
+pub type Mode = planning | working | resting | interrupted | finished
+pub Mode is Json
+
+pub type Day {
+  pub readonly agenda: Agenda,
+  pub readonly log: Timeline = Timeline {},
+  pub readonly mode: Mode = :planning,
+  // A task that she has just picked. After a minute on it, the log remembers that instead.
+  picked: TaskId? = none,
+  // An interruption costs a warm-up even if it's too short to reach the log.
+  interrupted_at: Minute? = none,
+  no_break_before: Int = 0,
+}
+  // Every minute in the log belongs to a real task, a break, a real appointment or an interruption.
+  claim every activity in @log.minutes { @agenda.can_log(activity) }
+
+pub Day is Json
+
+pub fn Day.new(agenda: Agenda) -> Day { Day { agenda } }
+
+pub fn Day.now(self) -> Minute { @log.end() }
+
+pub fn Day.is_running(self) -> Bool { @mode is :working | :resting | :interrupted }
+
+pub fn Day.has_time_left(self) -> Bool { @mode != :finished and @now() < @agenda.ends_at }
+
+pub fn Day.pace(self) -> Pace {
+  rhythm = @agenda.rhythm
+  var pace = Pace {}
+  for i, activity in @log.minutes {
+    if @interrupted_at == @log.start + i { pace.interrupt(rhythm) }
+    pace.pass(activity, rhythm, @agenda.appointments)
+  }
+
+  // What she has said during this minute isn't in the log yet.
+  if @interrupted_at == @now() { pace.interrupt(rhythm) }
+  if @mode == :resting { pace.last = :rest }
+  if @mode == :working and not pace.last.is_work() { pace.last = :free }
+  if @picked is some(id) { (pace.thread, pace.last) = (id, :focus(id)) }
+  pace
+}
+
+// Returns the hours that gaps are measured in. An interruption cuts a gap short as an appointment
+// does, so they begin after the latest one.
+pub fn Day.hours(self) -> Span {
+  require @has_time_left()
+
+  Span { start: @now() - @pace().undisturbed, end: @agenda.ends_at }
+}
+
+fn Day.planner(self) -> Planner {
+  require @has_time_left()
+
+  Planner {
+    tasks: @agenda.open_tasks(),
+    appointments: @agenda.appointments,
+    hours: @hours(),
+    rhythm: @agenda.rhythm,
+    no_break_before: @no_break_before,
+  }
+}
+
+fn Day.progress(self) -> Progress {
+  Progress { pace: @pace(), minutes_left: Map.of(@agenda.tasks, it => (it.id, @minutes_left(it))) }
+}
+
+pub fn Day.minutes_left(self, task: Task) -> Int {
+  task.minutes_left(@log.minutes_of(:focus(task.id)))
+}
+
+// The brief's rules for a plan, said of her own agenda and not of what the planner was given.
+pub spec fn Day.allows(self, minute: Int, activity: Activity) -> Bool {
+  id = activity.task_id() else return true
+  task = @agenda.tasks.get(id) else return false
+  if not (@has_time_left() and @hours().has(minute)) { return false }
+
+  gap = gap_around(@agenda.appointments, @hours(), minute)
+  is_long_enough = not task.needs_concentration or gap.end - gap.start >= @agenda.rhythm.minimum_gap
+  task.status == :open and is_free(@agenda.appointments, minute) and is_long_enough
+}
+
+// Returns the plan for the rest of the day. If she's away or interrupted, it's the plan that she'd
+// have if she came back as soon as she could.
+pub fn Day.plan(self) -> Timeline {
+  claim result.start == @now()
+  claim result.end() == if @has_time_left() { @agenda.ends_at } else { @now() }
+  claim every i, activity in result.minutes { @allows(result.start + i, activity) }
+
+  if not @has_time_left() { return Timeline { start: @now() } }
+  @planner().plan(@now(), @progress())
+}
+
+// Returns what this minute will be logged as, unless she says otherwise before it ends.
+pub fn Day.activity(self) -> Activity {
+  claim @allows(@now(), result) and @agenda.can_log(result)
+  claim if result.is_work() { @mode == :working }
+
+  if appointment_at(@agenda.appointments, @now()) is some(found) { return :appointment(found.id) }
+  if @mode == :interrupted { return :interruption }
+  if @mode != :working or not @has_time_left() { return :rest }
+
+  decided = @planner().decide(@now(), @progress())
+  if decided.is_work() { decided } else { :rest }
+}
+
+// Logs the minutes that have gone by. A clock that's set back changes nothing.
+pub fn Day.advance(edit self, now: Minute) {
+  claim identical(@agenda, old @agenda)
+
+  // The log gets one entry for each minute that has elapsed, until the day ends.
+  claim if old @is_running() {
+    @log.start == old @log.start and @now() == max(old @now(), min(now, @agenda.ends_at))
+  }
+
+  claim if old @mode != :planning {
+    every i, was in old @log.minutes { @log.minutes.get(i) == was }
+  }
+
+  // Time when she's away or interrupted, or has an appointment, is never booked to a task.
+  claim every i, activity in @log.minutes {
+    if i >= old @log.minutes.size and activity.is_work() {
+      old @mode == :working and is_free(@agenda.appointments, @log.start + i)
+    }
+  }
+
+  if @mode == :planning { @log = Timeline { start: now } }
+  if not @is_running() { return }
+
+  while @now() < min(now, @agenda.ends_at) { @log_minute() }
+  if not @has_time_left() { @mode = :finished }
+}
+
+fn Day.log_minute(edit self) {
+  require @has_time_left()
+
+  activity = @activity()
+  @log.minutes.push(activity)
+  @picked = none
+
+  // Work never starts again by itself, since she may not be at her desk.
+  if not activity.is_work() and activity != :interruption { @mode = :resting }
+}
+
+pub type Command =
+  | change(Change)
+  | start
+  | resume
+  | pick(TaskId)
+  | step_away
+  | interrupt
+  | correct(Span, Activity)
+  | finish
+  | reopen
+
+// Does what she asks at `now`. A command that doesn't suit the moment does nothing.
+pub fn Day.apply(edit self, command: Command, now: Minute) {
+  // Nothing that she does loses a minute, and only a correction changes whose it is.
+  claim if old @mode != :planning {
+    @mode != :planning and @log.start == old @log.start and @now() >= old @now()
+  }
+
+  claim if old @mode != :planning and command is not :correct(_, _) {
+    every i, was in old @log.minutes { @log.minutes.get(i) == was }
+  }
+
+  @advance(now)
+  match command {
+    :change(change) => @agenda.apply(change)
+    :start => if @mode == :planning and @has_time_left() { @switch_to(:working) }
+    :resume => if @is_running() { @resume() }
+    :pick(id) => if @can_pick(id) { @pick(id) }
+    :step_away => if @is_running() { @switch_to(:resting) }
+    :interrupt => if @is_running() { @switch_to(:interrupted) }
+    :correct(span, activity) => @correct(span, activity)
+    :finish => if @is_running() { @switch_to(:finished) }
+    :reopen => if @mode == :finished { @reopen(now) }
+  }
+
+  @advance(now)
+}
+
+fn Day.switch_to(edit self, mode: Mode) {
+  if mode == :interrupted and @mode != :interrupted { @interrupted_at = @now() }
+  (@mode, @picked, @no_break_before) = (mode, none, 0)
+}
+
+// Coming back from an interruption leads to a break if one is due. From anywhere else she's asking
+// to work, so the break is put off.
+fn Day.resume(edit self) {
+  was_interrupted = @mode == :interrupted
+  @mode = :working
+  if not was_interrupted and @activity() == :rest { @no_break_before = @now() + snooze }
+}
+
+// She can overrule the planner's order, but not its rules.
+pub fn Day.can_pick(self, id: TaskId) -> Bool {
+  if not @is_running() { return false }
+
+  var trial = copy self
+  trial.pick(id)
+  trial.activity().task_id() == id
+}
+
+fn Day.pick(edit self, id: TaskId) {
+  (@mode, @picked) = (:working, id)
+  @resume()
+}
+
+fn Day.correct(edit self, span: Span, activity: Activity) {
+  if not @agenda.can_log(activity) { return }
+
+  @log.reassign(span, activity)
+  if @interrupted_at is some(minute) and span.has(minute) { @interrupted_at = none }
+}
+
+fn Day.reopen(edit self, now: Minute) {
+  if now >= @agenda.ends_at { @agenda.apply(:set_end(min(now + overtime, minutes_in_day))) }
+  @switch_to(:resting)
+}

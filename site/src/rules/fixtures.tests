@@ -1,0 +1,47 @@
+// What the tests of the rules share. Their days start at minute 0 and have the usual rhythm, which
+// is 50 minutes of focus to 10 of rest, with a minimum gap of 45 and a warm-up of 5.
+import ./agenda { Agenda }
+import ./calendar { Appointment }
+import ./day { Day }
+import ./minutes { Minute, Span }
+import ./timeline { Timeline }
+import ./todo { Estimate, Task }
+
+pub fn small(title: Str, estimate: Estimate) -> Task { Task { title, estimate } }
+
+pub fn deep(title: Str, estimate: Estimate) -> Task {
+  Task { title, estimate, needs_concentration: true }
+}
+
+pub fn call(start: Minute, end: Minute) -> Appointment {
+  Appointment { title: "call", span: Span { start, end } }
+}
+
+pub fn started_day(length: Minute, tasks: [Task], appointments: [Appointment]) -> Day {
+  var agenda = Agenda()
+  agenda.apply(:set_end(length))
+  for task in tasks { agenda.apply(:add_task(task)) }
+  for appointment in appointments { agenda.apply(:add_appointment(appointment)) }
+  var day = Day(agenda)
+  day.apply(:start, 0)
+  day
+}
+
+// Says what each stretch is and how long it lasts, as in "mail 30, break 6".
+pub fn describe(timeline: Timeline, tasks: [Task]) -> Text {
+  var parts = List<Text>()
+  for stretch in timeline.stretches() {
+    name: Text = match stretch.activity {
+      :focus(id) => tasks[id].title
+      :warm_up(_) => "warm-up"
+      :rest => "break"
+      :appointment(_) => "call"
+      :interruption => "interruption"
+      :free => "free"
+    }
+
+    parts.push("{name} {stretch.span.length()}")
+  }
+
+  parts.join(", ")
+}
