@@ -42,6 +42,9 @@ pub fn Day.pace(self) -> Pace {
   rhythm = @agenda.rhythm
   var pace = Pace {}
   for i, activity in @log.minutes {
+    invariant pace.undisturbed <= i
+    invariant every j in i - pace.undisturbed..i { @log.minutes[j] != :interruption }
+
     if @interrupted_at == @log.start + i { pace.interrupt(rhythm) }
     pace.pass(activity, rhythm, @agenda.appointments)
   }
@@ -58,6 +61,10 @@ pub fn Day.pace(self) -> Pace {
 // does, so they begin after the latest one.
 pub fn Day.hours(self) -> Span {
   require @has_time_left()
+  claim @log.start <= result.start <= @now() and result.end == @agenda.ends_at
+  claim every i, activity in @log.minutes {
+    if activity == :interruption { @log.start + i < result.start }
+  }
 
   Span { start: @now() - @pace().undisturbed, end: @agenda.ends_at }
 }
@@ -140,7 +147,12 @@ pub fn Day.advance(edit self, now: Minute) {
   if @mode == :planning { @log = Timeline { start: now } }
   if not @is_running() { return }
 
-  while @now() < min(now, @agenda.ends_at) { @log_minute() }
+  while @now() < min(now, @agenda.ends_at) {
+    invariant if @mode == :working { old @mode == :working }
+
+    @log_minute()
+  }
+
   if not @has_time_left() { @mode = :finished }
 }
 

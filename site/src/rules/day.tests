@@ -106,3 +106,85 @@ test "reopening a day accounts for the time since it ended" {
   expect logged(day) == "mail 20, break 15"
   expect planned(day) == "mail 30"
 }
+
+// These ranges are small so that generated tasks, appointments and commands run into each other.
+type Length = Int where 1 <= it <= 70
+type Start = Int where 0 <= it <= 200
+type FewIds = Int where 0 <= it <= 3
+
+fn generated_day(tasks: [(Length, Bool)], calls: [(Start, Length)]) -> Day {
+  started_day(
+    240,
+    tasks.map(((estimate, needs_concentration)) => Task {
+      title: "",
+      estimate,
+      needs_concentration,
+    }),
+    calls.map(((start, length)) => call(start, start + length)),
+  )
+}
+
+test "if she does just what the morning's plan says, the log comes out the same as that plan" (
+  tasks: [(Length, Bool)],
+  calls: [(Start, Length)],
+  rhythm: Rhythm,
+) {
+  var day = generated_day(tasks, calls)
+  day.apply(:change(:set_rhythm(rhythm)), 0)
+  plan = day.plan()
+  for now, activity in plan.minutes {
+    if activity.is_work() and day.mode == :resting { day.apply(:resume, now) }
+    day.advance(now + 1)
+    if activity is :focus(id) and day.log.minutes_of(activity) == day.agenda.tasks[id].estimate {
+      day.apply(:change(:set_status(id, :done)), now + 1)
+    }
+  }
+
+  expect day.log.minutes == plan.minutes.map(it => if it == :free { Activity.rest } else { it })
+}
+
+type Step = resume | step_away | interrupt | pick(FewIds) | finish_task(FewIds) | book(Length)
+
+fn Step.command(self, now: Minute) -> Command {
+  match self {
+    :resume => :resume
+    :step_away => :step_away
+    :interrupt => :interrupt
+    :pick(id) => :pick(id)
+    :finish_task(id) => :change(:set_status(id, :done))
+    :book(delay) => :change(:add_appointment(call(now + delay, now + delay + 10)))
+  }
+}
+
+// This counts the minutes round the present one by one, and shares nothing with the planner.
+fn clear_minutes(day: Day) -> Int {
+  var clear = 0
+  for minute in 0..day.agenda.ends_at {
+    is_blocked = day.log.minutes.get(minute) == :interruption
+      or day.agenda.appointments.any(it => it.span.start <= minute and minute < it.span.end)
+    if is_blocked and minute > day.now() { break }
+    if is_blocked and minute == day.now() { return 0 }
+    clear = if is_blocked { 0 } else { clear + 1 }
+  }
+
+  clear
+}
+
+test "whatever she does, each minute of work has the clear time that it needs" (
+  tasks: [(Length, Bool)],
+  calls: [(Start, Length)],
+  steps: [(Length, Step)],
+) {
+  var day = generated_day(tasks, calls)
+  for (delay, step) in steps {
+    for _ in 1..delay {
+      if day.activity().task_id() is some(id) {
+        expect clear_minutes(day) >= if day.agenda.tasks[id].needs_concentration { 45 } else { 1 }
+      }
+
+      day.advance(day.now() + 1)
+    }
+
+    day.apply(step.command(day.now()), day.now())
+  }
+}
