@@ -1,0 +1,16 @@
+// What the page tests share. Their clock starts just after 9:00 on Monday, March 1, 2027.
+import test_tabs { BrowserTab, css }
+
+pub fn add_task(tab: BrowserTab, title: Str, estimate: Int, needs_concentration: Bool = false) {
+  tab.type("New task", title)
+  tab.type("Estimate in minutes", "{estimate}")
+  if needs_concentration { tab.click("Needs concentration") }
+  tab.click("Add task")
+}
+
+pub fn choose_option(tab: BrowserTab, title: Str, option: Str) {
+  tab.click("Options for {title}")
+  tab.click(option)
+}
+
+pub fn task_rows(tab: BrowserTab) -> List<Text> { tab.texts(css(".tasks .entry-text")) }

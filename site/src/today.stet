@@ -1,0 +1,61 @@
+// The page's state: the saved day, brought up to date by the clock.
+import json { Json }
+import storage
+import ./rules/agenda { Agenda, Change }
+import ./rules/day { Command, Day }
+import ./rules/minutes { Minute, at, minutes_in_day }
+
+// `dawn` is when a started day's minute 0 was. It's fixed at the start, so the log counts real
+// minutes even if the device changes its time zone.
+data Saved { day: Day, dawn: Moment = Moment.epoch() }
+Saved is Json
+
+live store = storage.slot("day", Saved { day: Day(Agenda()) })
+
+var clock = Clock.now()
+var utc_offset = Window.utc_offset_minutes()
+
+pub live dawn = @store.value.dawn_at(@clock, @utc_offset)
+pub live minute = minute_at(@clock, @dawn)
+
+// Only her commands are saved. The minutes since the last one follow from it, so a tab that was
+// closed or asleep catches up, and two tabs never race to save the same minute.
+pub live day = advanced(@store.value.day, @minute)
+
+task tick {
+  loop {
+    await sleep(@clock.round_down(1s) + 1s - @clock)
+    read_clock()
+  }
+}
+
+fn read_clock() {
+  @clock = Clock.now()
+  @utc_offset = Window.utc_offset_minutes()
+}
+
+pub fn run(command: Command) {
+  read_clock()
+  (now, offset) = (@clock, @utc_offset)
+  @store.change(saved => {
+    saved.dawn = saved.dawn_at(now, offset)
+    saved.day.apply(command, minute_at(now, saved.dawn))
+  })
+}
+
+pub fn change(wanted: Change) { run(:change(wanted)) }
+
+// A day that hasn't started is always the one that the clock is in.
+fn Saved.dawn_at(self, now: Moment, offset: Int) -> Moment {
+  if @day.mode != :planning { return @dawn }
+  now.round_down(1m) - 1m * at(0, now.seconds() / 60 + offset)
+}
+
+fn minute_at(now: Moment, since: Moment) -> Minute {
+  ((now - since).ms() / 60_000).clamp(0, minutes_in_day)
+}
+
+fn advanced(take saved: Day, now: Minute) -> Day {
+  saved.advance(now)
+  saved
+}

@@ -1,0 +1,3 @@
+.details { display: flex; flex-wrap: wrap; align-items: center; gap: 0.6rem }
+.details .input { width: 5.5rem }
+.details button { margin-inline-start: auto }

@@ -1,0 +1,82 @@
+// The forms that add a task and edit one.
+import icons { Icon }
+import unicode
+import widgets/dialog
+import ../rules/todo { Estimate, Task }
+import ../today
+
+data Draft { title: Text = "", estimate: Estimate? = 30, needs_concentration: Bool = false }
+
+fn Draft.task(self) -> Task? {
+  title = unicode.trim(@title)
+  if title.is_empty() { return none }
+  Task { title, estimate: try @estimate, needs_concentration: @needs_concentration }
+}
+
+pub view AddTask() {
+  var draft = Draft {}
+
+  fn add() {
+    today.change(:add_task(@draft.task() else return))
+    @draft = Draft {}
+    Window.focus("new-task")
+  }
+
+  <form class="adder" on.submit={add()}>
+    <input
+      id="new-task"
+      aria-label="New task"
+      placeholder="What needs doing?"
+      autocomplete="off"
+      required
+      pattern=`.*\S.*`
+      value={edit @draft.title}
+    />
+    <div class="details">
+      <span class="input">
+        <input
+          aria-label="Estimate in minutes"
+          inputmode="numeric"
+          required
+          value={edit @draft.estimate}
+        />
+        "min"
+      </span>
+      <label>
+        <input type="checkbox" checked={edit @draft.needs_concentration}/>"Needs concentration"
+      </label>
+      <button aria-label="Add task"><Icon name={icons.plus}/>"Add"</button>
+    </div>
+  </form>
+}
+
+pub view EditTask(task: Task, on.close) {
+  var draft = Draft {
+    title: task.title,
+    estimate: task.estimate,
+    needs_concentration: task.needs_concentration,
+  }
+
+  fn save() {
+    edited = @draft.task() else return
+    today.change(:edit_task(Task { ..edited, id: task.id }))
+    on.close()
+  }
+
+  <dialog.Dialog aria-label="Edit task" on.close={on.close()}>
+    <form on.submit={save()}>
+      <h2>"Edit task"</h2>
+      <label>"Task" <input required pattern=`.*\S.*` value={edit @draft.title}/></label>
+      <label>
+        "Estimated minutes" <input inputmode="numeric" required value={edit @draft.estimate}/>
+      </label>
+      <label>
+        <input type="checkbox" checked={edit @draft.needs_concentration}/>"It needs concentration"
+      </label>
+      <footer>
+        <button type="button" on.click={on.close()}>"Cancel"</button>
+        <button class="primary">"Save"</button>
+      </footer>
+    </form>
+  </dialog.Dialog>
+}

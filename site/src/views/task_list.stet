@@ -1,0 +1,87 @@
+// Today's tasks, in the order that she wants them done.
+import icons { Icon }
+import extra/sortable { Sortable }
+import widgets/menus
+import widgets/toasts
+import ../rules/todo { Status, Task, TaskId }
+import ../today
+import ./task_form { AddTask, EditTask }
+import ./wording { length_text, task_tone }
+
+pub view TaskList() {
+  live tasks = today.day.agenda.listed_tasks()
+
+  fn reorder(move: sortable.Move<TaskId>) {
+    var ids = @tasks.map(it => it.id)
+    move.apply(edit ids, id => id)
+    today.change(:reorder(ids))
+  }
+
+  <section class="panel tasks" aria-label="Tasks" tabindex="-1">
+    <header>
+      <h2>"Tasks"</h2>
+      if not @tasks.is_empty() {
+        <small class="muted">
+          "{@tasks.count(it => it.status == :done)} of {@tasks.size} done"
+        </small>
+      }
+    </header>
+    if @tasks.is_empty() {
+      <p class="muted">"List what you mean to do today. A rough estimate is enough."</p>
+    } else {
+      <Sortable
+        items={@tasks}
+        id={it => it.id}
+        name={it => it.title}
+        label="Tasks in order"
+        on.move={reorder(value)}
+      >
+        view row(task) { <TaskRow task={task}/> }
+      </Sortable>
+    }
+    <AddTask/>
+  </section>
+}
+
+view TaskRow(task: Task) {
+  var is_editing = false
+
+  fn mark(status: Status) { today.change(:set_status(task.id, status)) }
+
+  tone = task_tone(task)
+
+  <div class="entry tone-{tone.name} task-{task.status.name}">
+    <input
+      type="checkbox"
+      aria-label="{task.title} is done"
+      checked={task.status == :done}
+      on.change={mark(if checked { :done } else { :open })}
+    />
+    <div class="entry-text">
+      <span class="title">{task.title}</span>
+      <small><span class="swatch"></span>"{tone.label} · {length_text(task.estimate)}"</small>
+      if task.status == :postponed { <small>"Left for tomorrow"</small> }
+    </div>
+    <menus.Menu class="ghost icon small" aria-label="Options for {task.title}">
+      view label() { <Icon name={icons.ellipsis}/> }
+      <menus.MenuItem on.click={@is_editing = true}>"Edit"</menus.MenuItem>
+      if task.status == :open {
+        <menus.MenuItem on.click={mark(:postponed)}>"Leave for tomorrow"</menus.MenuItem>
+      }
+      if task.status == :postponed {
+        <menus.MenuItem on.click={mark(:open)}>"Do it today"</menus.MenuItem>
+      }
+      <menus.MenuItem on.click={remove(task)}>"Remove"</menus.MenuItem>
+    </menus.Menu>
+  </div>
+  if @is_editing { <EditTask task={task} on.close={@is_editing = false}/> }
+}
+
+action remove(task: Task) {
+  overlap if running
+
+  today.change(:set_status(task.id, :removed))
+  if await toasts.show_with_button("Removed {task.title}", "Undo") {
+    today.change(:set_status(task.id, task.status))
+  }
+}
