@@ -66,6 +66,7 @@ body { background: var(--paper) }
 /* A row of a list has a title with small print under it, and then its buttons. */
 .entry { display: flex; flex: 1; align-items: center; gap: 0.6rem; min-width: 0 }
 .entry-text { flex: 1; min-width: 0; overflow-wrap: anywhere }
+.entry-text .title { font-weight: 500 }
 .entry-text small { display: block; color: var(--muted-foreground) }
 .entry-text small.warning { color: var(--warning) }
 

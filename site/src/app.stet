@@ -1,6 +1,7 @@
 import locale
 import widgets/toasts
 import ./today
+import ./views/appointment_list { AppointmentList }
 import ./views/task_list { TaskList }
 
 view Page() {
@@ -13,6 +14,7 @@ view Page() {
     <main class="desk">
       <div class="pile">
         <TaskList/>
+        <AppointmentList/>
       </div>
     </main>
     <toasts.ToastList/>

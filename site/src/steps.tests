@@ -14,3 +14,16 @@ pub fn choose_option(tab: BrowserTab, title: Str, option: Str) {
 }
 
 pub fn task_rows(tab: BrowserTab) -> List<Text> { tab.texts(css(".tasks .entry-text")) }
+
+pub fn add_appointment(tab: BrowserTab, title: Str, start: Str, end: Str, ticks: [Str] = []) {
+  tab.click("Add appointment")
+  tab.type("What is it?", title)
+  tab.type("From", start)
+  tab.type("To", end)
+  for label in ticks { tab.click(label) }
+  tab.click("Save")
+}
+
+pub fn appointment_rows(tab: BrowserTab) -> List<Text> {
+  tab.texts(css(".appointments .entry-text"))
+}

@@ -1,3 +1,2 @@
-.title { font-weight: 500 }
 .task-done .title { text-decoration: line-through }
 .task-done .title, .task-postponed .title { color: var(--muted-foreground) }

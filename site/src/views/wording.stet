@@ -1,4 +1,7 @@
 // How times, lengths and activities are written and colored.
+import locale
+import time { TimeOfDay }
+import ../rules/minutes { Minute, Span, at, minutes_in_day, on_clock }
 import ../rules/todo { Task }
 
 // Each of these has a class in style.css, such as tone-deep.
@@ -21,3 +24,19 @@ pub fn length_text(minutes: Int) -> Text {
 }
 
 expect [0, 59, 60, 125].map(length_text).join(", ") == "0m, 59m, 1h, 2h 5m"
+
+pub fn time_of_day(minute: Minute) -> TimeOfDay {
+  (hour, past) = on_clock(minute)
+  TimeOfDay { hour, minute: past, second: 0, ms: 0 }
+}
+
+pub fn start_minute(entered: TimeOfDay) -> Minute { at(entered.hour, entered.minute) }
+
+// The day both starts and ends at 4:00.
+pub fn end_minute(entered: TimeOfDay) -> Minute {
+  if start_minute(entered) == 0 { minutes_in_day } else { start_minute(entered) }
+}
+
+pub fn time_text(minute: Minute) -> Text { locale.time(time_of_day(minute)) }
+
+pub fn span_text(span: Span) -> Text { "{time_text(span.start)} to {time_text(span.end)}" }

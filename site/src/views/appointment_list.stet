@@ -1,0 +1,65 @@
+// Today's fixed appointments.
+import icons { Icon }
+import widgets/menus
+import widgets/toasts
+import ../rules/calendar { Appointment }
+import ../today
+import ./appointment_form { AppointmentForm }
+import ./wording { span_text }
+
+pub view AppointmentList() {
+  var is_adding = false
+  live appointments = today.day.agenda.listed_appointments()
+
+  <section class="panel appointments tone-appointment" aria-label="Appointments" tabindex="-1">
+    <header>
+      <h2>"Appointments"</h2>
+      <button class="small" aria-label="Add appointment" on.click={@is_adding = true}>
+        <Icon name={icons.plus}/>"Add"
+      </button>
+    </header>
+    if @appointments.is_empty() {
+      <p class="muted">"Add your calls, meetings and lunch, and the work will go round them."</p>
+    } else {
+      <ul class="list">
+        for appointment in @appointments { <li><AppointmentRow appointment={appointment}/></li> }
+      </ul>
+    }
+    if @is_adding {
+      <AppointmentForm key="new" original={none} on.close={@is_adding = false}/>
+    }
+  </section>
+}
+
+view AppointmentRow(appointment: Appointment) {
+  var is_editing = false
+
+  <div class="entry">
+    <div class="entry-text">
+      <span class="title">{appointment.title}</span>
+      <small>
+        <span class="swatch"></span>
+        {span_text(appointment.span)}
+        if appointment.is_restful { " · counts as rest" }
+        if appointment.is_daily { " · daily" }
+      </small>
+    </div>
+    <menus.Menu class="ghost icon small" aria-label="Options for {appointment.title}">
+      view label() { <Icon name={icons.ellipsis}/> }
+      <menus.MenuItem on.click={@is_editing = true}>"Edit"</menus.MenuItem>
+      <menus.MenuItem on.click={remove(appointment)}>"Remove"</menus.MenuItem>
+    </menus.Menu>
+  </div>
+  if @is_editing {
+    <AppointmentForm original={appointment} on.close={@is_editing = false}/>
+  }
+}
+
+action remove(appointment: Appointment) {
+  overlap if running
+
+  today.change(:edit_appointment(Appointment { ..appointment, is_canceled: true }))
+  if await toasts.show_with_button("Removed {appointment.title}", "Undo") {
+    today.change(:edit_appointment(appointment))
+  }
+}
