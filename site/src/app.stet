@@ -1,7 +1,10 @@
 import locale
 import widgets/toasts
+import widgets/tooltips
 import ./today
 import ./views/appointment_list { AppointmentList }
+import ./views/ribbon { Ribbon }
+import ./views/schedule { Schedule }
 import ./views/task_list { TaskList }
 
 view Page() {
@@ -11,12 +14,19 @@ view Page() {
       <h1>"Pacer"</h1>
       <p class="muted wide-only">{locale.moment_date(today.dawn, :full)}</p>
     </header>
-    <main class="desk">
-      <div class="pile">
-        <TaskList/>
-        <AppointmentList/>
+    <main class="pile">
+      <Ribbon/>
+      <div class="desk">
+        <div class="pile">
+          <Schedule/>
+        </div>
+        <div class="pile">
+          <TaskList/>
+          <AppointmentList/>
+        </div>
       </div>
     </main>
     <toasts.ToastList/>
+    <tooltips.Tooltips/>
   </div>
 }

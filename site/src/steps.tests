@@ -1,5 +1,5 @@
 // What the page tests share. Their clock starts just after 9:00 on Monday, March 1, 2027.
-import test_tabs { BrowserTab, css }
+import test_tabs { BrowserTab, css, open_tab }
 
 pub fn add_task(tab: BrowserTab, title: Str, estimate: Int, needs_concentration: Bool = false) {
   tab.type("New task", title)
@@ -27,3 +27,15 @@ pub fn add_appointment(tab: BrowserTab, title: Str, start: Str, end: Str, ticks:
 pub fn appointment_rows(tab: BrowserTab) -> List<Text> {
   tab.texts(css(".appointments .entry-text"))
 }
+
+// Enters a day that has a scrap of 20 minutes, then a gap of 90, and then the whole afternoon.
+pub fn open_planned_day() -> BrowserTab {
+  tab = open_tab("/")
+  add_task(tab, "Essay", 70, needs_concentration: true)
+  add_task(tab, "Mail", 15)
+  add_appointment(tab, "Stand-up", "09:20", "09:30")
+  add_appointment(tab, "Review", "11:00", "12:00")
+  tab
+}
+
+pub fn coming_up(tab: BrowserTab) -> List<Text> { tab.texts(css(".schedule li")) }

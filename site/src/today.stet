@@ -21,6 +21,7 @@ pub live minute = minute_at(@clock, @dawn)
 // Only her commands are saved. The minutes since the last one follow from it, so a tab that was
 // closed or asleep catches up, and two tabs never race to save the same minute.
 pub live day = advanced(@store.value.day, @minute)
+pub live plan = @day.plan()
 
 task tick {
   loop {

@@ -60,6 +60,7 @@ view TaskRow(task: Task) {
     <div class="entry-text">
       <span class="title">{task.title}</span>
       <small><span class="swatch"></span>"{tone.label} · {length_text(task.estimate)}"</small>
+      if shortfall(task) is some(warning) { <small class="warning">{warning}</small> }
       if task.status == :postponed { <small>"Left for tomorrow"</small> }
     </div>
     <menus.Menu class="ghost icon small" aria-label="Options for {task.title}">
@@ -75,6 +76,21 @@ view TaskRow(task: Task) {
     </menus.Menu>
   </div>
   if @is_editing { <EditTask task={task} on.close={@is_editing = false}/> }
+}
+
+// Says so if the plan doesn't have room for all of a task.
+fn shortfall(task: Task) -> Text? {
+  if task.status != :open or not today.day.has_time_left() { return none }
+
+  planned = today.plan.minutes_of(:focus(task.id))
+  missing = today.day.minutes_left(task) - planned
+  if missing == 0 { return none }
+  if planned > 0 { return "{length_text(missing)} of it won't fit today" }
+  if task.needs_concentration {
+    "No long enough gap is left for it"
+  } else {
+    "No room is left for it"
+  }
 }
 
 action remove(task: Task) {

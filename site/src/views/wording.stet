@@ -1,7 +1,9 @@
 // How times, lengths and activities are written and colored.
 import locale
 import time { TimeOfDay }
+import ../rules/agenda { Agenda }
 import ../rules/minutes { Minute, Span, at, minutes_in_day, on_clock }
+import ../rules/timeline { Activity }
 import ../rules/todo { Task }
 
 // Each of these has a class in style.css, such as tone-deep.
@@ -16,6 +18,25 @@ pub table Tone | label: Str {
 
 pub fn task_tone(task: Task) -> Tone {
   if task.needs_concentration { :deep } else { :small }
+}
+
+pub fn tone_of(activity: Activity, agenda: Agenda) -> Tone {
+  match activity {
+    :focus(id) | :warm_up(id) => task_tone(agenda.tasks[id])
+    :rest => :rest
+    :appointment(_) => :appointment
+    :interruption => :interruption
+    :free => :free
+  }
+}
+
+pub fn title_of(activity: Activity, agenda: Agenda) -> Text {
+  match activity {
+    :focus(id) => agenda.tasks[id].title
+    :warm_up(id) => "Warm-up: {agenda.tasks[id].title}"
+    :appointment(id) => agenda.appointments[id].title
+    :rest | :interruption | :free => tone_of(activity, agenda).label
+  }
 }
 
 pub fn length_text(minutes: Int) -> Text {
