@@ -53,6 +53,17 @@ body { background: var(--paper) }
 
 .panel > header h2 { margin: 0; font-size: 1.25rem }
 
+/* The large card that says what to do now takes its color from the activity. */
+.hero {
+  padding: 1.75rem 2rem;
+  border-color: color-mix(in srgb, var(--tone) 35%, var(--card));
+  background: color-mix(in srgb, var(--tone) 12%, var(--card));
+  transition: background-color 0.6s, border-color 0.6s;
+}
+
+.hero h2 { margin: 0; font-size: clamp(1.6rem, 3vw, 2.1rem); line-height: 1.15; overflow-wrap: anywhere }
+.eyebrow { color: var(--tone-text); font-size: 0.75rem; font-weight: 700; letter-spacing: 0.08em; text-transform: uppercase }
+
 .swatch {
   display: inline-block;
   flex: none;

@@ -5,7 +5,9 @@ import ./today
 import ./views/appointment_list { AppointmentList }
 import ./views/ribbon { Ribbon }
 import ./views/schedule { Schedule }
+import ./views/start_card { StartCard }
 import ./views/task_list { TaskList }
+import ./views/timer { Timer }
 
 view Page() {
   <div class="page">
@@ -18,6 +20,7 @@ view Page() {
       <Ribbon/>
       <div class="desk">
         <div class="pile">
+          if today.cue is some(cue) { <Timer cue={cue}/> } else { <StartCard/> }
           <Schedule/>
         </div>
         <div class="pile">

@@ -39,3 +39,17 @@ pub fn open_planned_day() -> BrowserTab {
 }
 
 pub fn coming_up(tab: BrowserTab) -> List<Text> { tab.texts(css(".schedule li")) }
+
+pub fn open_started_day() -> BrowserTab {
+  tab = open_tab("/")
+  add_task(tab, "Essay", 70, needs_concentration: true)
+  add_task(tab, "Mail", 15)
+  add_appointment(tab, "Review", "11:00", "12:00")
+  tab.click("Start the day")
+  tab
+}
+
+// Reads the timer's heading, when it ends and the rest that's owed.
+pub fn timer(tab: BrowserTab) -> Text {
+  [".timer h2", ".dial small", ".owed"].flat_map(selector => tab.texts(css(selector))).join(" | ")
+}

@@ -2,6 +2,7 @@
 import json { Json }
 import storage
 import ./rules/agenda { Agenda, Change }
+import ./rules/cue { Cue }
 import ./rules/day { Command, Day }
 import ./rules/minutes { Minute, at, minutes_in_day }
 
@@ -16,12 +17,14 @@ var clock = Clock.now()
 var utc_offset = Window.utc_offset_minutes()
 
 pub live dawn = @store.value.dawn_at(@clock, @utc_offset)
+pub live second = (@clock - @dawn).ms() / 1000
 pub live minute = minute_at(@clock, @dawn)
 
 // Only her commands are saved. The minutes since the last one follow from it, so a tab that was
 // closed or asleep catches up, and two tabs never race to save the same minute.
 pub live day = advanced(@store.value.day, @minute)
 pub live plan = @day.plan()
+pub live cue = Cue.of(@day)
 
 task tick {
   loop {

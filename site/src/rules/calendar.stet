@@ -1,6 +1,6 @@
 // Appointments, and the gaps between them.
 import json { Json }
-import ./minutes { Minute, Span }
+import ./minutes { Minute, Span, minutes_in_day }
 
 pub type AppointmentId = Size
 
@@ -10,13 +10,24 @@ pub data Appointment {
   span: Span,
   // Lunch or a walk is time away from the desk, so it counts toward rest.
   is_restful: Bool = false,
-  is_daily: Bool = false,
+  // Its usual time, if it happens every day. That stays the same when today's runs short or long.
+  daily: Span? = none,
   is_canceled: Bool = false,
 }
 
 pub Appointment is Json
 
 pub fn Appointment.occupies(self, minute: Int) -> Bool { not @is_canceled and @span.has(minute) }
+
+// One that's over in its first minute never happened.
+pub fn Appointment.ended_at(self, end: Minute) -> Appointment {
+  if end <= @span.start { return Appointment { ..self, is_canceled: true } }
+  Appointment { ..self, span: Span { start: @span.start, end } }
+}
+
+pub fn Appointment.extended(self, minutes: Minute) -> Appointment {
+  @ended_at(min(@span.end + minutes, minutes_in_day))
+}
 
 // Where appointments overlap, the one that began last has the minute, so that a short one inside a
 // long one still shows.

@@ -218,6 +218,12 @@ fn Day.resume(edit self) {
   if not was_interrupted and @activity() == :rest { @no_break_before = @now() + snooze }
 }
 
+pub fn Day.can_resume(self) -> Bool {
+  var trial = copy self
+  trial.apply(:resume, @now())
+  trial.activity().is_work()
+}
+
 // She can overrule the planner's order, but not its rules.
 pub fn Day.can_pick(self, id: TaskId) -> Bool {
   if not @is_running() { return false }

@@ -37,6 +37,10 @@ pub fn Timeline.minutes_of(self, activity: Activity) -> Size {
   @minutes.count(it => it == activity)
 }
 
+pub fn Timeline.minutes_on(self, task: TaskId) -> Size {
+  @minutes.count(it => it.task_id() == task)
+}
+
 // Gives the minutes in `span` to another activity. Any that the timeline hasn't got are left out.
 pub fn Timeline.reassign(edit self, span: Span, activity: Activity) {
   claim @start == old @start and @minutes.size == old @minutes.size

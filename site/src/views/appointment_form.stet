@@ -10,7 +10,7 @@ pub view AppointmentForm(original: Appointment?, on.close) {
   var title: Text = original?.title else ""
   var times = original.map(it => SpanDraft.of(it.span)) else SpanDraft {}
   var is_restful = original?.is_restful else false
-  var is_daily = original?.is_daily else false
+  var is_daily = original?.daily is not none
 
   fn save() {
     span = @times.span() else return
@@ -18,7 +18,7 @@ pub view AppointmentForm(original: Appointment?, on.close) {
       title: unicode.trim(@title),
       span,
       is_restful: @is_restful,
-      is_daily: @is_daily,
+      daily: if @is_daily { span } else { none },
     }
 
     match original {

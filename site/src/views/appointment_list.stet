@@ -41,7 +41,7 @@ view AppointmentRow(appointment: Appointment) {
         <span class="swatch"></span>
         {span_text(appointment.span)}
         if appointment.is_restful { " · counts as rest" }
-        if appointment.is_daily { " · daily" }
+        if appointment.daily is not none { " · daily" }
       </small>
     </div>
     <menus.Menu class="ghost icon small" aria-label="Options for {appointment.title}">
@@ -58,7 +58,7 @@ view AppointmentRow(appointment: Appointment) {
 action remove(appointment: Appointment) {
   overlap if running
 
-  today.change(:edit_appointment(Appointment { ..appointment, is_canceled: true }))
+  today.change(:edit_appointment(Appointment { ..appointment, is_canceled: true, daily: none }))
   if await toasts.show_with_button("Removed {appointment.title}", "Undo") {
     today.change(:edit_appointment(appointment))
   }

@@ -49,6 +49,7 @@ view TaskRow(task: Task) {
   fn mark(status: Status) { today.change(:set_status(task.id, status)) }
 
   tone = task_tone(task)
+  is_current = today.day.activity().task_id() == task.id
 
   <div class="entry tone-{tone.name} task-{task.status.name}">
     <input
@@ -59,10 +60,21 @@ view TaskRow(task: Task) {
     />
     <div class="entry-text">
       <span class="title">{task.title}</span>
-      <small><span class="swatch"></span>"{tone.label} · {length_text(task.estimate)}"</small>
+      <small><span class="swatch"></span>"{tone.label} · {progress_text(task)}"</small>
       if shortfall(task) is some(warning) { <small class="warning">{warning}</small> }
       if task.status == :postponed { <small>"Left for tomorrow"</small> }
     </div>
+    if not is_current and today.day.can_pick(task.id) {
+      <button
+        class="ghost icon small"
+        aria-label="Work on {task.title} now"
+        data-tip="Work on this now"
+        on.click={today.run(:pick(task.id))}
+      >
+        <Icon name={icons.play}/>
+      </button>
+    }
+    if is_current { <span class="badge primary">"Now"</span> }
     <menus.Menu class="ghost icon small" aria-label="Options for {task.title}">
       view label() { <Icon name={icons.ellipsis}/> }
       <menus.MenuItem on.click={@is_editing = true}>"Edit"</menus.MenuItem>
@@ -76,6 +88,12 @@ view TaskRow(task: Task) {
     </menus.Menu>
   </div>
   if @is_editing { <EditTask task={task} on.close={@is_editing = false}/> }
+}
+
+fn progress_text(task: Task) -> Text {
+  spent = today.day.log.minutes_on(task.id)
+  if spent == 0 { return length_text(task.estimate) }
+  "{length_text(spent)} of {length_text(task.estimate)}"
 }
 
 // Says so if the plan doesn't have room for all of a task.

@@ -1,0 +1,51 @@
+// What the timer tells her at this minute.
+import ./day { Day }
+import ./minutes { Minute }
+import ./timeline { Activity, Stretch }
+
+// She's `ready` once no rest is owed and there's work to start, and `free` if there's none.
+pub type Phase = focus | warm_up | on_break | ready | free | appointment | interrupted
+
+pub data Cue {
+  phase: Phase,
+  activity: Activity,
+  since: Minute,
+  // This is none if it lasts until she says so.
+  until: Minute?,
+  next: Stretch?,
+}
+
+pub fn Cue.of(day: Day) -> Cue? {
+  if not day.is_running() { return none }
+
+  activity = day.activity()
+  planned = day.plan().stretches()
+  first = try planned.first()
+  phase = phase_of(activity, first.activity)
+  is_open_ended = phase is :ready | :interrupted
+  ahead = if is_open_ended { planned[..] } else { planned[1..] }
+  Cue {
+    phase,
+    activity,
+    since: start_of(activity, day),
+    until: if is_open_ended { none } else { first.span.end },
+    next: ahead.first_where(it => it.activity != :free),
+  }
+}
+
+fn phase_of(activity: Activity, planned: Activity) -> Phase {
+  match activity {
+    :focus(_) => :focus
+    :warm_up(_) => :warm_up
+    :appointment(_) => :appointment
+    :interruption => :interrupted
+    :rest if planned == :rest => :on_break
+    :rest if planned.is_work() => :ready
+    :rest | :free => :free
+  }
+}
+
+fn start_of(activity: Activity, day: Day) -> Minute {
+  latest = day.log.stretches().last() else return day.now()
+  if latest.activity == activity { latest.span.start } else { day.now() }
+}
