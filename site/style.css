@@ -5,10 +5,11 @@
 :root {
   --radius: 10px;
   --font-heading: "Iowan Old Style", Charter, Georgia, "Liberation Serif", serif;
-  --paper: light-dark(#f6f3ec, #151413);
+  --font-size: 0.9375rem;
 }
 
-body { background: var(--paper) }
+html, body { background: light-dark(#f6f3ec, #121110) }
+h2 { font-family: var(--font-heading); letter-spacing: -0.01em }
 
 /* Each way of spending time has one color everywhere, and a darker one for text. */
 .tone-deep { --tone: light-dark(#5b54d6, #8f89f7); --tone-text: light-dark(#463fb5, #b9b5ff) }
@@ -32,7 +33,8 @@ body { background: var(--paper) }
 .masthead p { margin: 0.3rem 0 0 0.5rem }
 .masthead .tools { display: flex; gap: 0.25rem; margin-inline-start: auto }
 
-.desk { display: grid; grid-template-columns: minmax(0, 1fr) 25rem; gap: 1rem; align-items: start }
+.desk { display: grid; grid-template: auto 1fr / minmax(0, 1fr) 26rem; gap: 1rem; align-items: start }
+.desk > .pile { grid-area: 1 / 2 / span 2 }
 .pile { display: grid; grid-template-columns: minmax(0, 1fr); gap: 1rem }
 
 .panel {
@@ -62,6 +64,8 @@ body { background: var(--paper) }
 }
 
 .hero h2 { margin: 0; font-size: clamp(1.6rem, 3vw, 2.1rem); line-height: 1.15; overflow-wrap: anywhere }
+.hero button { min-height: 2.5rem; padding-inline: 0.9rem }
+.hero button:not(.primary, :hover) { background: var(--card); box-shadow: inset 0 0 0 1px var(--border) }
 .eyebrow { color: var(--tone-text); font-size: 0.75rem; font-weight: 700; letter-spacing: 0.08em; text-transform: uppercase }
 
 .swatch {
@@ -86,7 +90,8 @@ body { background: var(--paper) }
 .adder { gap: 0.6rem; margin-top: 0.9rem; padding-top: 0.9rem; border-top: 1px solid var(--border) }
 
 @media (max-width: 62rem) {
-  .desk { grid-template-columns: minmax(0, 1fr) }
+  .desk { grid-template: none / minmax(0, 1fr) }
+  .desk > .pile { grid-area: auto }
 }
 
 @media (max-width: 36rem) {

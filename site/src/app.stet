@@ -19,14 +19,12 @@ view Page() {
     <main class="pile">
       <Ribbon/>
       <div class="desk">
-        <div class="pile">
-          if today.cue is some(cue) { <Timer cue={cue}/> } else { <StartCard/> }
-          <Schedule/>
-        </div>
+        if today.cue is some(cue) { <Timer cue={cue}/> } else { <StartCard/> }
         <div class="pile">
           <TaskList/>
           <AppointmentList/>
         </div>
+        <Schedule/>
       </div>
     </main>
     <toasts.ToastList/>

@@ -16,13 +16,17 @@ fn Draft.task(self) -> Task? {
 pub view AddTask() {
   var draft = Draft {}
 
+  // Each task gets a new form, or else the browser would mark the emptied title as a mistake.
+  var added = 0
+
   fn add() {
     today.change(:add_task(@draft.task() else return))
     @draft = Draft {}
+    @added += 1
     Window.focus("new-task")
   }
 
-  <form class="adder" on.submit={add()}>
+  <form class="adder" key={@added} on.submit={add()}>
     <input
       id="new-task"
       aria-label="New task"
@@ -40,7 +44,7 @@ pub view AddTask() {
           required
           value={edit @draft.estimate}
         />
-        "min"
+        <span>"min"</span>
       </span>
       <label>
         <input type="checkbox" checked={edit @draft.needs_concentration}/>"Needs concentration"
