@@ -28,11 +28,6 @@ h2 { font-family: var(--font-heading); letter-spacing: -0.01em }
   padding: 0.9rem clamp(0.75rem, 3vw, 2rem) 3rem;
 }
 
-.masthead { display: flex; align-items: center; gap: 0.5rem }
-.masthead h1 { margin: 0; font-size: 1.6rem }
-.masthead p { margin: 0.3rem 0 0 0.5rem }
-.masthead .tools { display: flex; gap: 0.25rem; margin-inline-start: auto }
-
 .desk { display: grid; grid-template: auto 1fr / minmax(0, 1fr) 26rem; gap: 1rem; align-items: start }
 .desk > .pile { grid-area: 1 / 2 / span 2 }
 .pile { display: grid; grid-template-columns: minmax(0, 1fr); gap: 1rem }

@@ -1,8 +1,8 @@
-import locale
 import widgets/toasts
 import widgets/tooltips
 import ./today
 import ./views/appointment_list { AppointmentList }
+import ./views/masthead { Masthead }
 import ./views/ribbon { Ribbon }
 import ./views/schedule { Schedule }
 import ./views/start_card { StartCard }
@@ -11,11 +11,7 @@ import ./views/timer { Timer }
 
 view Page() {
   <div class="page">
-    <header class="masthead">
-      <img src="/icon.svg" alt="" width="26" height="26"/>
-      <h1>"Pacer"</h1>
-      <p class="muted wide-only">{locale.moment_date(today.dawn, :full)}</p>
-    </header>
+    <Masthead/>
     <main class="pile">
       <Ribbon/>
       <div class="desk">

@@ -1,0 +1,21 @@
+// The page's name, the date, and the buttons that apply to the whole day.
+import icons { Icon }
+import locale
+import ../today
+import ./settings { Settings }
+
+pub view Masthead() {
+  var shows_settings = false
+
+  <header class="masthead">
+    <img src="/icon.svg" alt="" width="26" height="26"/>
+    <h1>"Pacer"</h1>
+    <p class="muted wide-only">{locale.moment_date(today.dawn, :full)}</p>
+    <div class="tools">
+      <button class="ghost" aria-label="Rhythm" on.click={@shows_settings = true}>
+        <Icon name={icons.sliders_horizontal}/><span class="wide-only">"Rhythm"</span>
+      </button>
+    </div>
+  </header>
+  if @shows_settings { <Settings on.close={@shows_settings = false}/> }
+}

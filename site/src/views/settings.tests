@@ -1,0 +1,39 @@
+import test_tabs { wait }
+import ../steps { coming_up, open_started_day, timer }
+
+with test_tabs
+
+test "a new rhythm reshapes the day that's running" {
+  tab = open_started_day()
+  tab.click("Rhythm")
+  tab.type("Minutes of focus", "25")
+  tab.type("Minutes of break", "4")
+  tab.type("Warm-up after an interruption", "2")
+  tab.type("The day ends at", "16:00")
+  tab.click("Save")
+  tab.click("Interrupted")
+  expect coming_up(tab)[..3]
+    == ["9:00 AM Warm-up: Essay 2m", "9:02 AM Essay 23m", "9:25 AM Break 4m"]
+  expect coming_up(tab).last() == "12:00 PM Free 4h"
+}
+
+test "raising the minimum gap stops concentration that no longer has room" {
+  tab = open_started_day()
+  wait(5m)
+  tab.click("Rhythm")
+  tab.type("Shortest gap for concentration", "121")
+  tab.click("Save")
+  expect timer(tab) == "Mail | until 9:20 AM | 1m"
+  expect coming_up(tab).has("12:00 PM Essay 50m") and not tab.is_visible("Work on Essay now")
+}
+
+test "a length that's out of range isn't saved, and nor is an end that has passed" {
+  tab = open_started_day()
+  tab.click("Rhythm")
+  tab.type("Minutes of focus", "0")
+  tab.click("Save")
+  tab.type("The day ends at", "05:30")
+  expect tab.is_disabled("Save") and tab.is_visible("That time has passed.")
+  tab.click("Cancel")
+  expect timer(tab) == "Essay | until 9:50 AM | 0m"
+}
