@@ -80,7 +80,6 @@ h2 { font-family: var(--font-heading); letter-spacing: -0.01em }
 .entry-text small { display: block; color: var(--muted-foreground) }
 .entry-text small.warning { color: var(--warning) }
 
-.stretches { display: grid; gap: 4px; margin: 0; padding: 0; list-style: none }
 .fields { display: grid; grid-template-columns: repeat(2, minmax(0, 1fr)); gap: 0.75rem; align-items: start }
 .adder { gap: 0.6rem; margin-top: 0.9rem; padding-top: 0.9rem; border-top: 1px solid var(--border) }
 

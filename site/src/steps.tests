@@ -53,3 +53,5 @@ pub fn open_started_day() -> BrowserTab {
 pub fn timer(tab: BrowserTab) -> Text {
   [".timer h2", ".dial small", ".owed"].flat_map(selector => tab.texts(css(selector))).join(" | ")
 }
+
+pub fn logged(tab: BrowserTab) -> List<Text> { tab.texts(css(".log li")) }

@@ -1,3 +1,5 @@
+.stretches { display: grid; gap: 4px; margin: 0; padding: 0; list-style: none }
+
 .stretch {
   margin: 0;
   padding: 0.55rem 0.8rem;

@@ -1,0 +1,40 @@
+import test_tabs { css, wait }
+import ../steps { coming_up, logged, open_started_day, task_rows, timer }
+
+with test_tabs
+
+test "a break that she worked through goes to the task, and is owed again" {
+  tab = open_started_day()
+  wait(60m)
+  tab.click("So far")
+  expect logged(tab) == ["9:00 AM Essay 50m", "9:50 AM Break 10m"]
+  tab.click("Correct 9:50 AM")
+  tab.type("It was really", "Essay")
+  tab.click("Save")
+  expect logged(tab) == ["9:00 AM Essay 1h"]
+  expect timer(tab) == "Take a break | until 10:12 AM | 12m"
+}
+
+test "an interruption that she reports afterward still gets its warm-up" {
+  tab = open_started_day()
+  wait(20m)
+  tab.click("So far")
+  tab.click("Correct 9:00 AM")
+  tab.type("From", "09:12")
+  tab.type("It was really", "Interruption")
+  tab.click("Save")
+  expect logged(tab) == ["9:00 AM Essay 12m", "9:12 AM Interruption 8m"]
+  expect tab.has_text(css("[role=tabpanel]"), "All 20m accounted for.")
+  expect task_rows(tab)[0] == "Essay Concentration · 12m of 1h 10m"
+  tab.click("Coming up")
+  expect coming_up(tab)[0] == "9:20 AM Warm-up: Essay 5m"
+}
+
+test "minutes that haven't passed can't be corrected" {
+  tab = open_started_day()
+  wait(5m)
+  tab.click("So far")
+  tab.click("Correct 9:00 AM")
+  tab.type("To", "09:06")
+  expect tab.is_disabled("Save") and tab.is_visible("The log runs from 9:00 AM to 9:05 AM.")
+}
