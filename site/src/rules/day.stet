@@ -19,6 +19,8 @@ pub type Day {
   pub readonly agenda: Agenda,
   pub readonly log: Timeline = Timeline {},
   pub readonly mode: Mode = :planning,
+  // When she meant to stop as the day started, before any overtime.
+  pub readonly usual_end: Minute,
   // A task that she has just picked. After a minute on it, the log remembers that instead.
   picked: TaskId? = none,
   // An interruption costs a warm-up even if it's too short to reach the log.
@@ -30,7 +32,7 @@ pub type Day {
 
 pub Day is Json
 
-pub fn Day.new(agenda: Agenda) -> Day { Day { agenda } }
+pub fn Day.new(agenda: Agenda) -> Day { Day { agenda, usual_end: agenda.ends_at } }
 
 pub fn Day.now(self) -> Minute { @log.end() }
 
@@ -192,7 +194,9 @@ pub fn Day.apply(edit self, command: Command, now: Minute) {
   @advance(now)
   match command {
     :change(change) => @agenda.apply(change)
-    :start => if @mode == :planning and @has_time_left() { @switch_to(:working) }
+    :start => if @mode == :planning and @has_time_left() {
+      (@mode, @usual_end) = (:working, @agenda.ends_at)
+    }
     :resume => if @is_running() { @resume() }
     :pick(id) => if @can_pick(id) { @pick(id) }
     :step_away => if @is_running() { @switch_to(:resting) }

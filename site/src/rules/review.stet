@@ -1,0 +1,71 @@
+// The end of a day: how her estimates did, and what goes on to tomorrow.
+import ./agenda { Agenda }
+import ./calendar { Appointment }
+import ./day { Day }
+import ./todo { Task }
+
+// `spent` includes `warm_up`.
+pub data Outcome { task: Task, spent: Size, warm_up: Size }
+
+// Returns how far a task ran over its estimate. An unfinished one can't be said to be under it.
+pub fn Outcome.difference(self) -> Int? {
+  if @task.status == :done or @spent > @task.estimate { @spent - @task.estimate } else { none }
+}
+
+// A task that she removed is still listed if it took any time.
+pub fn outcomes(day: Day) -> List<Outcome> {
+  claim every it in result { it.spent == day.log.minutes_on(it.task.id) }
+  claim every task in day.agenda.tasks {
+    if day.log.minutes_on(task.id) > 0 {
+      any it in result { it.task == task }
+    }
+  }
+
+  all = day.agenda.tasks.map(task => outcome_of(task, day))
+  all.filter(it => it.task.status != :removed or it.spent > 0).sorted_by(it => it.task.rank)
+}
+
+fn outcome_of(task: Task, day: Day) -> Outcome {
+  Outcome {
+    task,
+    spent: day.log.minutes_on(task.id),
+    warm_up: day.log.minutes_of(:warm_up(task.id)),
+  }
+}
+
+// The totals for the tasks that she finished.
+pub data Accuracy { tasks: Size, estimated: Int, spent: Int } where estimated > 0
+
+// A task that was ticked off without being timed says nothing about her estimates.
+pub fn Accuracy.of(day: Day) -> Accuracy? {
+  timed = outcomes(day).filter(it => it.task.status == :done and it.spent > 0)
+  if timed.is_empty() { return none }
+  Accuracy {
+    tasks: timed.size,
+    estimated: timed.sum(it => it.task.estimate),
+    spent: timed.sum(it => it.spent),
+  }
+}
+
+// Returns how far off the estimates were, in either direction, to the nearest percent.
+pub fn Accuracy.percent_off(self) -> Int {
+  ((@spent - @estimated).abs() * 200 + @estimated) / (@estimated * 2)
+}
+
+// Tomorrow begins with what's left of the unfinished tasks, and the daily appointments.
+pub fn tomorrow(day: Day) -> Day {
+  var agenda = Agenda()
+  agenda.apply(:set_rhythm(day.agenda.rhythm))
+  agenda.apply(:set_end(day.usual_end))
+  for task in day.agenda.listed_tasks() {
+    if task.status == :done { continue }
+    agenda.apply(:add_task(Task { ..task, estimate: day.minutes_left(task), status: :open }))
+  }
+
+  for appointment in day.agenda.appointments {
+    span = appointment.daily else continue
+    agenda.apply(:add_appointment(Appointment { ..appointment, span, is_canceled: false }))
+  }
+
+  Day(agenda)
+}

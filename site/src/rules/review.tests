@@ -1,0 +1,40 @@
+import ./fixtures { call, small, started_day }
+
+// Mail takes 35 minutes with its warm-up, bills get 8, and notes are ticked off with no time.
+fn worked_day() -> Day {
+  var day = started_day(300, [small("mail", 21), small("bills", 30), small("notes", 5)], [])
+  day.apply(:interrupt, 10)
+  day.apply(:resume, 12)
+  day.apply(:change(:set_status(0, :done)), 37)
+  day.apply(:change(:set_status(2, :done)), 37)
+  day.apply(:finish, 45)
+  day
+}
+
+test "each task's time includes its warm-ups, and an unfinished one isn't under its estimate" {
+  rows = outcomes(worked_day())
+  expect rows.map(it => (it.spent, it.warm_up)) == [(35, 5), (8, 0), (0, 0)]
+  expect rows[0].difference() == 14 and rows[1].difference() is none
+}
+
+test "only finished tasks that were timed count toward her accuracy" {
+  expect Accuracy.of(worked_day()) == Accuracy { tasks: 1, estimated: 21, spent: 35 }
+  expect Accuracy.of(worked_day())?.percent_off() == 67
+}
+
+test "a removed task is listed only if it took time" {
+  var day = worked_day()
+  for id in 1..=2 { day.apply(:change(:set_status(id, :removed)), 45) }
+  expect outcomes(day).map(it => it.task.title) == ["mail", "bills"]
+}
+
+test "tomorrow has what's left of a task, a daily call at its usual time, and no overtime" {
+  var day = worked_day()
+  day.apply(:change(:add_appointment(call(50, 60))), 45)
+  day.apply(:change(:add_appointment(Appointment { ..call(70, 75), daily: call(70, 90).span })), 45)
+  day.apply(:reopen, 310)
+  next = tomorrow(day).agenda
+  expect next.tasks == [small("bills", 22)]
+  expect next.appointments.map(it => it.span) == [call(70, 90).span]
+  expect next.ends_at == 300
+}
