@@ -1,7 +1,9 @@
+import widgets/dialog
 import widgets/toasts
 import widgets/tooltips
 import ./today
 import ./views/appointment_list { AppointmentList }
+import ./views/evening { Evening }
 import ./views/masthead { Masthead }
 import ./views/ribbon { Ribbon }
 import ./views/schedule { Schedule }
@@ -14,16 +16,21 @@ view Page() {
     <Masthead/>
     <main class="pile">
       <Ribbon/>
-      <div class="desk">
-        if today.cue is some(cue) { <Timer cue={cue}/> } else { <StartCard/> }
-        <div class="pile">
-          <TaskList/>
-          <AppointmentList/>
-        </div>
-        <Schedule/>
-      </div>
+      if today.day.mode == :finished { <Evening/> } else { <Desk/> }
     </main>
+    <dialog.ConfirmDialog/>
     <toasts.ToastList/>
     <tooltips.Tooltips/>
+  </div>
+}
+
+view Desk() {
+  <div class="desk">
+    if today.cue is some(cue) { <Timer cue={cue}/> } else { <StartCard/> }
+    <div class="pile">
+      <TaskList/>
+      <AppointmentList/>
+    </div>
+    <Schedule/>
   </div>
 }

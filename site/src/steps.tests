@@ -1,5 +1,5 @@
 // What the page tests share. Their clock starts just after 9:00 on Monday, March 1, 2027.
-import test_tabs { BrowserTab, css, open_tab }
+import test_tabs { BrowserTab, css, open_tab, wait }
 
 pub fn add_task(tab: BrowserTab, title: Str, estimate: Int, needs_concentration: Bool = false) {
   tab.type("New task", title)
@@ -55,3 +55,10 @@ pub fn timer(tab: BrowserTab) -> Text {
 }
 
 pub fn logged(tab: BrowserTab) -> List<Text> { tab.texts(css(".log li")) }
+
+// Lets time pass with the page closed, which is much quicker than drawing each second of it.
+pub fn come_back_after(edit tab: BrowserTab, time: Duration) {
+  tab.close()
+  wait(time)
+  tab = open_tab("/")
+}

@@ -5,6 +5,7 @@ import ./rules/agenda { Agenda, Change }
 import ./rules/cue { Cue }
 import ./rules/day { Command, Day }
 import ./rules/minutes { Minute, at, minutes_in_day }
+import ./rules/review { tomorrow }
 
 // `dawn` is when a started day's minute 0 was. It's fixed at the start, so the log counts real
 // minutes even if the device changes its time zone.
@@ -48,6 +49,11 @@ pub fn run(command: Command) {
 }
 
 pub fn change(wanted: Change) { run(:change(wanted)) }
+
+// Another tab may have begun the new day already.
+pub fn begin_new_day() {
+  @store.change(saved => if saved.day.mode == :finished { saved.day = tomorrow(saved.day) })
+}
 
 // A day that hasn't started is always the one that the clock is in.
 fn Saved.dawn_at(self, now: Moment, offset: Int) -> Moment {

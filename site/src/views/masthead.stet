@@ -15,6 +15,11 @@ pub view Masthead() {
       <button class="ghost" aria-label="Rhythm" on.click={@shows_settings = true}>
         <Icon name={icons.sliders_horizontal}/><span class="wide-only">"Rhythm"</span>
       </button>
+      if today.day.is_running() {
+        <button class="ghost" aria-label="Finish the day" on.click={today.run(:finish)}>
+          <Icon name={icons.sunset}/><span class="wide-only">"Finish the day"</span>
+        </button>
+      }
     </div>
   </header>
   if @shows_settings { <Settings on.close={@shows_settings = false}/> }

@@ -1,0 +1,57 @@
+import test_tabs { BrowserTab, css, wait }
+import ../steps {
+  add_appointment, appointment_rows, come_back_after, logged, open_started_day, task_rows,
+}
+
+with test_tabs
+
+// The essay takes 35 minutes of its 70, and the mail 21 of its 15.
+fn open_finished_day() -> BrowserTab {
+  var tab = open_started_day()
+  for (minutes, button) in [
+    (20, "Interrupted"), (4, "I'm back"), (15, "Done"), (0, "Step away"), (9, "Start focusing"),
+    (21, "Done"), (0, "Finish the day"),
+  ] {
+    come_back_after(edit tab, 1m * minutes)
+    tab.click(button)
+  }
+
+  tab
+}
+
+test "the review compares each estimate with the time spent, and accounts for the whole day" {
+  tab = open_finished_day()
+  expect tab.texts(css(".verdict"))
+    == ["The 2 tasks that you finished took 56m, 34% less than you estimated."]
+  expect tab.texts(css(".totals div"))
+    == ["Tasks 56m", "Breaks 9m", "Appointments 0m", "Interruptions 4m"]
+  expect tab.texts(css("tr:has(.entry)"))
+    == ["Essay with 5m of warm-up 1h 10m 35m 35m under", "Mail 15m 21m 6m over"]
+  expect tab.attribute(css(".tone-deep > .estimated"), "style") == "width: 100%;"
+  expect tab.attribute(css(".tone-deep > .spent"), "style") == "width: 50%;"
+  expect tab.attribute(css(".tone-small > .spent"), "style") == "width: 30%;"
+}
+
+test "a day that was finished by mistake goes on, with the time since as a break" {
+  tab = open_started_day()
+  wait(10m)
+  tab.click("Finish the day")
+  wait(3m)
+  tab.click("Keep working")
+  tab.click("So far")
+  expect logged(tab) == ["9:00 AM Essay 10m", "9:10 AM Break 3m"]
+}
+
+test "a forgotten day is reviewed the next morning, and what's left of it carries over" {
+  var tab = open_started_day()
+  add_appointment(tab, "Lunch", "13:00", "13:30", ticks: ["It happens every day"])
+  come_back_after(edit tab, 24h)
+  expect tab.is_visible("Monday, March 1, 2027") and not tab.is_visible("Keep working")
+  expect tab.texts(css(".totals dd")) == ["50m", "6h 10m", "1h 30m", "0m"]
+  tab.click("Mail is done")
+  tab.click("Plan a new day")
+  tab.click("Start afresh")
+  expect tab.is_visible("Tuesday, March 2, 2027")
+  expect task_rows(tab) == ["Essay Concentration · 20m"]
+  expect appointment_rows(tab) == ["Lunch 1:00 PM to 1:30 PM · daily"]
+}
