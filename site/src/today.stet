@@ -52,7 +52,11 @@ pub fn change(wanted: Change) { run(:change(wanted)) }
 
 // Another tab may have begun the new day already.
 pub fn begin_new_day() {
-  @store.change(saved => if saved.day.mode == :finished { saved.day = tomorrow(saved.day) })
+  now = @clock
+  @store.change(saved => {
+    ended = advanced(saved.day, minute_at(now, saved.dawn))
+    if ended.mode == :finished { saved.day = tomorrow(ended) }
+  })
 }
 
 // A day that hasn't started is always the one that the clock is in.

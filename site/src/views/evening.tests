@@ -55,3 +55,11 @@ test "a forgotten day is reviewed the next morning, and what's left of it carrie
   expect task_rows(tab) == ["Essay Concentration · 20m"]
   expect appointment_rows(tab) == ["Lunch 1:00 PM to 1:30 PM · daily"]
 }
+
+test "a new day can follow one that ended by itself, with nothing pressed since" {
+  var tab = open_started_day()
+  come_back_after(edit tab, 24h)
+  tab.click("Plan a new day")
+  tab.click("Start afresh")
+  expect tab.is_enabled("Start the day")
+}
