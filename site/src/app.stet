@@ -6,6 +6,7 @@ import ./views/appointment_list { AppointmentList }
 import ./views/evening { Evening }
 import ./views/masthead { Masthead }
 import ./views/ribbon { Ribbon }
+import ./views/sample_bar { SampleBar }
 import ./views/schedule { Schedule }
 import ./views/start_card { StartCard }
 import ./views/task_list { TaskList }
@@ -14,7 +15,8 @@ import ./views/timer { Timer }
 view Page() {
   <div class="page">
     <Masthead/>
-    <main class="pile">
+    <main class="pile" key={today.is_sample}>
+      if today.is_sample { <SampleBar/> }
       <Ribbon/>
       if today.day.mode == :finished { <Evening/> } else { <Desk/> }
     </main>

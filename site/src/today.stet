@@ -6,6 +6,7 @@ import ./rules/cue { Cue }
 import ./rules/day { Command, Day }
 import ./rules/minutes { Minute, at, minutes_in_day }
 import ./rules/review { tomorrow }
+import ./rules/sample
 
 // `dawn` is when a started day's minute 0 was. It's fixed at the start, so the log counts real
 // minutes even if the device changes its time zone.
@@ -17,13 +18,17 @@ live store = storage.slot("day", Saved { day: Day(Agenda()) })
 var clock = Clock.now()
 var utc_offset = Window.utc_offset_minutes()
 
+// While there's a sample day, it's shown and changed in place of hers. It's never saved.
+var sample_day: Day? = none
+
+pub live is_sample = @sample_day is not none
 pub live dawn = @store.value.dawn_at(@clock, @utc_offset)
-pub live second = (@clock - @dawn).ms() / 1000
+pub live second = if @is_sample { @day.now() * 60 } else { (@clock - @dawn).ms() / 1000 }
 pub live minute = minute_at(@clock, @dawn)
 
 // Only her commands are saved. The minutes since the last one follow from it, so a tab that was
 // closed or asleep catches up, and two tabs never race to save the same minute.
-pub live day = advanced(@store.value.day, @minute)
+pub live day = @sample_day else advanced(@store.value.day, @minute)
 pub live plan = @day.plan()
 pub live cue = Cue.of(@day)
 
@@ -40,6 +45,8 @@ fn read_clock() {
 }
 
 pub fn run(command: Command) {
+  if edit @sample_day is some(shown) { return shown.apply(command, shown.now()) }
+
   read_clock()
   (now, offset) = (@clock, @utc_offset)
   @store.change(saved => {
@@ -57,6 +64,14 @@ pub fn begin_new_day() {
     ended = advanced(saved.day, minute_at(now, saved.dawn))
     if ended.mode == :finished { saved.day = tomorrow(ended) }
   })
+}
+
+pub fn open_sample() { @sample_day = sample.new_day() }
+
+pub fn close_sample() { @sample_day = none }
+
+pub fn play_sample_minute() {
+  if edit @sample_day is some(shown) { sample.play_minute(edit shown) }
 }
 
 // A day that hasn't started is always the one that the clock is in.

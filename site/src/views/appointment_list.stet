@@ -58,8 +58,10 @@ view AppointmentRow(appointment: Appointment) {
 action remove(appointment: Appointment) {
   overlap if running
 
-  today.change(:edit_appointment(Appointment { ..appointment, is_canceled: true, daily: none }))
-  if await toasts.show_with_button("Removed {appointment.title}", "Undo") {
-    today.change(:edit_appointment(appointment))
-  }
+  removed = Appointment { ..appointment, is_canceled: true, daily: none }
+  today.change(:edit_appointment(removed))
+  if not await toasts.show_with_button("Removed {appointment.title}", "Undo") { return }
+
+  // By now the page may be showing another day, in which this id is another appointment's.
+  if today.day.agenda.appointments.has(removed) { today.change(:edit_appointment(appointment)) }
 }

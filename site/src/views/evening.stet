@@ -15,7 +15,7 @@ pub view Evening() {
     <p class="eyebrow">"Your day, {time_text(log.start)} to {time_text(log.end())}"</p>
     <h2 class="verdict">{verdict(Accuracy.of(today.day))}</h2>
     <Totals/>
-    <div class="row">
+    <div class="row" hidden={today.is_sample}>
       <button class="primary" on.click={await plan_new_day()}>
         <Icon name={icons.sunrise}/>"Plan a new day"
       </button>

@@ -26,6 +26,9 @@ pub view StartCard() {
           on.change={today.change(:set_end(end_minute(value)))}
         />
       </label>
+      <button class="end" on.click={today.open_sample()}>
+        <Icon name={icons.fast_forward}/>"Watch a sample day"
+      </button>
     </div>
     if obstacle() is some(reason) { <p class="muted" role="status">{reason}</p> }
   </section>

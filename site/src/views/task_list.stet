@@ -115,7 +115,10 @@ action remove(task: Task) {
   overlap if running
 
   today.change(:set_status(task.id, :removed))
-  if await toasts.show_with_button("Removed {task.title}", "Undo") {
+  if not await toasts.show_with_button("Removed {task.title}", "Undo") { return }
+
+  // By now the page may be showing another day, in which this id is another task's.
+  if today.day.agenda.tasks.has(Task { ..task, status: :removed }) {
     today.change(:set_status(task.id, task.status))
   }
 }

@@ -1,0 +1,28 @@
+import test_tabs { css, open_tab, wait }
+import ../steps { add_task, choose_option, task_rows, timer }
+
+with test_tabs
+
+test "the sample plays by itself until it's paused" {
+  tab = open_tab("/")
+  tab.click("Watch a sample day")
+  wait(150ms * 35 + 50ms)
+  tab.click("Pause")
+  wait(5s)
+  expect tab.texts(css(".clock")) == ["9:35 AM"]
+  expect timer(tab) == "Stand-up | until 9:45 AM | 0m"
+}
+
+test "nothing that's done in the sample reaches her own day, not even a late Undo" {
+  tab = open_tab("/")
+  add_task(tab, "Mail", 15)
+  saved = tab.stored(:local, "day")
+  tab.click("Watch a sample day")
+  tab.click("Pause")
+  tab.click("Draft the grant proposal is done")
+  choose_option(tab, "Draft the grant proposal", "Remove")
+  tab.click("Leave the sample")
+  tab.click("Undo")
+  expect task_rows(tab) == ["Mail Small task · 15m"]
+  expect saved is not none and tab.stored(:local, "day") == saved
+}
