@@ -36,6 +36,7 @@ h2 { font-family: var(--font-heading); letter-spacing: -0.01em }
   padding: 1.1rem 1.25rem;
   border: 1px solid var(--border);
   border-radius: 16px;
+  --background: var(--card);
   background: var(--card);
 }
 
@@ -77,9 +78,10 @@ h2 { font-family: var(--font-heading); letter-spacing: -0.01em }
 .entry { display: flex; flex: 1; align-items: center; gap: 0.6rem; min-width: 0 }
 .entry-text { flex: 1; min-width: 0; overflow-wrap: anywhere }
 .entry-text .title { font-weight: 500 }
-.entry-text small { display: block; color: var(--muted-foreground) }
+.entry-text small { display: block; font-weight: 400; color: var(--muted-foreground) }
 .entry-text small.warning { color: var(--warning) }
 
+.bars-cell { width: 38% }
 .fields { display: grid; grid-template-columns: repeat(2, minmax(0, 1fr)); gap: 0.75rem; align-items: start }
 .adder { gap: 0.6rem; margin-top: 0.9rem; padding-top: 0.9rem; border-top: 1px solid var(--border) }
 
@@ -90,4 +92,5 @@ h2 { font-family: var(--font-heading); letter-spacing: -0.01em }
 
 @media (max-width: 36rem) {
   .panel { padding-inline: 0.9rem }
+  .hero button { flex-grow: 1; padding-inline: 0.5rem }
 }

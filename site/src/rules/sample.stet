@@ -16,7 +16,7 @@ const tasks: List<Task> = [
 ]
 
 // How long each of those tasks turns out to take.
-const true_lengths = [124, 45, 23, 31, 15, 7]
+const true_lengths = [122, 41, 23, 34, 15, 7]
 
 const appointments: List<Appointment> = [
   Appointment { title: "Stand-up", span: Span { start: at(9, 30), end: at(9, 45) } },
@@ -70,5 +70,5 @@ test "the made-up worker gets through her list, in spite of two interruptions" {
   while day.is_running() { play_minute(edit day) }
   expect day.agenda.open_tasks().is_empty()
   expect day.log.totals().interruptions == 28
-  expect day.log.totals().tasks == 245 + 2 * 5
+  expect day.log.totals().tasks == 242 + 2 * 5
 }

@@ -1,4 +1,4 @@
-.bars { display: grid; align-items: center; width: clamp(6rem, 30vw, 26rem) }
+.bars { display: grid; align-items: center; min-width: 6rem }
 .bars > div { grid-area: 1 / 1 }
 
 .estimated {

@@ -1,4 +1,4 @@
-import test_tabs { BrowserTab, css, wait }
+import test_tabs { BrowserTab, css }
 import ../steps {
   add_appointment, appointment_rows, come_back_after, logged, open_started_day, task_rows,
 }
@@ -20,6 +20,7 @@ fn open_finished_day() -> BrowserTab {
 }
 
 test "the review compares each estimate with the time spent, and accounts for the whole day" {
+  set_time_limit(2m)
   tab = open_finished_day()
   expect tab.texts(css(".verdict"))
     == ["The 2 tasks that you finished took 56m, 34% less than you estimated."]
@@ -27,16 +28,17 @@ test "the review compares each estimate with the time spent, and accounts for th
     == ["Tasks 56m", "Breaks 9m", "Appointments 0m", "Interruptions 4m"]
   expect tab.texts(css("tr:has(.entry)"))
     == ["Essay with 5m of warm-up 1h 10m 35m 35m under", "Mail 15m 21m 6m over"]
+  expect not tab.overflows_horizontally(css("td.bars-cell"))
   expect tab.attribute(css(".tone-deep > .estimated"), "style") == "width: 100%;"
   expect tab.attribute(css(".tone-deep > .spent"), "style") == "width: 50%;"
   expect tab.attribute(css(".tone-small > .spent"), "style") == "width: 30%;"
 }
 
 test "a day that was finished by mistake goes on, with the time since as a break" {
-  tab = open_started_day()
-  wait(10m)
+  var tab = open_started_day()
+  come_back_after(edit tab, 10m)
   tab.click("Finish the day")
-  wait(3m)
+  come_back_after(edit tab, 3m)
   tab.click("Keep working")
   tab.click("So far")
   expect logged(tab) == ["9:00 AM Essay 10m", "9:10 AM Break 3m"]

@@ -28,8 +28,8 @@
 .warm-up { background-image: repeating-linear-gradient(135deg, transparent 0 3px, var(--card) 3px 5px) }
 
 /* A block has a label only if there's room to read it. */
-.block span { display: none; overflow: hidden; padding-inline: 0.4rem; text-overflow: ellipsis }
-@container (min-width: 3.75rem) {
+.block span { display: none; overflow: hidden; padding-inline: 0.35rem 0.1rem; text-overflow: ellipsis }
+@container (min-width: 3.4rem) {
   .block span { display: -webkit-box; -webkit-box-orient: vertical; -webkit-line-clamp: 2 }
 }
 

@@ -10,4 +10,4 @@
 }
 
 .clock { min-width: 5.5rem; font-size: 1.1rem; font-variant-numeric: tabular-nums }
-p { flex: 1 1 13rem }
+p { flex: 1 1 13rem; margin: 0 }

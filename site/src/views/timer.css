@@ -2,7 +2,7 @@
 .timer .stack { --gap: 0.6rem }
 
 /* The advice always has room for two lines, so the buttons stay where they are. */
-.advice { min-height: 2lh }
+.advice { min-height: 2lh; margin-bottom: 0.3rem }
 
 .dial { display: grid; place-items: center; text-align: center }
 .dial > * { grid-area: 1 / 1 }
