@@ -1,6 +1,7 @@
 import widgets/dialog
 import widgets/toasts
 import widgets/tooltips
+import ./alerts
 import ./today
 import ./views/appointment_list { AppointmentList }
 import ./views/evening { Evening }
@@ -13,7 +14,7 @@ import ./views/task_list { TaskList }
 import ./views/timer { Timer }
 
 view Page() {
-  <div class="page">
+  <div class="page" on.click={alerts.prepare_sound()}>
     <Masthead/>
     <main class="pile" key={today.is_sample}>
       if today.is_sample { <SampleBar/> }

@@ -1,6 +1,8 @@
 // The page's name, the date, and the buttons that apply to the whole day.
 import icons { Icon }
 import locale
+import widgets/menus
+import ../alerts
 import ../today
 import ./settings { Settings }
 
@@ -12,6 +14,7 @@ pub view Masthead() {
     <h1>"Pacer"</h1>
     <p class="muted wide-only">{locale.moment_date(today.dawn, :full)}</p>
     <div class="tools">
+      <AlertsMenu/>
       <button class="ghost" aria-label="Rhythm" on.click={@shows_settings = true}>
         <Icon name={icons.sliders_horizontal}/><span class="wide-only">"Rhythm"</span>
       </button>
@@ -23,4 +26,22 @@ pub view Masthead() {
     </div>
   </header>
   if @shows_settings { <Settings on.close={@shows_settings = false}/> }
+}
+
+view AlertsMenu() {
+  <menus.Menu class="ghost" aria-label="Alerts">
+    view label() {
+      <Icon name={if alerts.chimes or alerts.notifies { icons.bell } else { icons.bell_off }}/>
+      <span class="wide-only">"Alerts"</span>
+    }
+    <menus.CheckboxItem checked={alerts.chimes} on.click={alerts.set_chimes(not alerts.chimes)}>
+      "Play a chime"
+    </menus.CheckboxItem>
+    <menus.CheckboxItem
+      checked={alerts.notifies}
+      on.click={alerts.set_notifies(not alerts.notifies)}
+    >
+      "Show a notification"
+    </menus.CheckboxItem>
+  </menus.Menu>
 }

@@ -1,0 +1,29 @@
+import test_tabs { open_tab, wait }
+import ./steps { add_appointment, add_task }
+
+with test_tabs
+
+test "she's told when the clock changes something, but not when she does" {
+  tab = open_tab("/")
+  tab.set_allowed(:notifications, true)
+  tab.click("Alerts")
+  tab.click("Show a notification")
+  tab.press("escape")
+  add_task(tab, "Mail", 1)
+  add_appointment(tab, "Call", "09:02", "09:30")
+  tab.click("Start the day")
+  wait(3m)
+  tab.click("It's over")
+  expect tab.browser_messages() == [
+    "Mail: Its estimate is used up, so it gets 10 minutes at a time until you press Done.",
+    "Call: The timer will wait for you afterward.",
+  ]
+}
+
+test "if the browser refuses notifications, the page says so and leaves them off" {
+  tab = open_tab("/")
+  tab.click("Alerts")
+  tab.click("Show a notification")
+  expect tab.is_visible("This browser isn't allowing notifications.")
+  expect tab.stored(:local, "alerts") is none
+}
