@@ -4,6 +4,7 @@ import widgets/tooltips
 import ./alerts
 import ./today
 import ./views/appointment_list { AppointmentList }
+import ./views/controls
 import ./views/evening { Evening }
 import ./views/masthead { Masthead }
 import ./views/ribbon { Ribbon }
@@ -14,7 +15,7 @@ import ./views/task_list { TaskList }
 import ./views/timer { Timer }
 
 view Page() {
-  <div class="page" on.click={alerts.prepare_sound()}>
+  <div class="page" on.click={alerts.prepare_sound()} on.keydown={controls.press_key(event)}>
     <Masthead/>
     <main class="pile" key={today.is_sample}>
       if today.is_sample { <SampleBar/> }

@@ -1,20 +1,25 @@
-// The timer's buttons. Each says something that only she can know.
+// The timer's buttons and their keys. Each says something that only she can know.
 import icons { Icon }
+import widgets/shortcuts
 import ../rules/calendar { appointment_at }
 import ../rules/cue { Cue }
 import ../rules/day { Command, Day }
 import ../today
 
-pub table Control    | label: Str       | is_primary: Bool {
-  done               | "Done"           | true
-  begin              | "Start focusing" | true
-  come_back          | "I'm back"       | true
-  end_appointment    | "It's over"      | true
-  extend_appointment | "5 more minutes" | false
-  put_off_break      | "Work instead"   | false
-  interrupt          | "Interrupted"    | false
-  step_away          | "Step away"      | false
+table Control        | label: Str       | keys: Str | is_primary: Bool {
+  done               | "Done"           | "d"       | true
+  begin              | "Start focusing" | "s"       | true
+  come_back          | "I'm back"       | "s"       | true
+  end_appointment    | "It's over"      | "o"       | true
+  extend_appointment | "5 more minutes" | "m"       | false
+  put_off_break      | "Work instead"   | "s"       | false
+  interrupt          | "Interrupted"    | "i"       | false
+  step_away          | "Step away"      | "a"       | false
 }
+
+var listener = shortcuts.Listener()
+
+live offered = today.cue.map(cue => controls_for(cue, today.day)) else []
 
 fn Control.icon(self) -> icons.Drawing {
   match self {
@@ -27,7 +32,7 @@ fn Control.icon(self) -> icons.Drawing {
   }
 }
 
-pub fn controls_for(cue: Cue, day: Day) -> List<Control> {
+fn controls_for(cue: Cue, day: Day) -> List<Control> {
   match cue.phase {
     :focus | :warm_up => [:done, :interrupt, :step_away]
     :on_break if day.can_resume() => [:put_off_break, :interrupt]
@@ -50,15 +55,24 @@ fn Control.command(self, day: Day) -> Command? {
   }
 }
 
-pub fn press(control: Control) { today.run(control.command(today.day) else return) }
+fn press(control: Control) { today.run(control.command(today.day) else return) }
 
-pub view Controls(cue: Cue) {
+pub fn press_key(event: KeyEvent) {
+  // Holding D down would otherwise finish every task.
+  if event.repeat { return }
+
+  commands = @offered.map(it => shortcuts.Command { id: it, label: it.label, keys: it.keys })
+  if @listener.press(event, commands) is some(control) { press(control) }
+}
+
+pub view Controls() {
   <div class="row controls" tabindex="-1">
-    for control in controls_for(cue, today.day) {
-      // A double click's second half would finish the next task, or hit a button that has just
-      // come.
+    for control in @offered {
+      // The second half of a double click is ignored, since it could finish the next task too.
       <button
         class.primary={control.is_primary}
+        aria-keyshortcuts={control.keys}
+        data-tip="Or press {control.keys.upper_ascii()}"
         on.click={if event.click_count <= 1 { press(control) }}
       >
         <Icon name={control.icon()}/>{control.label}

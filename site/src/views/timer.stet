@@ -19,7 +19,7 @@ pub view Timer(cue: Cue) {
       <p class="eyebrow">{kind_text(cue, day)}</p>
       <h2 aria-live="polite">{headline(cue, day)}</h2>
       <p class="advice">{advice(cue, day)}</p>
-      <Controls cue={cue}/>
+      <Controls/>
       <dl class="facts">
         <div>
           <dt>"Rest owed"</dt>
