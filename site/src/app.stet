@@ -15,9 +15,19 @@ import ./views/task_list { TaskList }
 import ./views/timer { Timer }
 
 view Page() {
-  <div class="page" on.click={alerts.prepare_sound()} on.keydown={controls.press_key(event)}>
+  <div
+    class="page"
+    role="presentation"
+    on.click={alerts.prepare_sound()}
+    on.keydown={controls.press_key(event)}
+  >
     <Masthead/>
     <main class="pile" key={today.is_sample}>
+      if today.is_unreadable {
+        <p class="alert warning" role="alert">
+          "Your saved day can't be read. Your next change will replace it."
+        </p>
+      }
       if today.is_sample { <SampleBar/> }
       <Ribbon/>
       if today.day.mode == :finished { <Evening/> } else { <Desk/> }

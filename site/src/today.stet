@@ -21,6 +21,7 @@ var utc_offset = Window.utc_offset_minutes()
 // While there's a sample day, it's shown and changed in place of hers. It's never saved.
 var sample_day: Day? = none
 
+pub live is_unreadable = @store.is_unreadable
 pub live is_sample = @sample_day is not none
 pub live dawn = @store.value.dawn_at(@clock, @utc_offset)
 pub live second = if @is_sample { @day.now() * 60 } else { (@clock - @dawn).ms() / 1000 }

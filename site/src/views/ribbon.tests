@@ -1,5 +1,5 @@
 import test_tabs { BrowserTab, css }
-import ../steps { open_planned_day }
+import ../steps { come_back_after, open_planned_day, open_started_day }
 
 with test_tabs
 
