@@ -19,3 +19,12 @@ test "the ribbon draws the plan and the hours to scale" {
   expect measure(tab, ".hours span")[2].0 == 120.0
   expect tab.attribute(css(".planned .tone-small"), "data-tip") == "Mail, 9:00 AM to 9:15 AM"
 }
+
+test "the ribbon draws the log up to the needle, and the plan after it" {
+  var tab = open_started_day()
+  come_back_after(edit tab, 70m)
+  expect measure(tab, ".logged .block") == [(0.0, 50.0), (50.0, 20.0)]
+  expect measure(tab, ".planned .tone-deep") == [(70.0, 20.0)]
+  expect tab.bounding_box(css(".needle")).overlaps(tab.bounding_box(css(".logged .tone-rest")))
+  expect tab.bounding_box(css(".needle")).overlaps(tab.bounding_box(css(".planned .tone-deep")))
+}
