@@ -42,6 +42,13 @@ test "an interruption of a few seconds still costs a warm-up" {
   expect logged(day) == "mail 10, warm-up 5, mail 5"
 }
 
+test "an interruption of a few seconds still cuts the gap short" {
+  var day = started_day(60, [deep("essay", 50)], [])
+  day.apply(:interrupt, 20)
+  day.apply(:resume, 20)
+  expect planned(day) == "break 4, free 36"
+}
+
 test "an appointment ends an interruption, and the warm-up waits" {
   var day = started_day(45, [small("mail", 10)], [call(20, 30)])
   day.apply(:interrupt, 5)

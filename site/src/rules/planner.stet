@@ -77,7 +77,7 @@ pub fn Planner.decide(self, now: Minute, progress: Progress) -> Activity {
   if pace.warm_up_left > 0 { :warm_up(task.id) } else { :focus(task.id) }
 }
 
-pub fn Planner.has_room_for(self, task: Task, gap: Span) -> Bool {
+fn Planner.has_room_for(self, task: Task, gap: Span) -> Bool {
   not task.needs_concentration or gap.length() >= @rhythm.minimum_gap
 }
 
@@ -98,8 +98,7 @@ fn Planner.choose_task(self, now: Minute, progress: Progress) -> Task? {
     return task
   }
 
-  // A scrap goes to a task that it can finish, a small one if possible, or else to part of a small
-  // one.
+  // A scrap goes to a task that fits whole, preferably a small one, or else to part of a small one.
   whole = worthwhile.filter(task => progress.time_to_finish(task) <= room)
   whole.min_by(task => task.needs_concentration)
     else worthwhile.first_where(task => not task.needs_concentration)
