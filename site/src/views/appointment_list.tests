@@ -36,3 +36,15 @@ test "an appointment can be moved, removed and put back" {
   tab.click("Undo")
   expect appointment_rows(tab) == ["Demo 10:00 AM to 12:30 PM", "Call 11:00 AM to 11:30 AM"]
 }
+
+test "renaming an appointment keeps the rest of it" {
+  tab = open_tab("/")
+  add_appointment(tab, "Lunch", "12:00", "13:00", ticks: [
+    "It counts as rest, as lunch does",
+    "It happens every day",
+  ])
+  choose_option(tab, "Lunch", "Edit")
+  tab.type("What is it?", "Walk")
+  tab.click("Save")
+  expect appointment_rows(tab) == ["Walk 12:00 PM to 1:00 PM · counts as rest · daily"]
+}

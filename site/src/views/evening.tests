@@ -1,6 +1,6 @@
-import test_tabs { BrowserTab, css }
+import test_tabs { BrowserTab, css, open_tab }
 import ../steps {
-  add_appointment, appointment_rows, come_back_after, logged, open_started_day, task_rows,
+  add_appointment, add_task, appointment_rows, come_back_after, logged, open_started_day, task_rows,
 }
 
 with test_tabs
@@ -64,4 +64,20 @@ test "a new day can follow one that ended by itself, with nothing pressed since"
   tab.click("Plan a new day")
   tab.click("Start afresh")
   expect tab.is_enabled("Start the day")
+}
+
+test "tasks that are unfinished or weren't timed don't flatter her estimates" {
+  set_time_limit(2m)
+  var tab = open_tab("/")
+  for title in ["Mail", "Bill", "Note"] { add_task(tab, title, 10) }
+  tab.click("Start the day")
+  come_back_after(edit tab, 25m)
+  tab.click("Done")
+  tab.click("Finish the day")
+  tab.click("Note is done")
+  expect tab.texts(css(".verdict"))
+    == ["The 1 task that you finished took 25m, 150% more than you estimated."]
+  expect tab.texts(css("tr:has(.entry)"))
+    == ["Mail 10m 25m 15m over", "Bill 10m 0m unfinished", "Note 10m 0m not timed"]
+  expect tab.attribute(css("tr:has(.warning) .estimated"), "style") == "width: 40%;"
 }

@@ -79,3 +79,11 @@ test "a tab that was closed catches up, and an appointment can run long or end e
   expect appointment_rows(tab) == ["Review 11:00 AM to 11:10 AM"]
   expect tab.is_visible("Start focusing") and tab.is_visible("Work on Mail now")
 }
+
+test "with her list clear, the timer counts down the hours to her next appointment" {
+  tab = open_started_day()
+  for _ in 0..2 { tab.press("d") }
+  wait(65s)
+  expect timer(tab) == "Your list is clear | until 11:00 AM | 0m"
+  expect tab.texts(role(:timer)) == ["1:58:55"]
+}
