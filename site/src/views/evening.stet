@@ -36,8 +36,7 @@ pub view Evening() {
 
 fn verdict(accuracy: Accuracy?) -> Text {
   found = accuracy else return "That's the day. No task was both timed and finished."
-  opening =
-    "The {found.tasks.with_noun("task", "tasks")} that you finished took {length_text(found.spent)}"
+  opening = "You finished {found.tasks.with_noun("timed task", "timed tasks")} in {length_text(found.spent)}"
   if found.percent_off() == 0 { return "{opening}, just as you estimated." }
 
   direction = if found.spent > found.estimated { "more" } else { "less" }

@@ -23,7 +23,7 @@ test "the review compares each estimate with the time spent, and accounts for th
   set_time_limit(2m)
   tab = open_finished_day()
   expect tab.texts(css(".verdict"))
-    == ["The 2 tasks that you finished took 56m, 34% less than you estimated."]
+    == ["You finished 2 timed tasks in 56m, 34% less than you estimated."]
   expect tab.texts(css(".totals div"))
     == ["Tasks 56m", "Breaks 9m", "Appointments 0m", "Interruptions 4m"]
   expect tab.texts(css("tr:has(.entry)"))
@@ -76,7 +76,7 @@ test "tasks that are unfinished or weren't timed don't flatter her estimates" {
   tab.click("Finish the day")
   tab.click("Note is done")
   expect tab.texts(css(".verdict"))
-    == ["The 1 task that you finished took 25m, 150% more than you estimated."]
+    == ["You finished 1 timed task in 25m, 150% more than you estimated."]
   expect tab.texts(css("tr:has(.entry)"))
     == ["Mail 10m 25m 15m over", "Bill 10m 0m unfinished", "Note 10m 0m not timed"]
   expect tab.attribute(css("tr:has(.warning) .estimated"), "style") == "width: 40%;"
