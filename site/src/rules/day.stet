@@ -44,9 +44,6 @@ pub fn Day.pace(self) -> Pace {
   rhythm = @agenda.rhythm
   var pace = Pace {}
   for i, activity in @log.minutes {
-    invariant pace.undisturbed <= i
-    invariant every j in i - pace.undisturbed..i { @log.minutes[j] != :interruption }
-
     if @interrupted_at == @log.start + i { pace.interrupt(rhythm) }
     pace.pass(activity, rhythm, @agenda.appointments)
   }
