@@ -36,7 +36,6 @@ h2 { font-family: var(--font-heading); letter-spacing: -0.01em }
   padding: 1.1rem 1.25rem;
   border: 1px solid var(--border);
   border-radius: 16px;
-  --background: var(--card);
   background: var(--card);
 }
 
@@ -60,6 +59,7 @@ h2 { font-family: var(--font-heading); letter-spacing: -0.01em }
 }
 
 .hero h2 { margin: 0; font-size: clamp(1.6rem, 3vw, 2.1rem); line-height: 1.15; overflow-wrap: anywhere }
+.hero .row { align-items: center }
 .hero button { min-height: 2.5rem; padding-inline: 0.9rem }
 .hero button:not(.primary, :hover) { background: var(--card); box-shadow: inset 0 0 0 1px var(--border) }
 .eyebrow { color: var(--tone-text); font-size: 0.75rem; font-weight: 700; letter-spacing: 0.08em; text-transform: uppercase }
@@ -81,7 +81,7 @@ h2 { font-family: var(--font-heading); letter-spacing: -0.01em }
 .entry-text small { display: block; font-weight: 400; color: var(--muted-foreground) }
 .entry-text small.warning { color: var(--warning) }
 
-.bars-cell { width: 38% }
+.panel :is(table, thead, tr, th, td) { background-color: var(--card) }
 .fields { display: grid; grid-template-columns: repeat(2, minmax(0, 1fr)); gap: 0.75rem; align-items: start }
 .adder { gap: 0.6rem; margin-top: 0.9rem; padding-top: 0.9rem; border-top: 1px solid var(--border) }
 

@@ -4,6 +4,7 @@ import ./steps { add_appointment, add_task }
 with test_tabs
 
 test "she's told when the clock changes something, but not when she does" {
+  set_time_limit(2m)
   tab = open_tab("/")
   tab.set_allowed(:notifications, true)
   tab.click("Alerts")

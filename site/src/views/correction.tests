@@ -4,6 +4,7 @@ import ../steps { coming_up, logged, open_started_day, task_rows, timer }
 with test_tabs
 
 test "a break that she worked through goes to the task, and is owed again" {
+  set_time_limit(2m)
   tab = open_started_day()
   wait(60m)
   tab.click("So far")

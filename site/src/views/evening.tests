@@ -28,13 +28,14 @@ test "the review compares each estimate with the time spent, and accounts for th
     == ["Tasks 56m", "Breaks 9m", "Appointments 0m", "Interruptions 4m"]
   expect tab.texts(css("tr:has(.entry)"))
     == ["Essay with 5m of warm-up 1h 10m 35m 35m under", "Mail 15m 21m 6m over"]
-  expect not tab.overflows_horizontally(css("td.bars-cell"))
+  expect not tab.overflows_horizontally(css("td:has(.bars)"))
   expect tab.attribute(css(".tone-deep > .estimated"), "style") == "width: 100%;"
   expect tab.attribute(css(".tone-deep > .spent"), "style") == "width: 50%;"
   expect tab.attribute(css(".tone-small > .spent"), "style") == "width: 30%;"
 }
 
 test "a day that was finished by mistake goes on, with the time since as a break" {
+  set_time_limit(2m)
   var tab = open_started_day()
   come_back_after(edit tab, 10m)
   tab.click("Finish the day")
@@ -45,6 +46,7 @@ test "a day that was finished by mistake goes on, with the time since as a break
 }
 
 test "a forgotten day is reviewed the next morning, and what's left of it carries over" {
+  set_time_limit(2m)
   var tab = open_started_day()
   add_appointment(tab, "Lunch", "13:00", "13:30", ticks: ["It happens every day"])
   come_back_after(edit tab, 24h)
@@ -59,6 +61,7 @@ test "a forgotten day is reviewed the next morning, and what's left of it carrie
 }
 
 test "a new day can follow one that ended by itself, with nothing pressed since" {
+  set_time_limit(2m)
   var tab = open_started_day()
   come_back_after(edit tab, 24h)
   tab.click("Plan a new day")

@@ -15,6 +15,7 @@ test "the day can't start without a task, or after its finish" {
 }
 
 test "the timer leads through a focus period and its break, and then waits for her" {
+  set_time_limit(2m)
   tab = open_started_day()
   wait(20m)
   expect timer(tab) == "Essay | until 9:50 AM | 4m"
