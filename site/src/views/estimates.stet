@@ -38,7 +38,7 @@ pub view Estimates() {
   live longest = @rows.map(row => max(row.estimate, row.spent)).max() else 1
   live columns = [
     data_table.column("title", "Task", cell_class: "wrap"),
-    data_table.column("bars", "Spent against estimate", cell_class: "wide-only", has_data: false),
+    data_table.column("bars", "Comparison", cell_class: "wide-only", has_data: false),
     data_table.column("estimate", "Estimate"),
     data_table.column("spent", "Spent"),
     data_table.column("difference", "Difference"),
