@@ -41,9 +41,14 @@ pub fn open_planned_day() -> BrowserTab {
 pub fn coming_up(tab: BrowserTab) -> List<Text> { tab.texts(css(".schedule li")) }
 
 // Sound needs a real browser, in which a long wait is slow, so this turns the chime off.
-pub fn open_started_day() -> BrowserTab {
+pub fn open_quiet_tab() -> BrowserTab {
   tab = open_tab("/")
   tab.store(:local, "alerts", `{"chimes":false}`)
+  tab
+}
+
+pub fn open_started_day() -> BrowserTab {
+  tab = open_quiet_tab()
   add_task(tab, "Essay", 70, needs_concentration: true)
   add_task(tab, "Mail", 15)
   add_appointment(tab, "Review", "11:00", "12:00")

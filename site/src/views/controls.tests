@@ -1,5 +1,8 @@
-import test_tabs { css, open_tab }
-import ../steps { open_started_day, timer }
+import test_tabs { BrowserTab, css, open_tab }
+import ../steps {
+  add_appointment, add_task, come_back_after, coming_up, logged, open_quiet_tab, open_started_day,
+  timer,
+}
 
 with test_tabs
 
@@ -26,4 +29,67 @@ test "two tabs run one timer" {
   first.click("Interrupted")
   second.click("I'm back")
   expect timer(first) == "Essay | until 9:05 AM | 0m"
+}
+
+// It's 9:50, and she has put off her break with 8 minutes of the report left.
+fn open_put_off_break() -> BrowserTab {
+  var tab = open_quiet_tab()
+  add_task(tab, "Report", 58, needs_concentration: true)
+  add_task(tab, "Design", 60, needs_concentration: true)
+  tab.click("Start the day")
+  come_back_after(edit tab, 50m)
+  tab.click("Work instead")
+  tab
+}
+
+test "a break that's put off is planned for when its task should be finished" {
+  tab = open_put_off_break()
+  expect coming_up(tab)[..5] == [
+    "9:50 AM Report 8m",
+    "9:58 AM Break 12m",
+    "10:10 AM Design 50m",
+    "11:00 AM Break 10m",
+    "11:10 AM Design 10m",
+  ]
+  expect tab.attribute(css(".planned .block:nth-child(2)"), "data-tip")
+    == "Break, 9:58 AM to 10:10 AM"
+}
+
+test "a break that's put off comes when its task is done, and can be put off afresh" {
+  var tab = open_put_off_break()
+  come_back_after(edit tab, 5m)
+  tab.click("Done")
+  expect timer(tab) == "Take a break | until 10:06 AM | 11m"
+  expect tab.texts(css(".next")) == ["Design at 10:06 AM"]
+  expect coming_up(tab)[1] == "10:06 AM Design 50m"
+  tab.click("Work instead")
+  expect coming_up(tab)[..3] == ["9:55 AM Design 10m", "10:05 AM Break 13m", "10:18 AM Design 50m"]
+}
+
+test "a break is put off for the whole ten minutes if its task outlasts the estimate" {
+  var tab = open_put_off_break()
+  come_back_after(edit tab, 10m)
+  tab.click("So far")
+  expect logged(tab) == ["9:00 AM Report 1h"]
+  expect timer(tab) == "Take a break | until 10:12 AM | 12m"
+}
+
+test "picking another task while a break is put off leaves the ten minutes running" {
+  var tab = open_put_off_break()
+  come_back_after(edit tab, 4m)
+  tab.press_in("Work on Design now", "enter")
+  expect coming_up(tab)[..2] == ["9:54 AM Design 6m", "10:00 AM Break 12m"]
+}
+
+test "a break that was put off until an appointment comes after it" {
+  var tab = open_quiet_tab()
+  add_task(tab, "Mail", 100)
+  add_appointment(tab, "Call", "09:52", "09:57")
+  tab.click("Start the day")
+  come_back_after(edit tab, 50m)
+  tab.click("Work instead")
+  expect coming_up(tab)[..4]
+    == ["9:50 AM Mail 2m", "9:52 AM Call 5m", "9:57 AM Break 11m", "10:08 AM Mail 48m"]
+  come_back_after(edit tab, 7m)
+  expect timer(tab) == "Take a break | until 10:08 AM | 11m"
 }
