@@ -1,5 +1,8 @@
+import ./calendar { Appointment }
+import ./cue { Cue }
 import ./fixtures { call, deep, describe, small, started_day }
 import ./pace { Rhythm }
+import ./todo { Status }
 
 fn logged(day: Day) -> Text { describe(day.log, day.agenda.tasks) }
 
@@ -150,7 +153,16 @@ test "if she does just what the morning's plan says, the log comes out the same 
   expect day.log.minutes == plan.minutes.map(it => if it == :free { Activity.rest } else { it })
 }
 
-type Step = resume | step_away | interrupt | pick(FewIds) | finish_task(FewIds) | book(Length)
+type Step =
+  | resume
+  | step_away
+  | interrupt
+  | pick(FewIds)
+  | finish_task(FewIds)
+  | mark(FewIds, Status)
+  | book(Length)
+  | cancel(FewIds)
+  | correct_latest(FewIds?)
 
 fn Step.command(self, now: Minute) -> Command {
   match self {
@@ -159,7 +171,13 @@ fn Step.command(self, now: Minute) -> Command {
     :interrupt => :interrupt
     :pick(id) => :pick(id)
     :finish_task(id) => :change(:set_status(id, :done))
+    :mark(id, status) => :change(:set_status(id, status))
     :book(delay) => :change(:add_appointment(call(now + delay, now + delay + 10)))
+    :cancel(id) => :change(:edit_appointment(Appointment { ..call(0, 1), id, is_canceled: true }))
+    :correct_latest(task) => :correct(
+      Span { start: max(0, now - 1), end: now + 1 },
+      task.map(id => Activity.focus(id)) else :rest,
+    )
   }
 }
 
@@ -168,7 +186,9 @@ fn clear_minutes(day: Day) -> Int {
   var clear = 0
   for minute in 0..day.agenda.ends_at {
     is_blocked = day.log.minutes.get(minute) == :interruption
-      or day.agenda.appointments.any(it => it.span.start <= minute and minute < it.span.end)
+      or day.agenda.appointments.any(
+        it => not it.is_canceled and it.span.start <= minute and minute < it.span.end
+      )
     if is_blocked and minute > day.now() { break }
     if is_blocked and minute == day.now() { return 0 }
     clear = if is_blocked { 0 } else { clear + 1 }
@@ -193,5 +213,52 @@ test "whatever she does, each minute of work has the clear time that it needs" (
     }
 
     day.apply(step.command(day.now()), day.now())
+  }
+}
+
+// Returns when the plan begins a task for under ten minutes and doesn't finish it. She may go on
+// with `current` for any time.
+fn useless_starts(day: Day, current: [TaskId?]) -> List<Int> {
+  minutes = day.plan().minutes
+  var starts = List<Int>()
+  for i, activity in minutes {
+    id = activity.task_id() else continue
+    is_going_on = if i == 0 { current.has(id) } else { minutes[i - 1].task_id() == id }
+    if is_going_on { continue }
+
+    length = minutes[i..].find_where(it => it.task_id() != id) else (minutes.size - i)
+    focused = minutes[..i + length].count(it => it == :focus(id))
+    if length < 10 and focused < day.minutes_left(day.agenda.tasks[id]) {
+      starts.push(day.now() + i)
+    }
+  }
+
+  starts
+}
+
+type Pause = Int where 0 <= it <= 11
+
+// Each round waits for the timer to run out and presses S, which often puts off a break. Her next
+// steps follow closely, so that they fall within its ten minutes.
+test "whatever she does, no task is begun for under ten minutes unless it's finished or picked" (
+  tasks: [(Length, Bool)],
+  calls: [(Start, Length)],
+  rounds: [List<(Pause, Step)>],
+  rhythm: Rhythm?,
+) {
+  var day = generated_day(tasks, calls)
+  if rhythm is some(chosen) { day.apply(:change(:set_rhythm(chosen)), 0) }
+  for round in rounds {
+    day.advance(Cue.of(day)?.until else day.now())
+    for (pause, step) in [(0, Step.resume)] + round {
+      day.advance(min(day.now() + pause, Cue.of(day)?.until else 240))
+      var current: List<TaskId?> = [day.log.minutes.last()?.task_id()]
+      if pause > 0 { expect useless_starts(day, current).is_empty() }
+
+      current.push(day.activity().task_id())
+      if step is :pick(id) { current.push(id) }
+      day.apply(step.command(day.now()), day.now())
+      expect useless_starts(day, current).is_empty()
+    }
   }
 }
