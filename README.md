@@ -26,10 +26,17 @@ is saved only in your browser. It's written in Stet, whose pages are experimenta
   breaks in it. A new one begins after an interruption, or once you've been away for ten minutes
   with no rest owed.
 - **Long gaps go to concentration,** in the order of your list. A scrap goes to the first small task
-  that fits whole. No task is begun for under ten minutes, unless that finishes it or you pick it.
+  that fits whole. No task is begun for under ten minutes, warm-up included, unless that finishes it
+  or you pick it.
 - **Work earns rest,** at first 10 minutes for 50. Any time away pays it off, and so does an
   appointment such as lunch that you mark as rest. Meetings and interruptions neither earn nor pay.
-  Rest can't be saved up, and a break that you put off comes ten minutes later and is longer.
+  Rest can't be saved up, and a break that you put off is longer.
+- **A break is put off only for the task that you go on with,** and for ten minutes at most. That's
+  over once the task stops: it's done, postponed, removed or no longer allowed in its gap, an
+  appointment begins, you step away or are interrupted, or a correction says that you've left it.
+  Then the usual rules for breaks apply. The plan shows this by the estimate, but a task that
+  outlasts its estimate still gets the whole ten minutes. Picking another task meanwhile leaves the
+  ten minutes running, now for that task.
 - **After a break or an appointment, the timer waits for you,** and logs the wait as a break. It
   can't see your desk, so a period that has begun runs to its end even if the page is closed.
 - **A warm-up** follows each interruption, and counts as time spent on the task that you go back to.
@@ -54,10 +61,13 @@ you worked through a meeting.
 
 It's also proved that a minute of break pays off a minute of the rest that's owed, that work and
 interruptions pay off none, and that the planner never goes to full focus while a warm-up is due.
+And the timer is proved to reach "Ready when you are", where it says that you're rested, only when no
+rest is owed.
 
 Everything else is only tested: that the planner fills the gaps at all and which task it chooses,
 when breaks come, the comparison with your estimates, saving, and all that the page draws. One
 generated test checks that following the morning's plan gives a log that's the same as that plan.
+Another checks, whatever you press, that no task is begun for too short a time.
 No test listens to the chime, and the page has only been tried in Chromium. A browser may delay an
 alert while the tab is hidden.
 

@@ -17,7 +17,9 @@ pub data Cue {
 
 pub fn Cue.of(day: Day) -> Cue? {
   // The timer never says that she's rested while rest is owed.
-  claim if result is some(cue) and cue.phase == :ready { day.pace().rest_owed(day.agenda.rhythm) == 0 }
+  claim if result is some(cue) and cue.phase == :ready {
+    day.pace().rest_owed(day.agenda.rhythm) == 0
+  }
 
   if not day.is_running() { return none }
 

@@ -21,10 +21,12 @@ pub type Day {
   pub readonly mode: Mode = :planning,
   // When she meant to stop as the day started, before any overtime.
   pub readonly usual_end: Minute,
-  // A task that she has just picked. After a minute on it, the log remembers that instead.
+  // A task that she has just picked, or put off a break for. After a minute on it, the log
+  // remembers that instead.
   picked: TaskId? = none,
   // An interruption costs a warm-up even if it's too short to reach the log.
   interrupted_at: Minute? = none,
+  // When a break that she has put off comes. It's cleared if the task that she went on with stops.
   no_break_before: Int = 0,
 }
   // Every minute in the log belongs to a real task, a break, a real appointment or an interruption.
@@ -50,9 +52,9 @@ pub fn Day.pace(self) -> Pace {
 
   // What she has said during this minute isn't in the log yet.
   if @interrupted_at == @now() { pace.interrupt(rhythm) }
-  if @mode == :resting { pace.last = :rest }
   if @mode == :working and not pace.last.is_work() { pace.last = :free }
   if @picked is some(id) { (pace.thread, pace.last) = (id, :focus(id)) }
+  if @mode == :resting { pace.last = :rest }
   pace
 }
 
@@ -76,7 +78,7 @@ fn Day.planner(self) -> Planner {
     appointments: @agenda.appointments,
     hours: @hours(),
     rhythm: @agenda.rhythm,
-    no_break_before: @no_break_before,
+    no_break_before: if @mode == :working { @no_break_before } else { 0 },
   }
 }
 
@@ -105,6 +107,11 @@ pub fn Day.plan(self) -> Timeline {
   claim result.start == @now()
   claim result.end() == if @has_time_left() { @agenda.ends_at } else { @now() }
   claim every i, activity in result.minutes { @allows(result.start + i, activity) }
+
+  // Once she's resting, the plan doesn't go back to work until nothing is owed.
+  claim if @mode == :resting and @has_time_left() and result.minutes[0].is_work() {
+    @pace().strain == 0
+  }
 
   if not @has_time_left() { return Timeline { start: @now() } }
   @planner().plan(@now(), @progress())
@@ -163,7 +170,7 @@ fn Day.log_minute(edit self) {
   @picked = none
 
   // Work never starts again by itself, since she may not be at her desk.
-  if not activity.is_work() and activity != :interruption { @mode = :resting }
+  if not activity.is_work() and activity != :interruption { @switch_to(:resting) }
 }
 
 pub type Command =
@@ -189,6 +196,7 @@ pub fn Day.apply(edit self, command: Command, now: Minute) {
   }
 
   @advance(now)
+  put_off_for = @put_off_for()
   match command {
     :change(change) => @agenda.apply(change)
     :start => if @mode == :planning and @has_time_left() {
@@ -203,7 +211,17 @@ pub fn Day.apply(edit self, command: Command, now: Minute) {
     :reopen => if @mode == :finished { @reopen(now) }
   }
 
+  // Once its task has stopped, no change hands a put-off break to another task or brings it back.
+  if command is :change(_) | :correct(_, _) and @put_off_for() != put_off_for {
+    (@picked, @no_break_before) = (none, 0)
+  }
+
   @advance(now)
+}
+
+// Returns the task that a break is being put off for.
+fn Day.put_off_for(self) -> TaskId? {
+  if @now() < @no_break_before { @activity().task_id() } else { none }
 }
 
 fn Day.switch_to(edit self, mode: Mode) {
@@ -216,7 +234,10 @@ fn Day.switch_to(edit self, mode: Mode) {
 fn Day.resume(edit self) {
   was_interrupted = @mode == :interrupted
   @mode = :working
-  if not was_interrupted and @activity() == :rest { @no_break_before = @now() + snooze }
+  if not was_interrupted and @activity() == :rest {
+    @no_break_before = @now() + snooze
+    @picked = @activity().task_id()
+  }
 }
 
 pub fn Day.can_resume(self) -> Bool {

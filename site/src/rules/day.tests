@@ -73,6 +73,67 @@ test "a break that's put off comes ten minutes later, and is longer" {
   expect planned(day) == "mail 10, break 12, free 8"
 }
 
+// It's minute 50, and she has just put off her break to go on with the report.
+fn put_off_day() -> Day {
+  var day = started_day(80, [deep("report", 58), small("mail", 100)], [])
+  day.apply(:resume, 50)
+  day
+}
+
+test "a put-off break comes once its task stops, even if she takes that back" {
+  (stop, undo) = each(
+    (Change.set_status(0, :done), Change.set_status(0, :open)),
+    (:set_status(0, :postponed), :set_status(0, :open)),
+    (:set_status(0, :removed), :set_status(0, :open)),
+    (:set_rhythm(Rhythm { minimum_gap: 81 }), :set_rhythm(Rhythm {})),
+  )
+  (now, expected) = each((50, "break 10,"), (55, "break 11,"))
+  var day = put_off_day()
+  for change in [stop, undo] {
+    day.apply(:change(change), now)
+    expect planned(day).starts_with(expected)
+  }
+}
+
+test "an appointment ends the putting off, even if it's over in its first minute" {
+  var day = put_off_day()
+  day.apply(:change(:add_appointment(call(52, 57))), 50)
+  day.apply(:change(:edit_appointment(call(52, 57).ended_at(52))), 52)
+  expect planned(day).starts_with("break 11, report 6")
+}
+
+test "a task that follows by the usual rules doesn't inherit the putting off" {
+  var day = started_day(80, [deep("report", 100), small("bill", 2)], [])
+  day.apply(:resume, 51)
+  day.apply(:change(:set_status(0, :done)), 52)
+  day.advance(60)
+  expect logged(day) == "report 50, break 1, report 1, bill 4, break 4"
+}
+
+test "a change to the list leaves her with the task that the break is put off for" {
+  var day = started_day(73, [small("mail", 50), small("bill", 100)], [])
+  day.apply(:change(:set_status(0, :done)), 50)
+  day.apply(:resume, 50)
+  day.apply(:change(:add_task(small("note", 5))), 50)
+  expect planned(day) == "bill 10, break 12, free 1"
+}
+
+test "a correction ends the putting off only if it says that she has left the task" {
+  var day = put_off_day()
+  day.apply(:correct(Span { start: 0, end: 20 }, :focus(1)), 55)
+  expect planned(day).starts_with("report 5, break 12")
+  day.apply(:correct(Span { start: 53, end: 55 }, :focus(1)), 55)
+  expect planned(day).starts_with("break 11,")
+}
+
+test "a day that was saved with a put-off break and no task for it keeps its ten minutes" {
+  var day = started_day(90, [small("mail", 100)], [])
+  day.advance(51)
+  (day.mode, day.no_break_before) = (:working, 61)
+  day.advance(65)
+  expect logged(day) == "mail 50, break 1, mail 10, break 4"
+}
+
 test "a new appointment cuts the running period short" {
   var day = started_day(40, [small("mail", 100)], [])
   day.apply(:change(:add_appointment(call(25, 40))), 10)
@@ -223,8 +284,8 @@ fn useless_starts(day: Day, current: [TaskId?]) -> List<Int> {
   var starts = List<Int>()
   for i, activity in minutes {
     id = activity.task_id() else continue
-    is_going_on = if i == 0 { current.has(id) } else { minutes[i - 1].task_id() == id }
-    if is_going_on { continue }
+    previous = if i == 0 { day.log.minutes.last() } else { minutes.get(i - 1) }
+    if previous?.task_id() == id or (i == 0 and current.has(id)) { continue }
 
     length = minutes[i..].find_where(it => it.task_id() != id) else (minutes.size - i)
     focused = minutes[..i + length].count(it => it == :focus(id))
@@ -252,10 +313,9 @@ test "whatever she does, no task is begun for under ten minutes unless it's fini
     day.advance(Cue.of(day)?.until else day.now())
     for (pause, step) in [(0, Step.resume)] + round {
       day.advance(min(day.now() + pause, Cue.of(day)?.until else 240))
-      var current: List<TaskId?> = [day.log.minutes.last()?.task_id()]
-      if pause > 0 { expect useless_starts(day, current).is_empty() }
+      if pause > 0 { expect useless_starts(day, []).is_empty() }
 
-      current.push(day.activity().task_id())
+      var current: List<TaskId?> = [day.activity().task_id()]
       if step is :pick(id) { current.push(id) }
       day.apply(step.command(day.now()), day.now())
       expect useless_starts(day, current).is_empty()

@@ -44,14 +44,31 @@ pub spec fn Planner.allows(self, minute: Int, activity: Activity) -> Bool {
   }
 }
 
+// She's on a break that she hasn't put off, and more rest is owed.
+pub spec fn Planner.is_mid_break(self, minute: Int, pace: Pace) -> Bool {
+  pace.last == :rest and pace.strain != 0 and @no_break_before <= minute
+}
+
 // Plans the rest of the day, supposing that each task takes just the time that it has left.
 pub fn Planner.plan(self, start: Minute, take progress: Progress) -> Timeline {
   require @hours.has(start)
   claim result.start == start and result.end() == @hours.end
   claim every i, activity in result.minutes { @allows(start + i, activity) }
+  claim result.minutes[0] == @decide(start, old progress)
+  claim if @is_mid_break(start, old progress.pace) { not result.minutes[0].is_work() }
 
   var minutes = List<Activity>()
   for now in start..@hours.end {
+    invariant if now == start {
+      identical(progress, old progress)
+    } else {
+      minutes[0] == @decide(start, old progress)
+    }
+
+    invariant if now > start and @is_mid_break(start, old progress.pace) {
+      not minutes[0].is_work()
+    }
+
     activity = @decide(now, progress)
     progress.pace.pass(activity, @rhythm, @appointments)
     if activity is :focus(id) { progress.minutes_left.get_or_insert(id, 0) -= 1 }
@@ -106,11 +123,18 @@ fn Planner.choose_task(self, now: Minute, progress: Progress) -> Task? {
 
 fn Planner.needs_break_before(self, task: Task, now: Minute, progress: Progress) -> Bool {
   pace = progress.pace
-  if pace.strain == 0 or now < @no_break_before { return false }
+  if pace.strain == 0 or @is_break_put_off(task, now, progress) { return false }
 
   // A break lasts until nothing is owed, and any that an appointment held up is taken after it.
   if pace.last is :rest | :appointment(_) { return true }
 
   needed = if progress.is_working_on(task) { 1 } else { progress.time_to_start(task) }
   pace.minutes_until_break(@rhythm) < needed
+}
+
+// A task can begin at the moment that she puts a break off. After that, the time that's left is
+// only for the task that she's on.
+fn Planner.is_break_put_off(self, task: Task, now: Minute, progress: Progress) -> Bool {
+  needed = if progress.is_working_on(task) { 1 } else { shortest_period }
+  now + needed <= @no_break_before
 }
