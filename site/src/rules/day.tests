@@ -73,6 +73,19 @@ test "a break that's put off comes ten minutes later, and is longer" {
   expect planned(day) == "mail 10, break 12, free 8"
 }
 
+test "a pick that comes a minute into a break puts it off for ten" {
+  var day = started_day(80, [small("mail", 100), small("bill", 100)], [])
+  day.apply(:pick(1), 51)
+  expect planned(day) == "bill 10, break 11, free 8"
+}
+
+test "a task that was nearly finished gets the whole ten minutes too" {
+  var day = started_day(80, [small("mail", 53)], [])
+  day.apply(:resume, 51)
+  day.advance(65)
+  expect logged(day) == "mail 50, break 1, mail 10, break 4"
+}
+
 // It's minute 50, and she has just put off her break to go on with the report.
 fn put_off_day() -> Day {
   var day = started_day(80, [deep("report", 58), small("mail", 100)], [])
