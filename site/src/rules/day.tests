@@ -335,3 +335,26 @@ test "whatever she does, no task is begun for under ten minutes unless it's fini
     }
   }
 }
+
+test "once a break has come, the task that she goes on with gets ten minutes if its gap has them" (
+  tasks: [(Length, Bool)],
+  calls: [(Start, Length)],
+  rounds: [(Pause, Step)],
+) {
+  var day = generated_day(tasks, calls)
+  for (pause, step) in rounds {
+    day.advance((Cue.of(day)?.until else day.now()) + pause)
+    has_come = day.plan().minutes.first() == :rest
+    is_asking_to_work = step is :pick(_) or (step == :resume and day.mode != :interrupted)
+    day.apply(step.command(day.now()), day.now())
+    if not (has_come and is_asking_to_work) { continue }
+
+    id = day.activity().task_id() else continue
+    var later = copy day
+    later.advance(day.now() + 10)
+    for activity in later.log.minutes[day.now()..] {
+      if activity is :appointment(_) { break }
+      expect activity.task_id() == id
+    }
+  }
+}
