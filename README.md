@@ -37,6 +37,9 @@ is saved only in your browser. It's written in Stet, whose pages are experimenta
   Then the usual rules for breaks apply. The plan shows this by the estimate, but a task that
   outlasts its estimate still gets the whole ten minutes. Picking another task meanwhile leaves the
   ten minutes running, now for that task.
+- **Once a break has come,** which is whenever **Coming up** begins with one, **Work instead** or
+  picking a task puts it off for a fresh ten minutes. You get longer only where the usual rules
+  allow it, as when you've taken most of the break.
 - **After a break or an appointment, the timer waits for you,** and logs the wait as a break. It
   can't see your desk, so a period that has begun runs to its end even if the page is closed.
 - **A warm-up** follows each interruption, and counts as time spent on the task that you go back to.

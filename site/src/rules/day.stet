@@ -229,12 +229,17 @@ fn Day.switch_to(edit self, mode: Mode) {
   (@mode, @picked, @no_break_before) = (mode, none, 0)
 }
 
+// Whether the plan begins with a break, though she may have taken some of it already.
+fn Day.has_break_come(self) -> Bool {
+  @has_time_left() and @planner().decide(@now(), @progress()) == :rest
+}
+
 // Coming back from an interruption leads to a break if one is due. From anywhere else she's asking
 // to work, so the break is put off.
 fn Day.resume(edit self) {
-  was_interrupted = @mode == :interrupted
+  is_putting_off = @mode != :interrupted and @has_break_come()
   @mode = :working
-  if not was_interrupted and @activity() == :rest {
+  if is_putting_off {
     @no_break_before = @now() + snooze
     @picked = @activity().task_id()
   }
@@ -256,8 +261,8 @@ pub fn Day.can_pick(self, id: TaskId) -> Bool {
 }
 
 fn Day.pick(edit self, id: TaskId) {
+  if @has_break_come() { @no_break_before = @now() + snooze }
   (@mode, @picked) = (:working, id)
-  @resume()
 }
 
 fn Day.correct(edit self, span: Span, activity: Activity) {
