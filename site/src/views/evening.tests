@@ -1,6 +1,7 @@
 import test_tabs { BrowserTab, css, open_tab }
 import ../steps {
-  add_appointment, add_task, appointment_rows, come_back_after, logged, open_started_day, task_rows,
+  add_appointment, add_task, appointment_rows, come_back_after, coming_up, logged, open_quiet_tab,
+  open_started_day, task_rows, timer,
 }
 
 with test_tabs
@@ -43,6 +44,37 @@ test "a day that was finished by mistake goes on, with the time since as a break
   tab.click("Keep working")
   tab.click("So far")
   expect logged(tab) == ["9:00 AM Essay 10m", "9:10 AM Break 3m"]
+}
+
+// It's 10:15, and she has just reopened a day that ended at 10:00.
+fn open_overtime(title: Str, needs_concentration: Bool = false) -> BrowserTab {
+  var tab = open_quiet_tab()
+  add_task(tab, title, 200, needs_concentration: needs_concentration)
+  tab.type("and finish by", "10:00")
+  tab.press("enter")
+  tab.click("Start the day")
+  come_back_after(edit tab, 75m)
+  tab.click("Keep working")
+  tab
+}
+
+test "overtime has room for concentration, and tomorrow keeps her usual end" {
+  set_time_limit(2m)
+  var tab = open_overtime("Essay", needs_concentration: true)
+  expect coming_up(tab) == ["10:15 AM Essay 50m", "11:05 AM Break 10m", "11:15 AM Essay 15m"]
+  expect tab.is_visible("1h 5m of focus before 11:30 AM")
+  come_back_after(edit tab, 2m)
+  tab.click("Start focusing")
+  expect timer(tab) == "Essay | until 11:07 AM | 0m"
+  for button in ["Finish the day", "Plan a new day", "Start afresh"] { tab.click(button) }
+  expect tab.value("and finish by") == "10:00"
+}
+
+test "overtime is half an hour if she has only small tasks" {
+  set_time_limit(2m)
+  tab = open_overtime("Mail")
+  expect coming_up(tab) == ["10:15 AM Mail 30m"]
+  expect tab.is_visible("30m of focus before 10:45 AM")
 }
 
 test "a forgotten day is reviewed the next morning, and what's left of it carries over" {
