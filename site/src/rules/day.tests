@@ -358,3 +358,18 @@ test "once a break has come, the task that she goes on with gets ten minutes if 
     }
   }
 }
+
+type UnderHalfAnHour = Int where 0 <= it < 30
+
+test "with no appointment in the way, she can go on with any task for half an hour of overtime" (
+  tasks: [(Length, Bool)],
+  rhythm: Rhythm,
+  late_by: Start,
+  delay: UnderHalfAnHour,
+) {
+  var day = generated_day(tasks, [])
+  day.apply(:change(:set_rhythm(rhythm)), 0)
+  day.apply(:reopen, day.agenda.ends_at + late_by)
+  day.advance(day.now() + delay)
+  expect day.agenda.tasks.all(task => day.can_pick(task.id))
+}
