@@ -44,6 +44,10 @@ is saved only in your browser. It's written in Stet, whose pages are experimenta
   can't see your desk, so a period that has begun runs to its end even if the page is closed.
 - **A warm-up** follows each interruption, and counts as time spent on the task that you go back to.
 - **A task that outlasts its estimate** gets ten minutes at a time until you say that it's done.
+- **Keep working,** pressed at or after the day's end, moves the end to 30 minutes from then, plus
+  your minimum gap if any open task needs concentration, and never past 4:00. Appointments and
+  interruptions cut that time into gaps as usual, even if nothing then fits. Pressed earlier, it
+  leaves the end alone. Tomorrow keeps your usual end.
 - **A minute** belongs to whatever you were doing as it ended.
 - **A day runs from 4:00 to 4:00,** so you can work past midnight, but not through 4:00.
 
@@ -68,11 +72,11 @@ And the timer is proved to reach "Ready when you are", where it says that you're
 rest is owed.
 
 Everything else is only tested: that the planner fills the gaps at all and which task it chooses,
-when breaks come, the comparison with your estimates, saving, and all that the page draws. One
-generated test checks that following the morning's plan gives a log that's the same as that plan.
-Another checks, whatever you press, that no task is begun for too short a time.
-No test listens to the chime, and the page has only been tried in Chromium. A browser may delay an
-alert while the tab is hidden.
+when breaks come and how they're put off, the length of overtime, the comparison with your
+estimates, saving, and all that the page draws. Generated tests check that following the morning's
+plan gives a log that's the same as that plan, that no task is begun for too short a time, and that
+overtime has room for each of your tasks. No test listens to the chime, and the page has only been
+tried in Chromium. A browser may delay an alert while the tab is hidden.
 
 ## The code
 

@@ -272,7 +272,13 @@ fn Day.correct(edit self, span: Span, activity: Activity) {
   if @interrupted_at is some(minute) and span.has(minute) { @interrupted_at = none }
 }
 
+// Concentration gets a whole gap on top of the overtime, so it fits even if she's slow to start.
 fn Day.reopen(edit self, now: Minute) {
-  if now >= @agenda.ends_at { @agenda.apply(:set_end(min(now + overtime, minutes_in_day))) }
+  if now >= @agenda.ends_at {
+    needs_gap = @agenda.open_tasks().any(task => task.needs_concentration)
+    gap = if needs_gap { @agenda.rhythm.minimum_gap } else { 0 }
+    @agenda.apply(:set_end(min(now + overtime + gap, minutes_in_day)))
+  }
+
   @switch_to(:resting)
 }

@@ -191,6 +191,33 @@ test "reopening a day accounts for the time since it ended" {
   expect planned(day) == "mail 30"
 }
 
+test "overtime is only added from the day's end on, and never goes past 4:00" {
+  (now, end) = each((59, 60), (60, 135), (1364, 1439), (1366, 1440))
+  var day = started_day(60, [small("mail", 20), deep("essay", 200)], [])
+  day.apply(:finish, 30)
+  day.apply(:reopen, now)
+  expect day.agenda.ends_at == end and day.usual_end == 60
+}
+
+test "a concentration task that isn't open adds nothing to overtime" {
+  var day = started_day(60, [deep("essay", 200), small("mail", 20)], [])
+  day.apply(:change(:set_status(0, each(Status.done, :postponed, :removed))), 70)
+  day.apply(:reopen, 75)
+  expect day.agenda.ends_at == 105
+}
+
+test "an appointment or an interruption cuts overtime into gaps, even if nothing then fits" {
+  var booked = started_day(60, [deep("essay", 200)], [call(110, 120)])
+  booked.apply(:reopen, 75)
+  expect planned(booked) == "free 35, call 10, free 30"
+
+  var interrupted = started_day(60, [deep("essay", 200)], [])
+  interrupted.apply(:reopen, 75)
+  interrupted.apply(:interrupt, 100)
+  interrupted.apply(:resume, 106)
+  expect planned(interrupted) == "free 44" and not interrupted.can_pick(0)
+}
+
 // These ranges are small so that generated tasks, appointments and commands run into each other.
 type Length = Int where 1 <= it <= 70
 type Start = Int where 0 <= it <= 200
