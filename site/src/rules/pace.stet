@@ -37,7 +37,12 @@ pub data Pace {
   undisturbed: Size = 0,
 }
 
-pub fn Pace.rest_owed(self, rhythm: Rhythm) -> Int { @strain.ceil_div(rhythm.focus) }
+pub fn Pace.rest_owed(self, rhythm: Rhythm) -> Int {
+  // A part of a minute is rounded in her favor.
+  claim (result - 1) * rhythm.focus < @strain <= result * rhythm.focus
+
+  @strain.ceil_div(rhythm.focus)
+}
 
 pub fn Pace.minutes_until_break(self, rhythm: Rhythm) -> Int {
   rhythm.focus - @strain.ceil_div(rhythm.rest)
@@ -49,6 +54,12 @@ pub fn Pace.interrupt(edit self, rhythm: Rhythm) {
   @last = :interruption
 }
 
+// She's away from the desk on a break, in free time, and at an appointment that she marked as rest.
+pub spec fn is_time_away(activity: Activity, appointments: [Appointment]) -> Bool {
+  activity is :rest | :free
+    or any it in appointments { activity == :appointment(it.id) and it.is_restful }
+}
+
 // Lets one minute go by.
 pub fn Pace.pass(edit self, activity: Activity, rhythm: Rhythm, appointments: [Appointment]) {
   // A minute of break pays off a minute of rest. Rest can't be saved up for later.
@@ -57,6 +68,29 @@ pub fn Pace.pass(edit self, activity: Activity, rhythm: Rhythm, appointments: [A
   // Neither work nor an interruption ever counts as rest.
   claim if activity.is_work() or activity is :interruption { @strain >= old @strain }
   claim if activity is :interruption { @warm_up_left == rhythm.warm_up }
+
+  // Work earns rest, and time away pays it off. A meeting or an interruption does neither.
+  spec is_away = is_time_away(activity, appointments)
+  claim if activity.is_work() { @strain == old @strain + rhythm.rest }
+  claim if is_away { @strain == max(0, old @strain - rhythm.focus) }
+  claim if not activity.is_work() and not is_away { @strain == old @strain }
+
+  // Only work gets her through a warm-up, a minute at a time.
+  claim if activity.is_work() { @warm_up_left == max(0, old @warm_up_left - 1) }
+  claim if activity is :rest | :free | :appointment(_) { @warm_up_left == old @warm_up_left }
+
+  // A gap ends at an appointment, an interruption, or the tenth minute away with no rest owed.
+  claim @idle == if is_away and old @strain == 0 { old @idle + 1 } else { 0 }
+  spec is_disturbed = activity is :appointment(_) | :interruption
+  claim @undisturbed == if is_disturbed or @idle >= 10 { 0 } else { old @undisturbed + 1 }
+
+  // A task stays in her head through a break or an interruption, but not an appointment.
+  claim @last == activity
+  claim @thread == match activity {
+    :focus(id) | :warm_up(id) => some(id)
+    :appointment(_) => none
+    :rest | :free | :interruption => old @thread
+  }
 
   is_resting = is_restful(activity, appointments)
   @idle = if is_resting and @strain == 0 { @idle + 1 } else { 0 }
