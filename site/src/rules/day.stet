@@ -107,6 +107,9 @@ pub fn Day.plan(self) -> Timeline {
   claim result.start == @now()
   claim result.end() == if @has_time_left() { @agenda.ends_at } else { @now() }
   claim every i, activity in result.minutes { @allows(result.start + i, activity) }
+  claim every i, activity in result.minutes {
+    activity.keeps(@agenda.appointments, result.start + i)
+  }
 
   // Once she's resting, the plan doesn't go back to work until nothing is owed.
   claim if @mode == :resting and @has_time_left() and result.minutes[0].is_work() {
@@ -121,6 +124,9 @@ pub fn Day.plan(self) -> Timeline {
 pub fn Day.activity(self) -> Activity {
   claim @allows(@now(), result) and @agenda.can_log(result)
   claim if result.is_work() { @mode == :working }
+  claim result.keeps(@agenda.appointments, @now())
+  claim (result == :interruption)
+    == (@mode == :interrupted and is_free(@agenda.appointments, @now()))
 
   if appointment_at(@agenda.appointments, @now()) is some(found) { return :appointment(found.id) }
   if @mode == :interrupted { return :interruption }
@@ -128,6 +134,20 @@ pub fn Day.activity(self) -> Activity {
 
   decided = @planner().decide(@now(), @progress())
   if decided.is_work() { decided } else { :rest }
+}
+
+// If she says no more, an interruption lasts until an appointment begins or her day ends.
+pub spec fn Day.is_interrupted_through(self, minute: Int) -> Bool {
+  @mode == :interrupted
+    and minute < @agenda.ends_at
+    and every other in @now()..=minute { is_free(@agenda.appointments, other) }
+}
+
+// What a minute that's still to come may be logged as, if she says no more before it ends.
+pub spec fn Day.may_log(self, minute: Int, activity: Activity) -> Bool {
+  activity.keeps(@agenda.appointments, minute)
+    and (activity == :interruption) == @is_interrupted_through(minute)
+    and (not activity.is_work() or @mode == :working)
 }
 
 // Logs the minutes that have gone by. A clock that's set back changes nothing.
@@ -150,11 +170,21 @@ pub fn Day.advance(edit self, now: Minute) {
     }
   }
 
+  claim every i in old @log.minutes.size..@log.minutes.size {
+    (old self).may_log(@log.start + i, @log.minutes[i])
+  }
+
   if @mode == :planning { @log = Timeline { start: now } }
   if not @is_running() { return }
 
   while @now() < min(now, @agenda.ends_at) {
     invariant if @mode == :working { old @mode == :working }
+    invariant (@mode == :interrupted)
+      == (old @mode == :interrupted
+        and every minute in old @now()..@now() { is_free(@agenda.appointments, minute) })
+    invariant every i in old @log.minutes.size..@log.minutes.size {
+      (old self).may_log(@log.start + i, @log.minutes[i])
+    }
 
     @log_minute()
   }

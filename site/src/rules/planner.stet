@@ -54,6 +54,7 @@ pub fn Planner.plan(self, start: Minute, take progress: Progress) -> Timeline {
   require @hours.has(start)
   claim result.start == start and result.end() == @hours.end
   claim every i, activity in result.minutes { @allows(start + i, activity) }
+  claim every i, activity in result.minutes { activity.keeps(@appointments, start + i) }
   claim result.minutes[0] == @decide(start, old progress)
   claim if @is_mid_break(start, old progress.pace) { not result.minutes[0].is_work() }
 
@@ -82,6 +83,7 @@ pub fn Planner.decide(self, now: Minute, progress: Progress) -> Activity {
   require @hours.has(now)
   claim @allows(now, result)
   claim (result is :appointment(_)) == not is_free(@appointments, now)
+  claim result.keeps(@appointments, now)
 
   // She's never sent straight back to full focus while a warm-up is due.
   claim if result is :focus(_) { progress.pace.warm_up_left <= 0 }

@@ -1,7 +1,7 @@
 // A run of minutes, each of which has one activity. The log of what has happened is a timeline, and
 // so is the plan for the rest of the day. There's no way to write a hole or an overlap in one.
 import json { Json }
-import ./calendar { AppointmentId }
+import ./calendar { Appointment, AppointmentId, is_free }
 import ./minutes { Minute, Span, minutes_in_day }
 import ./todo { TaskId }
 
@@ -25,6 +25,14 @@ pub fn Activity.task_id(self) -> TaskId? {
 }
 
 pub fn Activity.is_work(self) -> Bool { @task_id() is not none }
+
+// A booked minute goes to an appointment that's on just then, and no other minute goes to one.
+pub spec fn Activity.keeps(self, appointments: [Appointment], minute: Int) -> Bool {
+  :appointment(id) = self else return is_free(appointments, minute)
+  any it in appointments {
+    it.id == id and not it.is_canceled and it.span.start <= minute < it.span.end
+  }
+}
 
 pub data Timeline { start: Minute = 0, minutes: List<Activity> = [] }
   where start + minutes.size <= minutes_in_day
