@@ -8,6 +8,8 @@ import ./planner { Planner, Progress }
 import ./timeline { Activity, Timeline }
 import ./todo { Task, TaskId }
 
+part proofs/day
+
 // How many minutes a break can be put off for, and how many are added to a day that has ended.
 pub const snooze = 10
 pub const overtime = 30
@@ -42,20 +44,38 @@ pub fn Day.is_running(self) -> Bool { @mode is :working | :resting | :interrupte
 
 pub fn Day.has_time_left(self) -> Bool { @mode != :finished and @now() < @agenda.ends_at }
 
-pub fn Day.pace(self) -> Pace {
+// Returns the pace that the log and her latest interruption lead to.
+fn Day.replay(self) -> Pace {
   rhythm = @agenda.rhythm
   var pace = Pace {}
   for i, activity in @log.minutes {
+    invariant pace.undisturbed <= i and @may_begin_gap(i - pace.undisturbed)
+    invariant 0 <= pace.idle <= i
+    invariant every j in i - pace.idle..i { not @log.minutes[j].is_work() }
+
     if @interrupted_at == @log.start + i { pace.interrupt(rhythm) }
     pace.pass(activity, rhythm, @agenda.appointments)
   }
 
-  // What she has said during this minute isn't in the log yet.
   if @interrupted_at == @now() { pace.interrupt(rhythm) }
+  pace
+}
+
+pub fn Day.pace(self) -> Pace {
+  var pace = @replay()
+
+  // What she has said during this minute isn't in the log yet.
   if @mode == :working and not pace.last.is_work() { pace.last = :free }
   if @picked is some(id) { (pace.thread, pace.last) = (id, :focus(id)) }
   if @mode == :resting { pace.last = :rest }
   pace
+}
+
+// Whether there's a reason for a gap to begin after this many minutes of the log.
+spec fn Day.may_begin_gap(self, count: Int) -> Bool {
+  if count == 0 or @interrupted_at == @log.start + count { return true }
+  @log.minutes[count - 1] is :appointment(_) | :interruption
+    or (count >= 10 and every i in count - 10..count { not @log.minutes[i].is_work() })
 }
 
 // Returns the hours that gaps are measured in. An interruption cuts a gap short as an appointment
@@ -66,6 +86,13 @@ pub fn Day.hours(self) -> Span {
   claim every i, activity in @log.minutes {
     if activity == :interruption { @log.start + i < result.start }
   }
+
+  // One that was too short to reach the log counts too, and so does a long absence.
+  claim if @interrupted_at is some(minute) and minute <= @now() { minute <= result.start }
+  claim if @pace().idle >= 10 { result.start == @now() }
+
+  // Neither work nor a short break ever cuts a gap.
+  claim @may_begin_gap(result.start - @log.start)
 
   Span { start: @now() - @pace().undisturbed, end: @agenda.ends_at }
 }
@@ -145,7 +172,8 @@ pub spec fn Day.is_interrupted_through(self, minute: Int) -> Bool {
 
 // What a minute that's still to come may be logged as, if she says no more before it ends.
 pub spec fn Day.may_log(self, minute: Int, activity: Activity) -> Bool {
-  activity.keeps(@agenda.appointments, minute)
+  @allows(minute, activity)
+    and activity.keeps(@agenda.appointments, minute)
     and (activity == :interruption) == @is_interrupted_through(minute)
     and (not activity.is_work() or @mode == :working)
 }
@@ -170,6 +198,7 @@ pub fn Day.advance(edit self, now: Minute) {
     }
   }
 
+  // Each new minute keeps the rules for a plan, however many are logged at once.
   claim every i in old @log.minutes.size..@log.minutes.size {
     (old self).may_log(@log.start + i, @log.minutes[i])
   }
@@ -182,11 +211,14 @@ pub fn Day.advance(edit self, now: Minute) {
     invariant (@mode == :interrupted)
       == (old @mode == :interrupted
         and every minute in old @now()..@now() { is_free(@agenda.appointments, minute) })
+    invariant if @has_time_left() { @hours().start >= old @hours().start }
     invariant every i in old @log.minutes.size..@log.minutes.size {
       (old self).may_log(@log.start + i, @log.minutes[i])
     }
 
+    spec before = self
     @log_minute()
+    proof replay_goes_on(before, self)
   }
 
   if not @has_time_left() { @mode = :finished }
