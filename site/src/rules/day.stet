@@ -246,6 +246,12 @@ pub type Command =
   | finish
   | reopen
 
+// What this command says that a minute really was, if it's a correction of that minute.
+pub spec fn Command.correction_of(self, minute: Int, agenda: Agenda) -> Activity? {
+  :correct(span, activity) = self else return none
+  if span.start <= minute < span.end and agenda.can_log(activity) { activity } else { none }
+}
+
 // Does what she asks at `now`. A command that doesn't suit the moment does nothing.
 pub fn Day.apply(edit self, command: Command, now: Minute) {
   // Nothing that she does loses a minute, and only a correction changes whose it is.
@@ -255,6 +261,37 @@ pub fn Day.apply(edit self, command: Command, now: Minute) {
 
   claim if old @mode != :planning and command is not :correct(_, _) {
     every i, was in old @log.minutes { @log.minutes.get(i) == was }
+  }
+
+  // The log reaches `now` and goes no further, unless the day is over or the clock was set back.
+  claim if old @mode == :planning { @log.start == now and @log.minutes.is_empty() }
+  claim if old @mode != :planning { @now() <= max(old @now(), now) }
+  claim if old @is_running() { @now() >= min(now, old @agenda.ends_at) }
+  claim if @is_running() { @now() >= now }
+
+  // A correction changes just its span. Any other new minute goes by what she had said before it.
+  claim every i, activity in @log.minutes {
+    if command.correction_of(@log.start + i, @agenda) is some(corrected) {
+      activity == corrected
+    } else if i < old @log.minutes.size {
+      activity == old @log.minutes[i]
+    } else {
+      (old self).may_log(@log.start + i, activity)
+    }
+  }
+
+  // What she says takes effect, and a day only stops when she finishes it or its time is up.
+  spec is_under_way = old @is_running() and max(old @now(), now) < old @agenda.ends_at
+  claim match command {
+    :start => if old @mode == :planning and now < @agenda.ends_at { @mode == :working }
+    :resume => if is_under_way { @mode == :working }
+    :step_away => if is_under_way { @mode == :resting }
+    :interrupt => if is_under_way { @mode == :interrupted }
+    :finish => not @is_running()
+    :reopen => if old @mode == :finished and old @now() <= now < minutes_in_day { @is_running() }
+    :change(_) | :pick(_) | :correct(_, _) => if is_under_way {
+      @is_running() == (@now() < @agenda.ends_at)
+    }
   }
 
   @advance(now)
