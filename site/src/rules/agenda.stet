@@ -30,9 +30,39 @@ pub type Change =
   | set_rhythm(Rhythm)
   | set_end(Minute)
 
+// The rules are said of the agenda, so it has to hold what she entered, and lose nothing else.
+pub spec fn Agenda.follows_from(self, before: Agenda, change: Change) -> Bool {
+  has_new_entry = match change {
+    :add_task(task) => @tasks.get(before.tasks.size) is some(added)
+      and added == Task { ..task, id: added.id, rank: added.rank }
+    :add_appointment(it) => @appointments.get(before.appointments.size) is some(added)
+      and added == Appointment { ..it, id: added.id }
+    else => true
+  }
+
+  keeps_tasks = every id, was in before.tasks {
+    @tasks.get(id) is some(task)
+      and task == match change {
+        :edit_task(it) if it.id == id => Task { ..it, status: was.status, rank: was.rank }
+        :set_status(changed, status) if changed == id => Task { ..was, status }
+        :reorder(_) => Task { ..was, rank: task.rank }
+        else => was
+      }
+  }
+
+  keeps_appointments = every id, was in before.appointments {
+    @appointments.get(id) == if change is :edit_appointment(it) and it.id == id { it } else { was }
+  }
+
+  rhythm = if change is :set_rhythm(chosen) { chosen } else { before.rhythm }
+  end = if change is :set_end(chosen) { chosen } else { before.ends_at }
+  has_new_entry and keeps_tasks and keeps_appointments and @rhythm == rhythm and @ends_at == end
+}
+
 // A change to something that isn't there does nothing, since another tab may have begun a new day.
 pub fn Agenda.apply(edit self, change: Change) {
   claim @tasks.size >= old @tasks.size and @appointments.size >= old @appointments.size
+  claim @follows_from(old self, change)
 
   match change {
     :add_task(task) => @tasks.push(Task { ..task, id: @tasks.size, rank: @tasks.size })
@@ -68,6 +98,11 @@ pub fn Agenda.listed_tasks(self) -> List<Task> {
 
 pub fn Agenda.open_tasks(self) -> List<Task> {
   claim every task in result { @tasks.get(task.id) == task and task.status == :open }
+  claim every task in @tasks {
+    if task.status == :open { result.has(task) }
+  }
+
+  claim every i in 1..result.size { result[i - 1].rank <= result[i].rank }
 
   @listed_tasks().filter(task => task.status == :open)
 }

@@ -294,6 +294,12 @@ pub fn Day.apply(edit self, command: Command, now: Minute) {
     }
   }
 
+  claim match command {
+    :change(change) => @agenda.follows_from(old @agenda, change)
+    :reopen => @agenda.follows_from(old @agenda, :set_end(@agenda.ends_at))
+    else => identical(@agenda, old @agenda)
+  }
+
   @advance(now)
   put_off_for = @put_off_for()
   match command {
