@@ -99,6 +99,8 @@ pub fn Day.hours(self) -> Span {
 
 fn Day.planner(self) -> Planner {
   require @has_time_left()
+  claim result.tasks == @agenda.open_tasks() and result.appointments == @agenda.appointments
+  claim result.hours == @hours() and result.rhythm == @agenda.rhythm
 
   Planner {
     tasks: @agenda.open_tasks(),
@@ -110,10 +112,13 @@ fn Day.planner(self) -> Planner {
 }
 
 fn Day.progress(self) -> Progress {
+  claim result.pace == @pace()
+  claim every task in @agenda.tasks { result.minutes_left.get(task.id) == @minutes_left(task) }
+
   Progress { pace: @pace(), minutes_left: Map.of(@agenda.tasks, it => (it.id, @minutes_left(it))) }
 }
 
-pub fn Day.minutes_left(self, task: Task) -> Int {
+pub fn Day.minutes_left(self, task: Task) -> Size {
   task.minutes_left(@log.minutes_of(:focus(task.id)))
 }
 
@@ -126,6 +131,14 @@ pub spec fn Day.allows(self, minute: Int, activity: Activity) -> Bool {
   gap = gap_around(@agenda.appointments, @hours(), minute)
   is_long_enough = not task.needs_concentration or gap.end - gap.start >= @agenda.rhythm.minimum_gap
   task.status == :open and is_free(@agenda.appointments, minute) and is_long_enough
+}
+
+// One of her open tasks fits in this gap, and no break is due.
+pub spec fn Day.has_work_to_do(self) -> Bool {
+  @has_time_left() and not @pace().may_break(@agenda.rhythm) and any task in @agenda.tasks {
+    task.status == :open
+      and @planner().fits(task, @now(), @minutes_left(task), @pace().warm_up_left)
+  }
 }
 
 // Returns the plan for the rest of the day. If she's away or interrupted, it's the plan that she'd
@@ -143,6 +156,10 @@ pub fn Day.plan(self) -> Timeline {
     @pace().strain == 0
   }
 
+  claim if @has_work_to_do() { result.minutes[0].is_work() }
+  claim if @has_time_left() { result == @planner().plan(@now(), @progress()) }
+
+  proof work_is_planned(self)
   if not @has_time_left() { return Timeline { start: @now() } }
   @planner().plan(@now(), @progress())
 }
@@ -155,10 +172,14 @@ pub fn Day.activity(self) -> Activity {
   claim (result == :interruption)
     == (@mode == :interrupted and is_free(@agenda.appointments, @now()))
 
+  // The timer is never idle while she's at work and one of her tasks fits, unless a break is due.
+  claim if @mode == :working and @has_work_to_do() { result.is_work() }
+
   if appointment_at(@agenda.appointments, @now()) is some(found) { return :appointment(found.id) }
   if @mode == :interrupted { return :interruption }
   if @mode != :working or not @has_time_left() { return :rest }
 
+  proof work_is_planned(self)
   decided = @planner().decide(@now(), @progress())
   if decided.is_work() { decided } else { :rest }
 }

@@ -26,8 +26,8 @@ pub Rhythm is Json
 
 pub data Pace {
   // The rest that's owed, times `Rhythm.focus`, so that no fraction of a minute is rounded away.
-  strain: Int = 0,
-  warm_up_left: Int = 0,
+  strain: Size = 0,
+  warm_up_left: Size = 0,
   // The task that she has in her head, which is the latest one since her last appointment.
   thread: TaskId? = none,
   last: Activity = :free,
@@ -46,6 +46,13 @@ pub fn Pace.rest_owed(self, rhythm: Rhythm) -> Int {
 
 pub fn Pace.minutes_until_break(self, rhythm: Rhythm) -> Int {
   rhythm.focus - @strain.ceil_div(rhythm.rest)
+}
+
+// A break may come before a task that fits only if some rest is owed, and she's on a break already,
+// has just left an appointment, or is within ten minutes and a warm-up of earning a whole one.
+pub spec fn Pace.may_break(self, rhythm: Rhythm) -> Bool {
+  is_nearly_due = @strain + (@warm_up_left + 10) * rhythm.rest > rhythm.focus * rhythm.rest
+  @strain > 0 and (@last is :rest | :appointment(_) or is_nearly_due)
 }
 
 pub fn Pace.interrupt(edit self, rhythm: Rhythm) {
@@ -108,6 +115,17 @@ pub fn Pace.pass(edit self, activity: Activity, rhythm: Rhythm, appointments: [A
     :interruption => @interrupt(rhythm)
     :rest | :free => {}
   }
+}
+
+// This is `pass` in a form that a claim can call.
+pub fn Pace.after(
+  take self,
+  activity: Activity,
+  rhythm: Rhythm,
+  appointments: [Appointment],
+) -> Pace {
+  @pass(activity, rhythm, appointments)
+  self
 }
 
 fn is_restful(activity: Activity, appointments: [Appointment]) -> Bool {

@@ -21,7 +21,7 @@ pub data Planner {
 }
 
 // What changes as the minutes go by.
-pub data Progress { pace: Pace, minutes_left: Map<TaskId, Int> }
+pub data Progress { pace: Pace, minutes_left: Map<TaskId, Size> }
 
 fn Progress.left(self, task: Task) -> Int { @minutes_left.get(task.id) else 0 }
 
@@ -49,6 +49,17 @@ pub spec fn Planner.is_mid_break(self, minute: Int, pace: Pace) -> Bool {
   pace.last == :rest and pace.strain != 0 and @no_break_before <= minute
 }
 
+// Whether the rules leave room to begin a task now. It can be finished in this gap, or else have
+// ten minutes after its warm-up, though concentration isn't owed the tail end of a gap.
+pub spec fn Planner.fits(self, task: Task, now: Int, left: Int, warm_up: Int) -> Bool {
+  if left <= 0 or not (@hours.has(now) and is_free(@appointments, now)) { return false }
+
+  gap = gap_around(@appointments, @hours, now)
+  minimum = if task.needs_concentration { @rhythm.minimum_gap } else { 0 }
+  gap.end - gap.start >= minimum
+    and (now + warm_up + left <= gap.end or now + max(warm_up + 10, minimum) <= gap.end)
+}
+
 // Plans the rest of the day, supposing that each task takes just the time that it has left.
 pub fn Planner.plan(self, start: Minute, take progress: Progress) -> Timeline {
   require @hours.has(start)
@@ -57,6 +68,11 @@ pub fn Planner.plan(self, start: Minute, take progress: Progress) -> Timeline {
   claim every i, activity in result.minutes { activity.keeps(@appointments, start + i) }
   claim result.minutes[0] == @decide(start, old progress)
   claim if @is_mid_break(start, old progress.pace) { not result.minutes[0].is_work() }
+
+  // All that's claimed of `decide` holds for each minute of the plan.
+  claim every i, activity in result.minutes {
+    activity == @decide(start + i, @progress_after(old progress, result.minutes[..i]))
+  }
 
   var minutes = List<Activity>()
   for now in start..@hours.end {
@@ -70,23 +86,58 @@ pub fn Planner.plan(self, start: Minute, take progress: Progress) -> Timeline {
       not minutes[0].is_work()
     }
 
+    invariant identical(progress, @progress_after(old progress, minutes))
+    invariant every i, planned in minutes {
+      planned == @decide(start + i, @progress_after(old progress, minutes[..i]))
+    }
+
     activity = @decide(now, progress)
-    progress.pace.pass(activity, @rhythm, @appointments)
-    if activity is :focus(id) { progress.minutes_left.get_or_insert(id, 0) -= 1 }
+    @pass(edit progress, activity)
     minutes.push(activity)
   }
 
   Timeline { start, minutes }
 }
 
+fn Planner.pass(self, edit progress: Progress, activity: Activity) {
+  claim progress.pace == (old progress.pace).after(activity, @rhythm, @appointments)
+  claim every task in @tasks {
+    progress.left(task) == old progress.left(task) - if activity == :focus(task.id) { 1 } else { 0 }
+  }
+
+  progress.pace.pass(activity, @rhythm, @appointments)
+  if activity is :focus(id) { progress.minutes_left.get_or_insert(id, 0) -= 1 }
+}
+
+fn Planner.passed(self, take progress: Progress, activity: Activity) -> Progress {
+  @pass(edit progress, activity)
+  progress
+}
+
+// How she'll be doing once these minutes have gone by.
+pub spec fn Planner.progress_after(self, progress: Progress, minutes: [Activity]) -> Progress {
+  last = minutes.last() else return progress
+  @passed(@progress_after(progress, minutes[..minutes.size - 1]), last)
+}
+
 pub fn Planner.decide(self, now: Minute, progress: Progress) -> Activity {
   require @hours.has(now)
+  claim never panics
   claim @allows(now, result)
   claim (result is :appointment(_)) == not is_free(@appointments, now)
   claim result.keeps(@appointments, now)
 
   // She's never sent straight back to full focus while a warm-up is due.
   claim if result is :focus(_) { progress.pace.warm_up_left <= 0 }
+
+  // No minute is wasted. If any task fits, it goes to work or to a break that's due.
+  claim if result == :rest { progress.pace.strain > 0 }
+  claim if result == :free { progress.pace.strain == 0 }
+  claim every task in @tasks {
+    if @fits(task, now, progress.left(task), progress.pace.warm_up_left) {
+      result.is_work() or (result == :rest and progress.pace.may_break(@rhythm))
+    }
+  }
 
   if appointment_at(@appointments, now) is some(found) { return :appointment(found.id) }
 

@@ -23,7 +23,7 @@ pub data Task {
 pub Task is Json
 
 // Only she can say that a task is done, so there's always some of an open one left to plan.
-pub fn Task.minutes_left(self, focused: Size) -> Int {
+pub fn Task.minutes_left(self, focused: Size) -> Size {
   claim if focused < @estimate { result == @estimate - focused } else { 1 <= result <= extension }
 
   if focused < @estimate { return @estimate - focused }
