@@ -5,7 +5,7 @@ import ./calendar { appointment_at, gap_around, is_free }
 import ./minutes { Minute, Span, minutes_in_day }
 import ./pace { Pace }
 import ./planner { Planner, Progress }
-import ./timeline { Activity, Timeline }
+import ./timeline { Activity, Timeline, has_no_false_starts }
 import ./todo { Task, TaskId }
 
 part proofs/day
@@ -62,6 +62,11 @@ fn Day.replay(self) -> Pace {
 }
 
 pub fn Day.pace(self) -> Pace {
+  // She only counts as being on a task if it had her latest minute, or she has just picked it.
+  claim if result.last.task_id() is some(id) {
+    result.is_on(id) and (@picked == id or @log.minutes.last()?.task_id() == id)
+  }
+
   var pace = @replay()
 
   // What she has said during this minute isn't in the log yet.
@@ -156,6 +161,7 @@ pub fn Day.plan(self) -> Timeline {
     @pace().strain == 0
   }
 
+  claim has_no_false_starts(result.minutes, @pace().last.task_id(), @progress().minutes_left)
   claim if @has_work_to_do() { result.minutes[0].is_work() }
   claim if @has_time_left() { result == @planner().plan(@now(), @progress()) }
 

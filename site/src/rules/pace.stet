@@ -55,6 +55,15 @@ pub spec fn Pace.may_break(self, rhythm: Rhythm) -> Bool {
   @strain > 0 and (@last is :rest | :appointment(_) or is_nearly_due)
 }
 
+pub spec fn Pace.is_on(self, id: TaskId) -> Bool { @last.task_id() == id and @thread == id }
+
+// What a minute of work on a task leads to.
+pub spec fn Pace.follows_work_on(self, id: TaskId, before: Pace, rhythm: Rhythm) -> Bool {
+  @is_on(id)
+    and @strain == before.strain + rhythm.rest
+    and @warm_up_left == max(0, before.warm_up_left - 1)
+}
+
 pub fn Pace.interrupt(edit self, rhythm: Rhythm) {
   @warm_up_left = rhythm.warm_up
   @undisturbed = 0

@@ -3,8 +3,10 @@
 import ./calendar { Appointment, appointment_at, gap_around, is_free }
 import ./minutes { Minute, Span }
 import ./pace { Pace, Rhythm }
-import ./timeline { Activity, Timeline }
+import ./timeline { Activity, Timeline, has_no_false_starts, task_begun_at }
 import ./todo { Task, TaskId }
+
+part proofs/planner
 
 // It isn't worth starting on a task for fewer minutes than this, unless that finishes it.
 const shortest_period = 10
@@ -24,6 +26,8 @@ pub data Planner {
 pub data Progress { pace: Pace, minutes_left: Map<TaskId, Size> }
 
 fn Progress.left(self, task: Task) -> Int { @minutes_left.get(task.id) else 0 }
+
+pub spec fn Progress.left_of(self, id: TaskId) -> Int { @minutes_left.get(id) else 0 }
 
 fn Progress.time_to_finish(self, task: Task) -> Int { @pace.warm_up_left + @left(task) }
 
@@ -60,6 +64,20 @@ pub spec fn Planner.fits(self, task: Task, now: Int, left: Int, warm_up: Int) ->
     and (now + warm_up + left <= gap.end or now + max(warm_up + 10, minimum) <= gap.end)
 }
 
+// A period of work ends with its gap, or once she has earned a whole break and isn't putting it
+// off.
+pub spec fn Planner.period_end(self, now: Int, pace: Pace) -> Int {
+  require @hours.has(now)
+
+  earned_at = now + @rhythm.focus - pace.strain.ceil_div(@rhythm.rest)
+  min(gap_around(@appointments, @hours, now).end, max(earned_at, @no_break_before))
+}
+
+// She's on a task that isn't finished, and is still allowed.
+pub spec fn Planner.can_go_on(self, id: TaskId, now: Int, progress: Progress) -> Bool {
+  progress.pace.is_on(id) and progress.left_of(id) > 0 and @allows(now, :focus(id))
+}
+
 // Plans the rest of the day, supposing that each task takes just the time that it has left.
 pub fn Planner.plan(self, start: Minute, take progress: Progress) -> Timeline {
   require @hours.has(start)
@@ -68,6 +86,12 @@ pub fn Planner.plan(self, start: Minute, take progress: Progress) -> Timeline {
   claim every i, activity in result.minutes { activity.keeps(@appointments, start + i) }
   claim result.minutes[0] == @decide(start, old progress)
   claim if @is_mid_break(start, old progress.pace) { not result.minutes[0].is_work() }
+
+  claim has_no_false_starts(
+    result.minutes,
+    old progress.pace.last.task_id(),
+    old progress.minutes_left,
+  )
 
   // All that's claimed of `decide` holds for each minute of the plan.
   claim every i, activity in result.minutes {
@@ -91,8 +115,12 @@ pub fn Planner.plan(self, start: Minute, take progress: Progress) -> Timeline {
       planned == @decide(start + i, @progress_after(old progress, minutes[..i]))
     }
 
+    invariant @keeps_periods_whole(start, old progress, minutes, progress)
+
+    spec before = progress
     activity = @decide(now, progress)
     @pass(edit progress, activity)
+    proof periods_stay_whole(self, start, old progress, minutes, now, before, activity, progress)
     minutes.push(activity)
   }
 
@@ -101,8 +129,8 @@ pub fn Planner.plan(self, start: Minute, take progress: Progress) -> Timeline {
 
 fn Planner.pass(self, edit progress: Progress, activity: Activity) {
   claim progress.pace == (old progress.pace).after(activity, @rhythm, @appointments)
-  claim every task in @tasks {
-    progress.left(task) == old progress.left(task) - if activity == :focus(task.id) { 1 } else { 0 }
+  claim every id: TaskId {
+    progress.left_of(id) == (old progress).left_of(id) - if activity == :focus(id) { 1 } else { 0 }
   }
 
   progress.pace.pass(activity, @rhythm, @appointments)
@@ -129,6 +157,7 @@ pub fn Planner.decide(self, now: Minute, progress: Progress) -> Activity {
 
   // She's never sent straight back to full focus while a warm-up is due.
   claim if result is :focus(_) { progress.pace.warm_up_left <= 0 }
+  claim if result is :warm_up(_) { progress.pace.warm_up_left > 0 }
 
   // No minute is wasted. If any task fits, it goes to work or to a break that's due.
   claim if result == :rest { progress.pace.strain > 0 }
@@ -137,6 +166,23 @@ pub fn Planner.decide(self, now: Minute, progress: Progress) -> Activity {
     if @fits(task, now, progress.left(task), progress.pace.warm_up_left) {
       result.is_work() or (result == :rest and progress.pace.may_break(@rhythm))
     }
+  }
+
+  // A task is only begun if its period has ten minutes left, or enough to finish it.
+  spec time_left = @period_end(now, progress.pace) - now
+  claim if result.task_id() is some(id) {
+    progress.left_of(id) > 0
+      and time_left
+        >= if progress.pace.last.task_id() == id {
+          1
+        } else {
+          min(10, progress.pace.warm_up_left + progress.left_of(id))
+        }
+  }
+
+  // She stays with it until the period ends, and then her break comes.
+  claim if progress.pace.thread is some(id) and @can_go_on(id, now, progress) {
+    if time_left > 0 { result.task_id() == id } else { result == :rest }
   }
 
   if appointment_at(@appointments, now) is some(found) { return :appointment(found.id) }

@@ -61,6 +61,28 @@ pub fn Timeline.reassign(edit self, span: Span, activity: Activity) {
   }
 }
 
+// Whenever a task stops within ten minutes of being begun, it has had all the time that it had
+// `left`. She may go on with `current` for any time, since she's on it already or has picked it.
+pub spec fn has_no_false_starts(
+  minutes: [Activity],
+  current: TaskId?,
+  left: Map<TaskId, Size>,
+) -> Bool {
+  every begin in 0..minutes.size {
+    if task_begun_at(minutes, begin, current) is some(id) {
+      every end in begin + 1..min(begin + 10, minutes.size + 1) {
+        minutes.get(end)?.task_id() == id
+          or minutes[..end].count(it => it == :focus(id)) >= (left.get(id) else 0)
+      }
+    }
+  }
+}
+
+pub spec fn task_begun_at(minutes: [Activity], i: Int, current: TaskId?) -> TaskId? {
+  previous = if i == 0 { current } else { minutes[i - 1].task_id() }
+  if minutes[i].task_id() == previous { none } else { minutes[i].task_id() }
+}
+
 pub data Stretch { span: Span, activity: Activity }
 
 // Joins each run of minutes that have the same activity, which is how a timeline is shown.
