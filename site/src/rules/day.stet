@@ -4,7 +4,7 @@ import ./agenda { Agenda, Change }
 import ./calendar { appointment_at, gap_around, is_free }
 import ./minutes { Minute, Span, minutes_in_day }
 import ./pace { Pace }
-import ./planner { Planner, Progress }
+import ./planner { Planner, Progress, period_end_stays }
 import ./timeline { Activity, Timeline, has_no_false_starts }
 import ./todo { Task, TaskId }
 
@@ -36,7 +36,19 @@ pub type Day {
 
 pub Day is Json
 
-pub fn Day.new(agenda: Agenda) -> Day { Day { agenda, usual_end: agenda.ends_at } }
+// No interruption is in the future, and no break is put off for more than ten minutes from now.
+// Each day begins so and stays so. It isn't a claim on the type, which would change what can be
+// read back.
+pub spec fn Day.is_consistent(self) -> Bool {
+  if @mode == :planning { return @interrupted_at is none and @no_break_before == 0 }
+  (@interrupted_at else 0) <= @now() and @no_break_before <= @now() + 10
+}
+
+pub fn Day.new(agenda: Agenda) -> Day {
+  claim result.is_consistent()
+
+  Day { agenda, usual_end: agenda.ends_at }
+}
 
 pub fn Day.now(self) -> Minute { @log.end() }
 
@@ -106,6 +118,7 @@ fn Day.planner(self) -> Planner {
   require @has_time_left()
   claim result.tasks == @agenda.open_tasks() and result.appointments == @agenda.appointments
   claim result.hours == @hours() and result.rhythm == @agenda.rhythm
+  claim if @mode == :working { result.no_break_before == @no_break_before }
 
   Planner {
     tasks: @agenda.open_tasks(),
@@ -170,6 +183,17 @@ pub fn Day.plan(self) -> Timeline {
   @planner().plan(@now(), @progress())
 }
 
+// When the timer will stop the task that she's on, if she says no more.
+pub spec fn Day.period_end(self) -> Int {
+  if @has_time_left() { @planner().period_end(@now(), @pace()) } else { @now() }
+}
+
+// Whether this period has ten minutes left for a task, or else enough to finish it.
+pub spec fn Day.is_worth_beginning(self, id: TaskId) -> Bool {
+  task = @agenda.tasks.get(id) else return false
+  @period_end() - @now() >= min(10, @pace().warm_up_left + @minutes_left(task))
+}
+
 // Returns what this minute will be logged as, unless she says otherwise before it ends.
 pub fn Day.activity(self) -> Activity {
   claim @allows(@now(), result) and @agenda.can_log(result)
@@ -180,6 +204,9 @@ pub fn Day.activity(self) -> Activity {
 
   // The timer is never idle while she's at work and one of her tasks fits, unless a break is due.
   claim if @mode == :working and @has_work_to_do() { result.is_work() }
+
+  // Nor does it begin a task for too short a time.
+  claim if result.task_id() is some(id) { @pace().is_on(id) or @is_worth_beginning(id) }
 
   if appointment_at(@agenda.appointments, @now()) is some(found) { return :appointment(found.id) }
   if @mode == :interrupted { return :interruption }
@@ -230,9 +257,19 @@ pub fn Day.advance(edit self, now: Minute) {
     (old self).may_log(@log.start + i, @log.minutes[i])
   }
 
+  // She stays on her task until its period ends, whatever its estimate, and no work follows that.
+  claim if old @is_consistent() {
+    @is_consistent() and every i in old @log.minutes.size..@log.minutes.size {
+      @log.minutes[i].task_id()
+        == if @log.start + i < old @period_end() { old @activity().task_id() } else { none }
+    }
+  }
+
   if @mode == :planning { @log = Timeline { start: now } }
   if not @is_running() { return }
 
+  spec task = @activity().task_id()
+  spec end = @period_end()
   while @now() < min(now, @agenda.ends_at) {
     invariant if @mode == :working { old @mode == :working }
     invariant (@mode == :interrupted)
@@ -243,9 +280,14 @@ pub fn Day.advance(edit self, now: Minute) {
       (old self).may_log(@log.start + i, @log.minutes[i])
     }
 
+    invariant if old @is_consistent() {
+      @is_consistent() and (identical(self, old self) or @is_in_period(task, end))
+    }
+
     spec before = self
     @log_minute()
     proof replay_goes_on(before, self)
+    proof period_goes_on(before, self, task, end)
   }
 
   if not @has_time_left() { @mode = :finished }
@@ -326,6 +368,12 @@ pub fn Day.apply(edit self, command: Command, now: Minute) {
     :reopen => @agenda.follows_from(old @agenda, :set_end(@agenda.ends_at))
     else => identical(@agenda, old @agenda)
   }
+
+  // Only asking to work puts a break off, and then for ten minutes at most.
+  claim if old @is_consistent() { @is_consistent() }
+  claim command is :resume | :pick(_)
+    or @no_break_before == 0
+    or @no_break_before == old @no_break_before
 
   @advance(now)
   put_off_for = @put_off_for()
