@@ -375,6 +375,10 @@ pub fn Day.apply(edit self, command: Command, now: Minute) {
     or @no_break_before == 0
     or @no_break_before == old @no_break_before
 
+  claim if @picked is some(id) {
+    old @picked == id or command == :pick(id) or command == :resume
+  }
+
   @advance(now)
   put_off_for = @put_off_for()
   match command {
@@ -417,6 +421,11 @@ fn Day.has_break_come(self) -> Bool {
 // Coming back from an interruption leads to a break if one is due. From anywhere else she's asking
 // to work, so the break is put off.
 fn Day.resume(edit self) {
+  // She hasn't chosen the task that this picks for her, so a new one has to be worth beginning.
+  claim if @picked is some(id) and old @picked != id and @log.minutes.last()?.task_id() != id {
+    @is_worth_beginning(id)
+  }
+
   is_putting_off = @mode != :interrupted and @has_break_come()
   @mode = :working
   if is_putting_off {
