@@ -254,32 +254,84 @@ test "if she does just what the morning's plan says, the log comes out the same 
   expect day.log.minutes == plan.minutes.map(it => if it == :free { Activity.rest } else { it })
 }
 
+type Pause = Int where 0 <= it <= 11
+type Owner = task(FewIds) | rest | appointment(FewIds) | interruption
+
+// Everything that she can do once the day has started.
 type Step =
   | resume
   | step_away
   | interrupt
   | pick(FewIds)
+  | add_task(estimate: Length, needs_concentration: Bool)
+  | edit_task(id: FewIds, estimate: Length, needs_concentration: Bool)
+  | move_to_top(FewIds)
   | finish_task(FewIds)
   | mark(FewIds, Status)
   | book(Length)
+  | move_appointment(id: FewIds, start: Start, length: Length, is_restful: Bool)
   | cancel(FewIds)
+  | set_rhythm(Rhythm)
+  | end_in(Start)
   | correct_latest(FewIds?)
+  | correct(ago: Length, length: Length, owner: Owner)
+  | finish
+  | reopen_after(Pause)
 
-fn Step.command(self, now: Minute) -> Command {
+fn span_from(start: Int, length: Length) -> Span {
+  first = start.clamp(0, minutes_in_day - 1)
+  Span { start: first, end: min(first + length, minutes_in_day) }
+}
+
+fn Owner.activity(self) -> Activity {
+  match self {
+    :task(id) => :focus(id)
+    :rest => :rest
+    :appointment(id) => :appointment(id)
+    :interruption => :interruption
+  }
+}
+
+fn Step.command(self, day: Day) -> Command {
+  now = day.now()
   match self {
     :resume => :resume
     :step_away => :step_away
     :interrupt => :interrupt
     :pick(id) => :pick(id)
+    :add_task(estimate, needs_concentration) =>
+      :change(:add_task(Task { title: "", estimate, needs_concentration }))
+    :edit_task(id, estimate, needs_concentration) =>
+      :change(:edit_task(Task { id, title: "", estimate, needs_concentration }))
+    :move_to_top(id) =>
+      :change(:reorder(day.agenda.listed_tasks().map(it => it.id).sorted_by(it => it != id)))
     :finish_task(id) => :change(:set_status(id, :done))
     :mark(id, status) => :change(:set_status(id, status))
-    :book(delay) => :change(:add_appointment(call(now + delay, now + delay + 10)))
+    :book(delay) =>
+      :change(:add_appointment(Appointment { title: "", span: span_from(now + delay, 10) }))
+    :move_appointment(id, start, length, is_restful) =>
+      :change(:edit_appointment(Appointment { ..call(start, start + length), id, is_restful }))
     :cancel(id) => :change(:edit_appointment(Appointment { ..call(0, 1), id, is_canceled: true }))
-    :correct_latest(task) => :correct(
-      Span { start: max(0, now - 1), end: now + 1 },
-      task.map(id => Activity.focus(id)) else :rest,
-    )
+    :set_rhythm(rhythm) => :change(:set_rhythm(rhythm))
+    :end_in(length) => :change(:set_end(later_by(length, day)))
+    :correct_latest(task) =>
+      :correct(span_from(now - 1, 2), task.map(id => Activity.focus(id)) else :rest)
+    :correct(ago, length, owner) => :correct(span_from(now - ago, length), owner.activity())
+    :finish => :finish
+    :reopen_after(_) => :reopen
   }
+}
+
+fn later_by(minutes: Int, day: Day) -> Minute { min(day.now() + minutes, minutes_in_day) }
+
+fn take_step(edit day: Day, step: Step) {
+  // Few runs would reopen a day if they had to finish it by chance first.
+  if step is :reopen_after(pause) {
+    day.apply(:finish, day.now())
+    return day.apply(:reopen, later_by(pause, day))
+  }
+
+  day.apply(step.command(day), day.now())
 }
 
 // This counts the minutes round the present one by one, and shares nothing with the planner.
@@ -307,13 +359,14 @@ test "whatever she does, each minute of work has the clear time that it needs" (
   for (delay, step) in steps {
     for _ in 1..delay {
       if day.activity().task_id() is some(id) {
-        expect clear_minutes(day) >= if day.agenda.tasks[id].needs_concentration { 45 } else { 1 }
+        is_deep = day.agenda.tasks[id].needs_concentration
+        expect clear_minutes(day) >= if is_deep { day.agenda.rhythm.minimum_gap } else { 1 }
       }
 
-      day.advance(day.now() + 1)
+      day.advance(later_by(1, day))
     }
 
-    day.apply(step.command(day.now()), day.now())
+    take_step(edit day, step)
   }
 }
 
@@ -337,8 +390,6 @@ fn useless_starts(day: Day, current: [TaskId?]) -> List<Int> {
   starts
 }
 
-type Pause = Int where 0 <= it <= 11
-
 // Each round waits for the timer to run out and presses S, which often puts off a break. Her next
 // steps follow closely, so that they fall within its ten minutes.
 test "whatever she does, no task is begun for under ten minutes unless it's finished or picked" (
@@ -352,12 +403,12 @@ test "whatever she does, no task is begun for under ten minutes unless it's fini
   for round in rounds {
     day.advance(Cue.of(day)?.until else day.now())
     for (pause, step) in [(0, Step.resume)] + round {
-      day.advance(min(day.now() + pause, Cue.of(day)?.until else 240))
+      day.advance(min(day.now() + pause, Cue.of(day)?.until else minutes_in_day))
       if pause > 0 { expect useless_starts(day, []).is_empty() }
 
       var current: List<TaskId?> = [day.activity().task_id()]
       if step is :pick(id) { current.push(id) }
-      day.apply(step.command(day.now()), day.now())
+      take_step(edit day, step)
       expect useless_starts(day, current).is_empty()
     }
   }
@@ -370,10 +421,11 @@ test "once a break has come, the task that she goes on with gets ten minutes if 
 ) {
   var day = generated_day(tasks, calls)
   for (pause, step) in rounds {
-    day.advance((Cue.of(day)?.until else day.now()) + pause)
+    day.advance(Cue.of(day)?.until else day.now())
+    day.advance(later_by(pause, day))
     has_come = day.plan().minutes.first() == :rest
     is_asking_to_work = step is :pick(_) or (step == :resume and day.mode != :interrupted)
-    day.apply(step.command(day.now()), day.now())
+    take_step(edit day, step)
     if not (has_come and is_asking_to_work) { continue }
 
     id = day.activity().task_id() else continue
