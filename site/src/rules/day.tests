@@ -414,27 +414,66 @@ test "whatever she does, no task is begun for under ten minutes unless it's fini
   }
 }
 
-test "once a break has come, the task that she goes on with gets ten minutes if its gap has them" (
+// Returns how long she can work before she's owed more than a whole break. It goes by the log
+// alone, and counts in parts of a minute.
+fn minutes_until_due(day: Day) -> Int {
+  (minute, earned) = (day.agenda.rhythm.focus, day.agenda.rhythm.rest)
+  var owed = 0
+  for activity in day.log.minutes {
+    is_lunch = activity is :appointment(id) and day.agenda.appointments[id].is_restful
+    if activity.is_work() { owed += earned }
+    if activity == :rest or is_lunch { owed = max(0, owed - minute) }
+  }
+
+  (day.agenda.rhythm.rest * minute - owed) / earned
+}
+
+// Most moves ask to work, so that many breaks are put off.
+type Move = work_instead | pick(FewIds) | other(Step)
+
+fn Move.step(self) -> Step {
+  match self {
+    :work_instead => :resume
+    :pick(id) => :pick(id)
+    :other(step) => step
+  }
+}
+
+test "a break that has come is put off for ten minutes if the gap has them, and then it's taken" (
   tasks: [(Length, Bool)],
   calls: [(Start, Length)],
-  rounds: [(Pause, Step)],
+  rounds: [(Pause, Move)],
+  rhythm: Rhythm?,
 ) {
   var day = generated_day(tasks, calls)
-  for (pause, step) in rounds {
+  if rhythm is some(chosen) { day.apply(:change(:set_rhythm(chosen)), 0) }
+  for (pause, move) in rounds {
     day.advance(Cue.of(day)?.until else day.now())
     day.advance(later_by(pause, day))
+    step = move.step()
     has_come = day.plan().minutes.first() == :rest
     is_asking_to_work = step is :pick(_) or (step == :resume and day.mode != :interrupted)
     take_step(edit day, step)
     if not (has_come and is_asking_to_work) { continue }
 
+    if step is :pick(picked) and day.agenda.tasks.get(picked) is some(task) {
+      if task.status == :open and not task.needs_concentration {
+        expect day.activity().task_id() == picked
+      }
+    }
+
     id = day.activity().task_id() else continue
+    length = max(10, minutes_until_due(day))
     var later = copy day
-    later.advance(day.now() + 10)
+    later.advance(later_by(length, day))
+    is_cut_short = later.log.minutes[day.now()..].any(it => it is :appointment(_))
     for activity in later.log.minutes[day.now()..] {
       if activity is :appointment(_) { break }
       expect activity.task_id() == id
     }
+
+    if is_cut_short or not later.is_running() or later.activity() is :appointment(_) { continue }
+    expect Cue.of(later)?.phase == :on_break
   }
 }
 
