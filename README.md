@@ -25,9 +25,14 @@ is saved only in your browser. It's written in Stet, whose pages are experimenta
 - **A gap** is the time between two appointments, or the start or end of your day, and includes the
   breaks in it. A new one begins after an interruption, or once you've been away for ten minutes
   with no rest owed.
-- **Long gaps go to concentration,** in the order of your list. A scrap goes to the first small task
-  that fits whole. No task is begun for under ten minutes, warm-up included, unless that finishes it
-  or you pick it.
+- **You stay with a task,** through breaks and interruptions, until it's done, it no longer fits or
+  an appointment comes.
+- **Long gaps go to concentration,** in the order of your list. Once you've worked since the last
+  appointment, a tail end that's under your minimum is only a scrap. A scrap, or a gap that no
+  concentration task can use, goes to the first small task that fits whole, or else the first
+  concentration task that does, or else to part of the first small task.
+- **No task is begun for under ten minutes,** warm-up included, unless that finishes it or you pick
+  it. One that won't be finished needs ten minutes of its gap after the warm-up.
 - **Work earns rest,** at first 10 minutes for 50. Any time away pays it off, and so does an
   appointment such as lunch that you mark as rest. Meetings and interruptions neither earn nor pay.
   Rest can't be saved up, and a break that you put off is longer.
@@ -43,6 +48,7 @@ is saved only in your browser. It's written in Stet, whose pages are experimenta
 - **After a break or an appointment, the timer waits for you,** and logs the wait as a break. It
   can't see your desk, so a period that has begun runs to its end even if the page is closed.
 - **A warm-up** follows each interruption, and counts as time spent on the task that you go back to.
+  Correcting all of an interruption's minutes takes it back, along with its warm-up.
 - **A task that outlasts its estimate** gets ten minutes at a time until you say that it's done.
 - **Keep working,** pressed at or after the day's end, moves the end to 30 minutes from then, plus
   your minimum gap if any open task needs concentration, and never past 4:00. Appointments and

@@ -1,4 +1,5 @@
 import ./calendar { Appointment }
+import ./choice { expect_plain_choices }
 import ./cue { Cue }
 import ./fixtures { call, deep, describe, small, started_day }
 import ./pace { Rhythm }
@@ -50,6 +51,14 @@ test "an interruption of a few seconds still cuts the gap short" {
   day.apply(:interrupt, 20)
   day.apply(:resume, 20)
   expect planned(day) == "break 4, free 36"
+}
+
+test "correcting all of an interruption takes it back, before or after she says that she's back" {
+  var day = started_day(60, [deep("essay", 50)], [])
+  day.apply(:interrupt, 20)
+  correction = Command.correct(Span { start: 20, end: 25 }, :focus(0))
+  for command in each([correction, :resume], [:resume, correction]) { day.apply(command, 25) }
+  expect planned(day) == "essay 25, break 10"
 }
 
 test "an appointment ends an interruption, and the warm-up waits" {
@@ -367,6 +376,22 @@ test "whatever she does, each minute of work has the clear time that it needs" (
     }
 
     take_step(edit day, step)
+  }
+}
+
+test "whatever she does, each minute of the plan goes to the task that README.md says" (
+  tasks: [(Length, Bool)],
+  calls: [(Start, Length)],
+  steps: [(Pause, Step)],
+  rhythm: Rhythm?,
+) {
+  var day = generated_day(tasks, calls)
+  if rhythm is some(chosen) { day.apply(:change(:set_rhythm(chosen)), 0) }
+  expect_plain_choices(day, none)
+  for (pause, step) in steps {
+    day.advance(later_by(pause, day))
+    take_step(edit day, step)
+    expect_plain_choices(day, day.picked)
   }
 }
 
