@@ -19,6 +19,11 @@ pub view Settings(on.close) {
   fn save() {
     (some(period), some(pause), some(gap), some(cost), some(end)) =
       (@focus, @rest, @minimum_gap, @warm_up, @finish) else return
+
+    // A later end is saved first and an earlier one last, so that her task isn't stopped in between
+    // for lack of room.
+    is_later = end_minute(end) > today.day.agenda.ends_at
+    if is_later { today.change(:set_end(end_minute(end))) }
     today.change(:set_rhythm(Rhythm {
       focus: period,
       rest: pause,
@@ -26,7 +31,7 @@ pub view Settings(on.close) {
       warm_up: cost,
     }))
 
-    today.change(:set_end(end_minute(end)))
+    if not is_later { today.change(:set_end(end_minute(end))) }
     on.close()
   }
 

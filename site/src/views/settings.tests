@@ -1,7 +1,14 @@
-import test_tabs { wait }
-import ../steps { coming_up, open_started_day, timer }
+import test_tabs { BrowserTab, wait }
+import ../steps { add_task, come_back_after, coming_up, open_quiet_tab, open_started_day, timer }
 
 with test_tabs
+
+fn save_gap_and_end(tab: BrowserTab, gap: Str, end: Str) {
+  tab.click("Rhythm")
+  tab.type("Shortest gap for concentration", gap)
+  tab.type("The day ends at", end)
+  tab.click("Save")
+}
 
 test "a new rhythm reshapes the day that's running" {
   tab = open_started_day()
@@ -25,6 +32,19 @@ test "raising the minimum gap stops concentration that no longer has room" {
   tab.click("Save")
   expect timer(tab) == "Mail | until 9:20 AM | 1m"
   expect coming_up(tab).has("12:00 PM Essay 50m") and not tab.is_visible("Work on Essay now")
+}
+
+test "a break stays put off if its task has room with both the new minimum gap and the new end" {
+  set_time_limit(2m)
+  (gap, end) = each(("150", "12:00"), ("60", "10:20"))
+  var tab = open_quiet_tab()
+  add_task(tab, "Essay", 200, needs_concentration: true)
+  save_gap_and_end(tab, "100", "11:00")
+  tab.click("Start the day")
+  come_back_after(edit tab, 50m)
+  tab.click("Work instead")
+  save_gap_and_end(tab, gap, end)
+  expect timer(tab) == "Essay | until 10:00 AM | 10m"
 }
 
 test "a length that's out of range isn't saved, and nor is an end that has passed" {
