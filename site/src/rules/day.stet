@@ -26,8 +26,10 @@ pub type Day {
   // A task that she has just picked, or put off a break for. After a minute on it, the log
   // remembers that instead.
   picked: TaskId? = none,
-  // An interruption costs a warm-up even if it's too short to reach the log.
+  // An interruption costs a warm-up even if it's too short to reach the log, so these say when the
+  // latest one began, and those before it.
   interrupted_at: Minute? = none,
+  interrupted_earlier: List<Minute> = [],
   // When a break that she has put off comes. It's cleared if the task that she went on with stops.
   no_break_before: Int = 0,
 }
@@ -40,8 +42,10 @@ pub Day is Json
 // Each day begins so and stays so. It isn't a claim on the type, which would change what can be
 // read back.
 pub spec fn Day.is_consistent(self) -> Bool {
-  if @mode == :planning { return @interrupted_at is none and @no_break_before == 0 }
-  (@interrupted_at else 0) <= @now() and @no_break_before <= @now() + 10
+  has_started = @mode != :planning
+  @no_break_before <= (if has_started { @now() + 10 } else { 0 }) and every minute: Minute {
+    if @was_interrupted_at(minute) { has_started and minute <= @now() }
+  }
 }
 
 pub fn Day.new(agenda: Agenda) -> Day {
@@ -56,20 +60,28 @@ pub fn Day.is_running(self) -> Bool { @mode is :working | :resting | :interrupte
 
 pub fn Day.has_time_left(self) -> Bool { @mode != :finished and @now() < @agenda.ends_at }
 
-// Returns the pace that the log and her latest interruption lead to.
+pub fn Day.was_interrupted_at(self, minute: Int) -> Bool {
+  @interrupted_at == minute or @interrupted_earlier.any(it => it == minute)
+}
+
+// Returns the pace that the log and her interruptions lead to.
 fn Day.replay(self) -> Pace {
   rhythm = @agenda.rhythm
   var pace = Pace {}
   for i, activity in @log.minutes {
     invariant pace.undisturbed <= i and @may_begin_gap(i - pace.undisturbed)
+    invariant every minute in @log.start + i - pace.undisturbed + 1..@log.start + i {
+      not @was_interrupted_at(minute)
+    }
+
     invariant 0 <= pace.idle <= i
     invariant every j in i - pace.idle..i { not @log.minutes[j].is_work() }
 
-    if @interrupted_at == @log.start + i { pace.interrupt(rhythm) }
+    if @was_interrupted_at(@log.start + i) { pace.interrupt(rhythm) }
     pace.pass(activity, rhythm, @agenda.appointments)
   }
 
-  if @interrupted_at == @now() { pace.interrupt(rhythm) }
+  if @was_interrupted_at(@now()) { pace.interrupt(rhythm) }
   pace
 }
 
@@ -90,7 +102,7 @@ pub fn Day.pace(self) -> Pace {
 
 // Whether there's a reason for a gap to begin after this many minutes of the log.
 spec fn Day.may_begin_gap(self, count: Int) -> Bool {
-  if count == 0 or @interrupted_at == @log.start + count { return true }
+  if count == 0 or @was_interrupted_at(@log.start + count) { return true }
   @log.minutes[count - 1] is :appointment(_) | :interruption
     or (count >= 10 and every i in count - 10..count { not @log.minutes[i].is_work() })
 }
@@ -105,7 +117,7 @@ pub fn Day.hours(self) -> Span {
   }
 
   // One that was too short to reach the log counts too, and so does a long absence.
-  claim if @interrupted_at is some(minute) and minute <= @now() { minute <= result.start }
+  claim every minute in result.start + 1..=@now() { not @was_interrupted_at(minute) }
   claim if @pace().idle >= 10 { result.start == @now() }
 
   // Neither work nor a short break ever cuts a gap.
@@ -235,6 +247,22 @@ pub spec fn Day.may_log(self, minute: Int, activity: Activity) -> Bool {
 // Logs the minutes that have gone by. A clock that's set back changes nothing.
 pub fn Day.advance(edit self, now: Minute) {
   claim identical(@agenda, old @agenda)
+  claim @interrupted_at == old @interrupted_at
+    and identical(@interrupted_earlier, old @interrupted_earlier)
+
+  // Time alone never starts a day, picks a task or puts a break off, and only ends a day on time.
+  claim if old @mode == :planning {
+    identical(self, Day { ..old self, log: Timeline { start: now } })
+  }
+
+  claim if old @mode == :finished { identical(self, old self) }
+  claim if old @is_running() {
+    @mode != :planning and @is_running() == (@now() < @agenda.ends_at)
+  }
+
+  claim @mode == old @mode or @mode == :finished or (@mode == :resting and @now() > old @now())
+  claim @picked is none or @picked == old @picked
+  claim @no_break_before == 0 or @no_break_before == old @no_break_before
 
   // The log gets one entry for each minute that has elapsed, until the day ends.
   claim if old @is_running() {
@@ -369,6 +397,19 @@ pub fn Day.apply(edit self, command: Command, now: Minute) {
     else => identical(@agenda, old @agenda)
   }
 
+  // Each interruption is remembered, however short it was, until she corrects that minute.
+  claim if command == :interrupt and is_under_way and old @mode != :interrupted {
+    @was_interrupted_at(@now())
+  }
+
+  claim every minute: Minute {
+    if command != :interrupt or minute != @now() {
+      @was_interrupted_at(minute)
+        == ((old self).was_interrupted_at(minute)
+          and command.correction_of(minute, @agenda) is none)
+    }
+  }
+
   // Only asking to work puts a break off, and then for ten minutes at most.
   claim if old @is_consistent() { @is_consistent() }
   claim command is :resume | :pick(_)
@@ -409,7 +450,20 @@ fn Day.put_off_for(self) -> TaskId? {
 }
 
 fn Day.switch_to(edit self, mode: Mode) {
-  if mode == :interrupted and @mode != :interrupted { @interrupted_at = @now() }
+  claim identical((@agenda, @log), old (@agenda, @log))
+  claim @mode == mode and @picked is none and @no_break_before == 0
+
+  spec is_new = mode == :interrupted and old @mode != :interrupted
+  claim every minute: Minute {
+    @was_interrupted_at(minute)
+      == ((old self).was_interrupted_at(minute) or (is_new and minute == @now()))
+  }
+
+  if mode == :interrupted and @mode != :interrupted {
+    if @interrupted_at is some(minute) and minute != @now() { @interrupted_earlier.push(minute) }
+    @interrupted_at = @now()
+  }
+
   (@mode, @picked, @no_break_before) = (mode, none, 0)
 }
 
@@ -418,9 +472,21 @@ fn Day.has_break_come(self) -> Bool {
   @has_time_left() and @planner().decide(@now(), @progress()) == :rest
 }
 
+// Asking to work may pick a task and put a break off for ten minutes, and changes nothing else.
+spec fn Day.has_gone_to_work(self, before: Day) -> Bool {
+  identical(self, Day {
+    ..before,
+    mode: :working,
+    picked: @picked,
+    no_break_before: @no_break_before,
+  }) and (@no_break_before == before.no_break_before or @no_break_before == @now() + 10)
+}
+
 // Coming back from an interruption leads to a break if one is due. From anywhere else she's asking
 // to work, so the break is put off.
 fn Day.resume(edit self) {
+  claim @has_gone_to_work(old self)
+
   // She hasn't chosen the task that this picks for her, so a new one has to be worth beginning.
   claim if @picked is some(id) and old @picked != id and @log.minutes.last()?.task_id() != id {
     @is_worth_beginning(id)
@@ -450,19 +516,40 @@ pub fn Day.can_pick(self, id: TaskId) -> Bool {
 }
 
 fn Day.pick(edit self, id: TaskId) {
+  claim @has_gone_to_work(old self) and @picked == id
+
   if @has_break_come() { @no_break_before = @now() + snooze }
   (@mode, @picked) = (:working, id)
 }
 
 fn Day.correct(edit self, span: Span, activity: Activity) {
+  claim every minute: Minute {
+    @was_interrupted_at(minute)
+      == ((old self).was_interrupted_at(minute)
+        and not (span.has(minute) and @agenda.can_log(activity)))
+  }
+
   if not @agenda.can_log(activity) { return }
 
   @log.reassign(span, activity)
   if @interrupted_at is some(minute) and span.has(minute) { @interrupted_at = none }
+  @interrupted_earlier.retain(minute => not span.has(minute))
 }
 
 // Concentration gets a whole gap on top of the overtime, so it fits even if she's slow to start.
 fn Day.reopen(edit self, now: Minute) {
+  claim identical(self, Day {
+    ..old self,
+    agenda: @agenda,
+    mode: :resting,
+    picked: none,
+    no_break_before: 0,
+  })
+
+  claim @agenda.follows_from(old @agenda, :set_end(@agenda.ends_at))
+  claim identical(@agenda.appointments, old @agenda.appointments)
+  claim @agenda.ends_at >= min(now + 1, minutes_in_day)
+
   if now >= @agenda.ends_at {
     needs_gap = @agenda.open_tasks().any(task => task.needs_concentration)
     gap = if needs_gap { @agenda.rhythm.minimum_gap } else { 0 }

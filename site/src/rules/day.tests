@@ -61,6 +61,17 @@ test "correcting all of an interruption takes it back, before or after she says 
   expect planned(day) == "essay 25, break 10"
 }
 
+test "taking back one interruption leaves an earlier one of a few seconds in force" {
+  var day = started_day(60, [deep("essay", 50), small("mail", 20)], [])
+  for (command, now) in [(Command.interrupt, 20), (:resume, 20), (:interrupt, 22), (:resume, 23)] {
+    day.apply(command, now)
+  }
+
+  day.apply(:correct(Span { start: 22, end: 23 }, :rest), 23)
+  expect not day.can_pick(0)
+  expect planned(day).starts_with("warm-up 3, mail 20,")
+}
+
 test "an appointment ends an interruption, and the warm-up waits" {
   var day = started_day(45, [small("mail", 10)], [call(20, 30)])
   day.apply(:interrupt, 5)
