@@ -84,6 +84,11 @@ pub fn Agenda.apply(edit self, change: Change) {
 
 // Whether a minute that has passed can belong to this activity.
 pub fn Agenda.can_log(self, activity: Activity) -> Bool {
+  claim result
+    == (activity is :rest | :interruption
+      or (activity.task_id() is some(task) and @tasks.get(task)?.id == task)
+      or (activity is :appointment(booked) and @appointments.get(booked)?.id == booked))
+
   match activity {
     :focus(id) | :warm_up(id) => id < @tasks.size
     :appointment(id) => id < @appointments.size

@@ -21,6 +21,15 @@ pub fn Cue.of(day: Day) -> Cue? {
     day.pace().rest_owed(day.agenda.rhythm) == 0
   }
 
+  // A running day always has a cue, which names what this minute will be logged as.
+  claim (result is not none) == (day.is_running() and day.has_time_left())
+  claim if result is some(cue) {
+    cue.activity == day.activity() and (cue.phase is :focus | :warm_up) == cue.activity.is_work()
+  }
+
+  // Once she's rested and a task fits, she's told so.
+  claim if day.mode == :resting and day.has_work_to_do() { result?.phase == :ready }
+
   if not day.is_running() { return none }
 
   activity = day.activity()
