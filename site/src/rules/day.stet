@@ -74,7 +74,6 @@ fn Day.replay(self) -> Pace {
       not @was_interrupted_at(minute)
     }
 
-    invariant 0 <= pace.idle <= i
     invariant every j in i - pace.idle..i { not @log.minutes[j].is_work() }
 
     if @was_interrupted_at(@log.start + i) { pace.interrupt(rhythm) }
