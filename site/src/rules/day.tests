@@ -72,6 +72,13 @@ test "taking back one interruption leaves an earlier one of a few seconds in for
   expect planned(day).starts_with("warm-up 3, mail 20,")
 }
 
+test "coming back from an interruption doesn't put off a break that's due" {
+  var day = started_day(80, [small("mail", 100)], [])
+  day.apply(:interrupt, 50)
+  day.apply(:resume, 53)
+  expect planned(day) == "break 10, warm-up 5, mail 12"
+}
+
 test "an appointment ends an interruption, and the warm-up waits" {
   var day = started_day(45, [small("mail", 10)], [call(20, 30)])
   day.apply(:interrupt, 5)
