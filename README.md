@@ -59,34 +59,69 @@ is saved only in your browser. It's written in Stet, whose pages are experimenta
 
 ## The rules, and what's proved
 
-1. **No focus period is scheduled across an appointment.** It's proved that neither the plan nor the
-   running timer gives a task any minute of an appointment, even a task that you pick by hand.
+1. **No focus period is scheduled across an appointment.** It's proved that the plan and the timer
+   give each booked minute to an appointment that's on just then, and so never to a task, even one
+   that you pick by hand. Which of two overlapping appointments gets it is only tested.
 2. **A concentration task never goes into a gap shorter than your minimum.** That's proved for the
-   plan and the timer too, and so is that a gap holds no appointment and no logged interruption.
-   That a long absence or an interruption of a few seconds also ends a gap is only tested.
+   plan and for each minute that's logged, even when a closed page catches up. So is that a gap
+   holds no appointment and no interruption, however short, that a long absence ends it, and that
+   nothing shorter than ten minutes without work counts as one.
 3. **Every elapsed minute belongs to exactly one task, break, appointment or interruption.** It's
-   proved that the log gets one such entry for each minute of a running day, that nothing but a
-   correction changes an entry before the next day is planned, and that the log's rows and the four
-   totals cover each minute once. Turning the device's clock into minutes is only tested.
+   proved that whatever you press, a running day's log has one such entry for each minute up to the
+   present. A minute is logged as an interruption exactly when you're interrupted, which lasts until
+   you say otherwise, an appointment begins or the day ends. Until the next day is planned, nothing
+   changes an entry but a correction, which changes just the minutes that it names. The log's rows
+   and the four totals cover each minute once.
 
-The first two rules are about what's scheduled. A correction records what you say happened, even if
-you worked through a meeting.
+The first two rules are about what's scheduled, by what the page knew at the time. A correction
+records what you say happened, even if you worked through a meeting, and an appointment that you
+enter afterward doesn't change the log.
 
-It's also proved that a minute of break pays off a minute of the rest that's owed, that work and
-interruptions pay off none, and that the planner never goes to full focus while a warm-up is due.
-And the timer is proved to reach "Ready when you are", where it says that you're rested, only when no
-rest is owed.
+These are proved too:
 
-Everything else is only tested: that the planner fills the gaps at all and which task it chooses,
-when breaks come and how they're put off, the length of overtime, the comparison with your
-estimates, saving, and all that the page draws. Generated tests check that following the morning's
-plan gives a log that's the same as that plan, that no task is begun for too short a time, and that
-overtime has room for each of your tasks. No test listens to the chime, and the page has only been
-tried in Chromium. A browser may delay an alert while the tab is hidden.
+- **Rest.** A minute of work earns its share. A minute of break or of lunch pays off one minute, and
+  none is saved up. Meetings and interruptions neither earn nor pay. The timer only says "Ready when
+  you are" if no rest is owed, and does say so once you've rested and a task fits.
+- **Warm-ups.** A minute of interruption costs a whole one, and only work shortens it. A minute of
+  work is a warm-up exactly when one is due.
+- **Gaps are filled.** If an open task fits, each minute of the plan goes to work or to a break, and
+  so does the timer's while you're at work. It's a break only if rest is owed and you're on one
+  already, have just left an appointment, or are within ten minutes and any warm-up of earning a
+  whole one. An allowed task fits if it can be finished in its gap, or can have ten minutes after
+  its warm-up. In the second case, concentration also needs your minimum to be left.
+- **No task is begun for under ten minutes,** warm-up included, unless by its estimate that finishes
+  it, or you pick it. That covers the plan, the timer and **Work instead**. It supposes that you
+  change nothing afterward, since a new appointment, say, can still cut a period short.
+- **Breaks come.** Left alone, the timer stays on one task until its gap ends, or until you've earned
+  a whole break and any putting off has run out. It logs no work after that. Only asking to work or
+  picking a task puts a break off, and for ten minutes at most.
+- **Your list** and your appointments hold what a change says, and lose nothing else.
+
+### Where the proofs stop
+
+They cover site/src/rules/, and calls that return, so they don't rule out a panic. The one about
+breaks supposes that nobody has edited the saved day by hand. Rest, warm-ups and long absences are
+proved a minute at a time, and adding them up over the whole log is only tested. A saved day is
+checked as it's read, and refused if its log names a task or an appointment that isn't there.
+
+Everything else is only tested.
+
+- **On generated days:** which task is chosen, against a plain model; that a break that has come is
+  put off for the whole ten minutes; that following the morning's plan gives a log that's the same
+  as that plan; and that overtime has room for each of your tasks. The first two take every kind of
+  step that you can, and so do second checks of the minimum gap and the ten-minute rule.
+- **On examples:** which changes end a putting off, reordering your list, the length of overtime,
+  the comparison with your estimates, what goes on to tomorrow, saving, the forms and buttons, all
+  that the page draws, and turning the device's clock into minutes. Only your presses are saved, so
+  setting the clock back takes back the minutes since the last one until it catches up.
+
+No test listens to the chime, and the page has only been tried in Chromium. A browser may delay an
+alert while the tab is hidden.
 
 ## The code
 
 - site/src/rules/ has plain functions and their claims. Begin with planner.stet and day.stet.
+  Their lemmas are in its proofs/ folder.
 - site/src/today.stet has the clock and the saved day, and alerts.stet the chime and notifications.
 - site/src/views/ draws the page.
 
