@@ -72,6 +72,16 @@ test "taking back one interruption leaves an earlier one of a few seconds in for
   expect planned(day).starts_with("warm-up 3, mail 20,")
 }
 
+test "saving a warm-up's row as it stands doesn't take back an interruption of a few seconds" {
+  var day = started_day(60, [deep("essay", 50), small("mail", 20)], [])
+  day.apply(:interrupt, 20)
+  day.apply(:resume, 20)
+  day.apply(:correct(Span { start: 20, end: 22 }, :warm_up(1)), 22)
+  expect logged(day) == "essay 20, warm-up 2"
+  expect not day.can_pick(0)
+  expect planned(day).starts_with("warm-up 3, mail 20,")
+}
+
 test "coming back from an interruption doesn't put off a break that's due" {
   var day = started_day(80, [small("mail", 100)], [])
   day.apply(:interrupt, 50)
