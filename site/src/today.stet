@@ -29,7 +29,7 @@ pub live minute = minute_at(@clock, @dawn)
 
 // Only her commands are saved. The minutes since the last one follow from it, so a tab that was
 // closed or asleep catches up, and two tabs never race to save the same minute.
-pub live day = @sample_day else advanced(@store.value.day, @minute)
+pub live day = @sample_day else @store.value.day.advanced(@minute)
 pub live plan = @day.plan()
 pub live cue = Cue.of(@day)
 
@@ -62,7 +62,7 @@ pub fn change(wanted: Change) { run(:change(wanted)) }
 pub fn begin_new_day() {
   now = @clock
   @store.change(saved => {
-    ended = advanced(saved.day, minute_at(now, saved.dawn))
+    ended = saved.day.advanced(minute_at(now, saved.dawn))
     if ended.mode == :finished { saved.day = tomorrow(ended) }
   })
 }
@@ -83,9 +83,4 @@ fn Saved.dawn_at(self, now: Moment, offset: Int) -> Moment {
 
 fn minute_at(now: Moment, since: Moment) -> Minute {
   ((now - since).ms() / 60_000).clamp(0, minutes_in_day)
-}
-
-fn advanced(take saved: Day, now: Minute) -> Day {
-  saved.advance(now)
-  saved
 }

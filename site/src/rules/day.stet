@@ -320,6 +320,12 @@ pub fn Day.advance(edit self, now: Minute) {
   if not @has_time_left() { @mode = :finished }
 }
 
+// Returns the day as it stands at `now`.
+pub fn Day.advanced(take self, now: Minute) -> Day {
+  @advance(now)
+  self
+}
+
 fn Day.log_minute(edit self) {
   require @has_time_left()
 
@@ -396,16 +402,17 @@ pub fn Day.apply(edit self, command: Command, now: Minute) {
     else => identical(@agenda, old @agenda)
   }
 
-  // Each interruption is remembered, however short it was, until she corrects that minute.
+  // Each interruption is remembered, however short, until she gives its minute to something else.
   claim if command == :interrupt and is_under_way and old @mode != :interrupted {
     @was_interrupted_at(@now())
   }
 
+  spec uncorrected = (old self).advanced(now).log
   claim every minute: Minute {
     if command != :interrupt or minute != @now() {
-      @was_interrupted_at(minute)
-        == ((old self).was_interrupted_at(minute)
-          and command.correction_of(minute, @agenda) is none)
+      is_taken_back = command.correction_of(minute, @agenda) is some(corrected)
+        and uncorrected.differs_at(minute, corrected)
+      @was_interrupted_at(minute) == ((old self).was_interrupted_at(minute) and not is_taken_back)
     }
   }
 

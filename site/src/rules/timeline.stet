@@ -49,6 +49,11 @@ pub fn Timeline.minutes_on(self, task: TaskId) -> Size {
   @minutes.count(it => it.task_id() == task)
 }
 
+// Whether the timeline has this minute, and gives it to some other activity.
+pub fn Timeline.differs_at(self, minute: Minute, activity: Activity) -> Bool {
+  @start <= minute < @end() and @minutes[minute - @start] != activity
+}
+
 // Gives the minutes in `span` to another activity. Any that the timeline hasn't got are left out.
 pub fn Timeline.reassign(edit self, span: Span, activity: Activity) {
   claim @start == old @start and @minutes.size == old @minutes.size
