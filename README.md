@@ -48,7 +48,8 @@ is saved only in your browser. It's written in Stet, whose pages are experimenta
 - **After a break or an appointment, the timer waits for you,** and logs the wait as a break. It
   can't see your desk, so a period that has begun runs to its end even if the page is closed.
 - **A warm-up** follows each interruption, and counts as time spent on the task that you go back to.
-  Correcting all of an interruption's minutes takes it back, along with its warm-up.
+  Giving all of an interruption's minutes to something else takes it back, along with any of its
+  warm-up that's still to come. For one of a few seconds, that's the minute that it fell in.
 - **A task that outlasts its estimate** gets ten minutes at a time until you say that it's done.
 - **Keep working,** pressed at or after the day's end, moves the end to 30 minutes from then, plus
   your minimum gap if any open task needs concentration, and never past 4:00. Appointments and

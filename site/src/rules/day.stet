@@ -530,16 +530,19 @@ fn Day.pick(edit self, id: TaskId) {
 
 fn Day.correct(edit self, span: Span, activity: Activity) {
   claim every minute: Minute {
-    @was_interrupted_at(minute)
-      == ((old self).was_interrupted_at(minute)
-        and not (span.has(minute) and @agenda.can_log(activity)))
+    is_changed =
+      span.has(minute) and @agenda.can_log(activity) and (old @log).differs_at(minute, activity)
+    @was_interrupted_at(minute) == ((old self).was_interrupted_at(minute) and not is_changed)
   }
 
   if not @agenda.can_log(activity) { return }
 
+  if @interrupted_at is some(minute) and span.has(minute) and @log.differs_at(minute, activity) {
+    @interrupted_at = none
+  }
+
+  @interrupted_earlier.retain(it => not (span.has(it) and @log.differs_at(it, activity)))
   @log.reassign(span, activity)
-  if @interrupted_at is some(minute) and span.has(minute) { @interrupted_at = none }
-  @interrupted_earlier.retain(minute => not span.has(minute))
 }
 
 // Concentration gets a whole gap on top of the overtime, so it fits even if she's slow to start.

@@ -82,6 +82,14 @@ test "saving a warm-up's row as it stands doesn't take back an interruption of a
   expect planned(day).starts_with("warm-up 3, mail 20,")
 }
 
+test "giving its warm-up to her task does take back an interruption of a few seconds" {
+  var day = started_day(60, [deep("essay", 50), small("mail", 20)], [])
+  day.apply(:interrupt, 20)
+  day.apply(:resume, 20)
+  day.apply(:correct(Span { start: 20, end: 22 }, :focus(0)), 22)
+  expect planned(day) == "essay 28, break 10"
+}
+
 test "coming back from an interruption doesn't put off a break that's due" {
   var day = started_day(80, [small("mail", 100)], [])
   day.apply(:interrupt, 50)
