@@ -221,6 +221,19 @@ test "she can pick any open task that the rules allow" {
   expect logged(day) == "mail 5, bill 25, call 5"
 }
 
+test "she goes back to a task that she picked, even if she left it in its first minute" {
+  (leaving, expected) = each(
+    (Command.interrupt, "essay 10, interruption 3, warm-up 5, mail 2"),
+    (:step_away, "essay 10, break 3, mail 7"),
+  )
+  var day = started_day(200, [deep("essay", 70), small("mail", 15)], [])
+  day.apply(:pick(1), 10)
+  day.apply(leaving, 10)
+  day.apply(:resume, 13)
+  day.advance(20)
+  expect logged(day) == expected
+}
+
 test "a break that she worked through is owed again" {
   var day = started_day(200, [small("mail", 100)], [])
   day.advance(60)
