@@ -67,8 +67,9 @@ fn Situation.remember(edit self, activity: Activity) {
   if activity.is_work() or activity is :appointment(_) { @latest = activity.task_id() }
 }
 
-// Checks each minute of the plan that isn't a break. `picked` is a task that she has just picked.
-pub fn expect_plain_choices(day: Day, picked: TaskId?) {
+// Checks each minute of the plan that isn't a break. `wanted` is a task that she has picked by hand
+// since her last work or appointment, and `begun` is one that she has just gone to work on.
+pub fn expect_plain_choices(day: Day, wanted: TaskId?, begun: TaskId?) {
   if not day.has_time_left() { return }
 
   var situation = Situation {
@@ -82,7 +83,11 @@ pub fn expect_plain_choices(day: Day, picked: TaskId?) {
   // She may have stepped away, been interrupted or picked a task since the log's last minute.
   first_minute = day.hours().start
   if day.mode == :resting or first_minute == day.now() { situation.is_at_work = false }
-  if picked is some(id) { situation.remember(:focus(id)) }
+  if wanted is some(id) and situation.latest != id {
+    (situation.latest, situation.is_at_work) = (id, false)
+  }
+
+  if begun is some(id) { situation.remember(:focus(id)) }
 
   for activity in day.plan().minutes {
     if activity != :rest {

@@ -436,11 +436,22 @@ test "whatever she does, each minute of the plan goes to the task that README.md
 ) {
   var day = generated_day(tasks, calls)
   if rhythm is some(chosen) { day.apply(:change(:set_rhythm(chosen)), 0) }
-  expect_plain_choices(day, none)
+  var wanted: TaskId? = none
+  expect_plain_choices(day, wanted, none)
   for (pause, step) in steps {
+    since = day.now()
     day.advance(later_by(pause, day))
+    if day.log.minutes[since..].any(it => it.is_work() or it is :appointment(_)) { wanted = none }
     take_step(edit day, step)
-    expect_plain_choices(day, day.picked)
+    if step is :pick(id) and day.activity().task_id() == id { wanted = id }
+    expect_plain_choices(day, wanted, day.picked)
+
+    // Few runs would have her leave in the very minute of a step by chance.
+    for leaving in [Step.interrupt, :step_away] {
+      var away = copy day
+      take_step(edit away, leaving)
+      expect_plain_choices(away, wanted, none)
+    }
   }
 }
 
