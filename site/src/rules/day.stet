@@ -26,6 +26,9 @@ pub type Day {
   // A task that she has just picked, or put off a break for. After a minute on it, the log
   // remembers that instead.
   picked: TaskId? = none,
+  // A task that she has picked by hand since her last minute of work or of an appointment. She goes
+  // back to it if she's called away before it reaches the log.
+  wanted: TaskId? = none,
   // An interruption costs a warm-up even if it's too short to reach the log, so these say when the
   // latest one began, and those before it.
   interrupted_at: Minute? = none,
@@ -94,6 +97,7 @@ pub fn Day.pace(self) -> Pace {
 
   // What she has said during this minute isn't in the log yet.
   if @mode == :working and not pace.last.is_work() { pace.last = :free }
+  if @wanted is some(id) and pace.thread != id { (pace.thread, pace.last) = (id, :free) }
   if @picked is some(id) { (pace.thread, pace.last) = (id, :focus(id)) }
   if @mode == :resting { pace.last = :rest }
   pace
@@ -261,6 +265,7 @@ pub fn Day.advance(edit self, now: Minute) {
 
   claim @mode == old @mode or @mode == :finished or (@mode == :resting and @now() > old @now())
   claim @picked is none or @picked == old @picked
+  claim @wanted is none or @wanted == old @wanted
   claim @no_break_before == 0 or @no_break_before == old @no_break_before
 
   // The log gets one entry for each minute that has elapsed, until the day ends.
@@ -332,6 +337,7 @@ fn Day.log_minute(edit self) {
   activity = @activity()
   @log.minutes.push(activity)
   @picked = none
+  if activity.is_work() or activity is :appointment(_) { @wanted = none }
 
   // Work never starts again by itself, since she may not be at her desk.
   if not activity.is_work() and activity != :interruption { @switch_to(:resting) }
@@ -426,6 +432,8 @@ pub fn Day.apply(edit self, command: Command, now: Minute) {
     old @picked == id or command == :pick(id) or command == :resume
   }
 
+  claim if @wanted is some(id) { old @wanted == id or command == :pick(id) }
+
   @advance(now)
   put_off_for = @put_off_for()
   match command {
@@ -484,6 +492,7 @@ spec fn Day.has_gone_to_work(self, before: Day) -> Bool {
     ..before,
     mode: :working,
     picked: @picked,
+    wanted: @wanted,
     no_break_before: @no_break_before,
   }) and (@no_break_before == before.no_break_before or @no_break_before == @now() + 10)
 }
@@ -491,7 +500,7 @@ spec fn Day.has_gone_to_work(self, before: Day) -> Bool {
 // Coming back from an interruption leads to a break if one is due. From anywhere else she's asking
 // to work, so the break is put off.
 fn Day.resume(edit self) {
-  claim @has_gone_to_work(old self)
+  claim @has_gone_to_work(old self) and @wanted == old @wanted
 
   // She hasn't chosen the task that this picks for her, so a new one has to be worth beginning.
   claim if @picked is some(id) and old @picked != id and @log.minutes.last()?.task_id() != id {
@@ -522,10 +531,10 @@ pub fn Day.can_pick(self, id: TaskId) -> Bool {
 }
 
 fn Day.pick(edit self, id: TaskId) {
-  claim @has_gone_to_work(old self) and @picked == id
+  claim @has_gone_to_work(old self) and @picked == id and @wanted == id
 
   if @has_break_come() { @no_break_before = @now() + snooze }
-  (@mode, @picked) = (:working, id)
+  (@mode, @picked, @wanted) = (:working, id, id)
 }
 
 fn Day.correct(edit self, span: Span, activity: Activity) {

@@ -44,7 +44,9 @@ proof fn period_goes_on(before: Day, after: Day, task: TaskId?, end: Int) {
   require is_a_minute_later(before, after) and before.has_time_left()
   require after.log.minutes.last() == activity and after.picked is none
   require if activity.is_work() {
-    after.mode == :working and after.no_break_before == before.no_break_before
+    after.mode == :working
+      and after.no_break_before == before.no_break_before
+      and after.wanted is none
   } else {
     after.mode != :working
   }
