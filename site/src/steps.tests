@@ -69,3 +69,7 @@ pub fn come_back_after(edit tab: BrowserTab, time: Duration) {
   wait(time)
   tab = open_tab("/")
 }
+
+pub fn plan_new_day(tab: BrowserTab) {
+  for button in ["Finish the day", "Plan a new day", "Start afresh"] { tab.click(button) }
+}

@@ -1,5 +1,5 @@
 import test_tabs { open_tab }
-import ../steps { add_appointment, appointment_rows, choose_option }
+import ../steps { add_appointment, appointment_rows, choose_option, open_started_day, plan_new_day }
 
 with test_tabs
 
@@ -47,4 +47,17 @@ test "renaming an appointment keeps the rest of it" {
   tab.type("What is it?", "Walk")
   tab.click("Save")
   expect appointment_rows(tab) == ["Walk 12:00 PM to 1:00 PM · counts as rest · daily"]
+}
+
+test "renaming a daily appointment that ran long leaves tomorrow's at its usual time" {
+  set_time_limit(2m)
+  tab = open_started_day()
+  add_appointment(tab, "Stand-up", "09:00", "09:15", ticks: ["It happens every day"])
+  tab.click("5 more minutes")
+  choose_option(tab, "Stand-up", "Edit")
+  tab.type("What is it?", "Huddle")
+  tab.click("Save")
+  expect appointment_rows(tab)[0] == "Huddle 9:00 AM to 9:20 AM · daily"
+  plan_new_day(tab)
+  expect appointment_rows(tab) == ["Huddle 9:00 AM to 9:15 AM · daily"]
 }
