@@ -21,12 +21,29 @@ pub fn Appointment.occupies(self, minute: Int) -> Bool { not @is_canceled and @s
 
 // One that's over in its first minute never happened.
 pub fn Appointment.ended_at(self, end: Minute) -> Appointment {
+  // Running short or long changes just today's time.
+  claim result == Appointment { ..self, span: result.span, is_canceled: result.is_canceled }
+  claim every minute: Minute {
+    result.occupies(minute) == (not @is_canceled and @span.start <= minute < end)
+  }
+
   if end <= @span.start { return Appointment { ..self, is_canceled: true } }
   Appointment { ..self, span: Span { start: @span.start, end } }
 }
 
 pub fn Appointment.extended(self, minutes: Minute) -> Appointment {
   @ended_at(min(@span.end + minutes, minutes_in_day))
+}
+
+// Returns the appointment as she has left it in its form, which only shows today's time.
+pub fn Appointment.edited_to(self, entered: Appointment) -> Appointment {
+  claim result == Appointment { ..entered, id: @id, daily: result.daily }
+
+  // Its usual time only changes if she changes the time, or whether it's daily.
+  spec is_left_alone = entered.span == @span and (entered.daily is none) == (@daily is none)
+  claim result.daily == if is_left_alone { @daily } else { entered.daily }
+
+  Appointment { ..entered, id: @id }
 }
 
 // Where appointments overlap, the one that began last has the minute, so that a short one inside a

@@ -22,7 +22,7 @@ pub view AppointmentForm(original: Appointment?, on.close) {
     }
 
     match original {
-      some(edited) => today.change(:edit_appointment(Appointment { ..entered, id: edited.id }))
+      some(before) => today.change(:edit_appointment(before.edited_to(entered)))
       none => today.change(:add_appointment(entered))
     }
 
