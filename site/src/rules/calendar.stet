@@ -43,7 +43,9 @@ pub fn Appointment.edited_to(self, entered: Appointment) -> Appointment {
   spec is_left_alone = entered.span == @span and (entered.daily is none) == (@daily is none)
   claim result.daily == if is_left_alone { @daily } else { entered.daily }
 
-  Appointment { ..entered, id: @id }
+  keeps_time = entered.span == @span
+  daily = entered.daily.map(span => if keeps_time { @daily else span } else { span })
+  Appointment { ..entered, id: @id, daily }
 }
 
 // Where appointments overlap, the one that began last has the minute, so that a short one inside a
