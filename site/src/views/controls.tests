@@ -93,3 +93,12 @@ test "a break that was put off until an appointment comes after it" {
   come_back_after(edit tab, 7m)
   expect timer(tab) == "Take a break | until 10:08 AM | 11m"
 }
+
+test "an appointment that a stray key ends in its first minute can be brought back" {
+  tab = open_started_day()
+  add_appointment(tab, "Call", "09:00", "09:30")
+  tab.press("o")
+  expect timer(tab) == "Essay | until 9:50 AM | 0m"
+  tab.click("Undo")
+  expect timer(tab) == "Call | until 9:30 AM | 0m"
+}

@@ -26,3 +26,11 @@ test "nothing that's done in the sample reaches her own day, not even a late Und
   expect task_rows(tab) == ["Mail Small task · 15m"]
   expect saved is not none and tab.stored(:local, "day") == saved
 }
+
+test "Undo brings back her own task, though the sample is on show" {
+  tab = open_tab("/")
+  add_task(tab, "Mail", 15)
+  choose_option(tab, "Mail", "Remove")
+  for button in ["Watch a sample day", "Undo", "Leave the sample"] { tab.click(button) }
+  expect task_rows(tab) == ["Mail Small task · 15m"]
+}
