@@ -9,9 +9,13 @@ import ./rules/review { tomorrow }
 import ./rules/sample
 
 // `dawn` is when a started day's minute 0 was. It's fixed at the start, so the log counts real
-// minutes even if the device changes its time zone.
-data Saved { day: Day, dawn: Moment = Moment.epoch() }
+// minutes even if the device changes its time zone. `number` counts the days before this one.
+data Saved { day: Day, dawn: Moment = Moment.epoch(), number: Int = 0 }
 Saved is Json
+
+// Each day numbers its tasks and appointments afresh, so whatever holds on to one has to know which
+// day it's from.
+pub type DayId = own(Int) | sample
 
 live store = storage.slot("day", Saved { day: Day(Agenda()) })
 
@@ -23,6 +27,7 @@ var sample_day: Day? = none
 
 pub live is_unreadable = @store.is_unreadable
 pub live is_sample = @sample_day is not none
+pub live id = if @is_sample { DayId.sample } else { :own(@store.value.number) }
 pub live dawn = @store.value.dawn_at(@clock, @utc_offset)
 pub live second = if @is_sample { @day.now() * 60 } else { (@clock - @dawn).ms() / 1000 }
 pub live minute = minute_at(@clock, @dawn)
@@ -47,7 +52,10 @@ fn read_clock() {
 
 pub fn run(command: Command) {
   if edit @sample_day is some(shown) { return shown.apply(command, shown.now()) }
+  run_on_own_day(command)
+}
 
+fn run_on_own_day(command: Command) {
   read_clock()
   (now, offset) = (@clock, @utc_offset)
   @store.change(saved => {
@@ -58,12 +66,25 @@ pub fn run(command: Command) {
 
 pub fn change(wanted: Change) { run(:change(wanted)) }
 
+// Changes a day that may not be the one on show. Returns false if it's gone.
+pub fn change_on(target: DayId, wanted: Change) -> Bool {
+  match target {
+    :own(number) if number == @store.value.number => run_on_own_day(:change(wanted))
+    :sample if @is_sample => change(wanted)
+    else => return false
+  }
+
+  true
+}
+
 // Another tab may have begun the new day already.
 pub fn begin_new_day() {
   now = @clock
   @store.change(saved => {
     ended = saved.day.advanced(minute_at(now, saved.dawn))
-    if ended.mode == :finished { saved.day = tomorrow(ended) }
+    if ended.mode == :finished {
+      saved = Saved { day: tomorrow(ended), number: saved.number + 1 }
+    }
   })
 }
 

@@ -61,8 +61,12 @@ test "a day that was saved with only its latest interruption still has that warm
   tab = open_started_day()
   for button in ["Interrupted", "I'm back"] { tab.click(button) }
   saved = tab.stored(:local, "day") else panic("nothing was saved")
-  earlier = saved.replace(`"interrupted_earlier":[],`, "").replace(`"wanted":null,`, "")
-  expect not earlier.contains("interrupted_earlier") and not earlier.contains("wanted")
+  var earlier = saved
+  for newer_field in [`"interrupted_earlier":[],`, `,"number":0`] {
+    expect earlier.contains(newer_field)
+    earlier = earlier.replace(newer_field, "")
+  }
+
   tab.store(:local, "day", earlier)
   tab.reload()
   expect timer(tab) == "Essay | until 9:05 AM | 0m"

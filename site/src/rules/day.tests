@@ -434,6 +434,7 @@ test "whatever she does, each minute of the plan goes to the task that README.md
   steps: [(Pause, Step)],
   rhythm: Rhythm?,
 ) {
+  set_time_limit(2m)
   var day = generated_day(tasks, calls)
   if rhythm is some(chosen) { day.apply(:change(:set_rhythm(chosen)), 0) }
   var wanted: TaskId? = none

@@ -1,10 +1,10 @@
 // Today's fixed appointments.
 import icons { Icon }
 import widgets/menus
-import widgets/toasts
 import ../rules/calendar { Appointment }
 import ../today
 import ./appointment_form { AppointmentForm }
+import ./undo
 import ./wording { span_text }
 
 pub view AppointmentList() {
@@ -55,13 +55,11 @@ view AppointmentRow(appointment: Appointment) {
   }
 }
 
-action remove(appointment: Appointment) {
-  overlap if running
-
+fn remove(appointment: Appointment) {
   removed = Appointment { ..appointment, is_canceled: true, daily: none }
-  today.change(:edit_appointment(removed))
-  if not await toasts.show_with_button("Removed {appointment.title}", "Undo") { return }
-
-  // By now the page may be showing another day, in which this id is another appointment's.
-  if today.day.agenda.appointments.has(removed) { today.change(:edit_appointment(appointment)) }
+  undo.change(
+    "Removed {appointment.title}",
+    :edit_appointment(removed),
+    :edit_appointment(appointment),
+  )
 }

@@ -1,10 +1,11 @@
 // The timer's buttons and their keys. Each says something that only she can know.
 import icons { Icon }
 import widgets/shortcuts
-import ../rules/calendar { appointment_at }
+import ../rules/calendar { Appointment, appointment_at }
 import ../rules/cue { Cue }
-import ../rules/day { Command, Day }
+import ../rules/day { Day }
 import ../today
+import ./undo
 
 table Control        | label: Str       | keys: Str | is_primary: Bool {
   done               | "Done"           | "d"       | true
@@ -43,19 +44,23 @@ fn controls_for(cue: Cue, day: Day) -> List<Control> {
   }
 }
 
-fn Control.command(self, day: Day) -> Command? {
+fn press(control: Control) {
+  day = today.day
   appointment = appointment_at(day.agenda.appointments, day.now())
-  match self {
-    :done => :change(:set_status(try day.activity().task_id(), :done))
-    :begin | :come_back | :put_off_break => :resume
-    :end_appointment => :change(:edit_appointment((try appointment).ended_at(day.now())))
-    :extend_appointment => :change(:edit_appointment((try appointment).extended(5)))
-    :interrupt => :interrupt
-    :step_away => :step_away
+  match control {
+    :done => today.change(:set_status(day.activity().task_id() else return, :done))
+    :begin | :come_back | :put_off_break => today.run(:resume)
+    :end_appointment => end_now(appointment else return)
+    :extend_appointment => today.change(:edit_appointment((appointment else return).extended(5)))
+    :interrupt => today.run(:interrupt)
+    :step_away => today.run(:step_away)
   }
 }
 
-fn press(control: Control) { today.run(control.command(today.day) else return) }
+fn end_now(appointment: Appointment) {
+  ended = appointment.ended_at(today.day.now())
+  undo.change("Ended {appointment.title}", :edit_appointment(ended), :edit_appointment(appointment))
+}
 
 pub fn press_key(event: KeyEvent) {
   // Holding D down would otherwise finish every task.

@@ -2,10 +2,10 @@
 import icons { Icon }
 import extra/sortable { Sortable }
 import widgets/menus
-import widgets/toasts
 import ../rules/todo { Status, Task, TaskId }
 import ../today
 import ./task_form { AddTask, EditTask }
+import ./undo
 import ./wording { length_text, task_tone }
 
 pub view TaskList() {
@@ -111,14 +111,10 @@ fn shortfall(task: Task) -> Text? {
   }
 }
 
-action remove(task: Task) {
-  overlap if running
-
-  today.change(:set_status(task.id, :removed))
-  if not await toasts.show_with_button("Removed {task.title}", "Undo") { return }
-
-  // By now the page may be showing another day, in which this id is another task's.
-  if today.day.agenda.tasks.has(Task { ..task, status: :removed }) {
-    today.change(:set_status(task.id, task.status))
-  }
+fn remove(task: Task) {
+  undo.change(
+    "Removed {task.title}",
+    :set_status(task.id, :removed),
+    :set_status(task.id, task.status),
+  )
 }
