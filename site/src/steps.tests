@@ -73,3 +73,13 @@ pub fn come_back_after(edit tab: BrowserTab, time: Duration) {
 pub fn plan_new_day(tab: BrowserTab) {
   for button in ["Finish the day", "Plan a new day", "Start afresh"] { tab.click(button) }
 }
+
+// It's 9:01, and the day ends at 9:02.
+pub fn open_last_minute() -> BrowserTab {
+  var tab = open_started_day()
+  tab.click("Rhythm")
+  tab.type("The day ends at", "09:02")
+  tab.click("Save")
+  come_back_after(edit tab, 1m)
+  tab
+}

@@ -1,5 +1,5 @@
 import test_tabs { css, wait }
-import ../steps { coming_up, logged, open_started_day, task_rows, timer }
+import ../steps { coming_up, logged, open_last_minute, open_started_day, task_rows, timer }
 
 with test_tabs
 
@@ -38,4 +38,15 @@ test "minutes that haven't passed can't be corrected" {
   tab.click("Correct 9:00 AM")
   tab.type("To", "09:06")
   expect tab.is_disabled("Save") and tab.is_visible("The log runs from 9:00 AM to 9:05 AM.")
+}
+
+test "a correction that she's making as the day ends can still be saved" {
+  set_time_limit(2m)
+  tab = open_last_minute()
+  tab.click("So far")
+  tab.click("Correct 9:00 AM")
+  tab.type("It was really", "Mail")
+  wait(1m)
+  tab.click("Save")
+  expect logged(tab) == ["9:00 AM Mail 1m", "9:01 AM Break 1m"]
 }

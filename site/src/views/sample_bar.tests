@@ -34,3 +34,10 @@ test "Undo brings back her own task, though the sample is on show" {
   for button in ["Watch a sample day", "Undo", "Leave the sample"] { tab.click(button) }
   expect task_rows(tab) == ["Mail Small task · 15m"]
 }
+
+test "a task that she has half typed is still there after the sample" {
+  tab = open_tab("/")
+  tab.type("New task", "Ring the")
+  for button in ["Watch a sample day", "Leave the sample"] { tab.click(button) }
+  expect tab.value("New task") == "Ring the"
+}
