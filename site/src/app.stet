@@ -6,6 +6,7 @@ import ./today
 import ./views/appointment_list { AppointmentList }
 import ./views/controls
 import ./views/evening { Evening }
+import ./views/forms { OpenForm }
 import ./views/masthead { Masthead }
 import ./views/ribbon { Ribbon }
 import ./views/sample_bar { SampleBar }
@@ -32,6 +33,7 @@ view Page() {
       <Ribbon/>
       if today.day.mode == :finished { <Evening/> } else { <Desk/> }
     </main>
+    <OpenForm/>
     <dialog.ConfirmDialog/>
     <toasts.ToastList/>
     <tooltips.Tooltips/>

@@ -3,18 +3,17 @@ import icons { Icon }
 import widgets/menus
 import ../rules/calendar { Appointment }
 import ../today
-import ./appointment_form { AppointmentForm }
+import ./forms
 import ./undo
 import ./wording { span_text }
 
 pub view AppointmentList() {
-  var is_adding = false
   live appointments = today.day.agenda.listed_appointments()
 
   <section class="panel appointments tone-appointment" aria-label="Appointments" tabindex="-1">
     <header>
       <h2>"Appointments"</h2>
-      <button class="small" aria-label="Add appointment" on.click={@is_adding = true}>
+      <button class="small" aria-label="Add appointment" on.click={forms.open(:new_appointment)}>
         <Icon name={icons.plus}/>"Add"
       </button>
     </header>
@@ -25,15 +24,10 @@ pub view AppointmentList() {
         for appointment in @appointments { <li><AppointmentRow appointment={appointment}/></li> }
       </ul>
     }
-    if @is_adding {
-      <AppointmentForm key="new" original={none} on.close={@is_adding = false}/>
-    }
   </section>
 }
 
 view AppointmentRow(appointment: Appointment) {
-  var is_editing = false
-
   <div class="entry">
     <div class="entry-text">
       <span class="title">{appointment.title}</span>
@@ -46,13 +40,10 @@ view AppointmentRow(appointment: Appointment) {
     </div>
     <menus.Menu class="ghost icon small" aria-label="Options for {appointment.title}">
       view label() { <Icon name={icons.ellipsis}/> }
-      <menus.MenuItem on.click={@is_editing = true}>"Edit"</menus.MenuItem>
+      <menus.MenuItem on.click={forms.open(:appointment(appointment))}>"Edit"</menus.MenuItem>
       <menus.MenuItem on.click={remove(appointment)}>"Remove"</menus.MenuItem>
     </menus.Menu>
   </div>
-  if @is_editing {
-    <AppointmentForm original={appointment} on.close={@is_editing = false}/>
-  }
 }
 
 fn remove(appointment: Appointment) {

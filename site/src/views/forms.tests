@@ -1,5 +1,5 @@
 import test_tabs { open_tab, wait }
-import ../steps { open_last_minute, plan_new_day }
+import ../steps { open_last_minute, open_started_day, plan_new_day }
 
 with test_tabs
 
@@ -37,4 +37,14 @@ test "a dialog about one day closes if another tab begins the next" {
   expect tab.is_visible("Save")
   plan_new_day(open_tab("/"))
   expect not tab.is_visible("Save")
+}
+
+test "the focus goes back to the row whose dialog she has closed" {
+  tab = open_started_day()
+  options = each("Options for Mail", "Options for Review")
+  tab.press_in(options, "enter")
+  tab.press("enter")
+  expect tab.is_visible("Save")
+  tab.press("escape")
+  expect tab.is_focused(options)
 }

@@ -3,7 +3,7 @@ import icons { Icon }
 import widgets/tabs
 import ../rules/timeline { Stretch }
 import ../today
-import ./correction { Correction }
+import ./forms
 import ./wording { length_text, time_text, title_of, tone_of }
 
 table Side | label: Str {
@@ -47,8 +47,6 @@ view PlanList() {
 }
 
 pub view LogList() {
-  var correcting: Stretch? = none
-
   elapsed = today.day.log.minutes.size
 
   <p class="muted">
@@ -64,16 +62,13 @@ pub view LogList() {
         <button
           class="ghost icon small"
           aria-label="Correct {time_text(stretch.span.start)}"
-          on.click={@correcting = stretch}
+          on.click={forms.open(:correction(stretch))}
         >
           <Icon name={icons.pencil}/>
         </button>
       </StretchRow>
     }
   </ol>
-  if @correcting is some(stretch) {
-    <Correction key={stretch.span.start} stretch={stretch} on.close={@correcting = none}/>
-  }
 }
 
 view StretchRow(stretch: Stretch, children: view()) {

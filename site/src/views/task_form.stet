@@ -13,15 +13,16 @@ fn Draft.task(self) -> Task? {
   Task { title, estimate: try @estimate, needs_concentration: @needs_concentration }
 }
 
-pub view AddTask() {
-  var draft = Draft {}
+// This outlasts its form, which goes when the day ends or the sample opens.
+var new_task = Draft {}
 
+pub view AddTask() {
   // Each task gets a new form, or else the browser would mark the emptied title as a mistake.
   var added = 0
 
   fn add() {
-    today.change(:add_task(@draft.task() else return))
-    @draft = Draft {}
+    today.change(:add_task(@new_task.task() else return))
+    @new_task = Draft {}
     @added += 1
     Window.focus("new-task")
   }
@@ -34,7 +35,7 @@ pub view AddTask() {
       autocomplete="off"
       required
       pattern=`.*\S.*`
-      value={edit @draft.title}
+      value={edit @new_task.title}
     />
     <div class="details">
       <span class="input">
@@ -42,12 +43,12 @@ pub view AddTask() {
           aria-label="Estimate in minutes"
           inputmode="numeric"
           required
-          value={edit @draft.estimate}
+          value={edit @new_task.estimate}
         />
         <span>"min"</span>
       </span>
       <label>
-        <input type="checkbox" checked={edit @draft.needs_concentration}/>"Needs concentration"
+        <input type="checkbox" checked={edit @new_task.needs_concentration}/>"Needs concentration"
       </label>
       <button aria-label="Add task"><Icon name={icons.plus}/>"Add"</button>
     </div>

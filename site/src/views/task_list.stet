@@ -4,7 +4,8 @@ import extra/sortable { Sortable }
 import widgets/menus
 import ../rules/todo { Status, Task, TaskId }
 import ../today
-import ./task_form { AddTask, EditTask }
+import ./forms
+import ./task_form { AddTask }
 import ./undo
 import ./wording { length_text, task_tone }
 
@@ -44,8 +45,6 @@ pub view TaskList() {
 }
 
 view TaskRow(task: Task) {
-  var is_editing = false
-
   fn mark(status: Status) { today.change(:set_status(task.id, status)) }
 
   tone = task_tone(task)
@@ -77,7 +76,7 @@ view TaskRow(task: Task) {
     if is_current { <span class="badge primary">"Now"</span> }
     <menus.Menu class="ghost icon small" aria-label="Options for {task.title}">
       view label() { <Icon name={icons.ellipsis}/> }
-      <menus.MenuItem on.click={@is_editing = true}>"Edit"</menus.MenuItem>
+      <menus.MenuItem on.click={forms.open(:task(task))}>"Edit"</menus.MenuItem>
       if task.status == :open {
         <menus.MenuItem on.click={mark(:postponed)}>"Leave for tomorrow"</menus.MenuItem>
       }
@@ -87,7 +86,6 @@ view TaskRow(task: Task) {
       <menus.MenuItem on.click={remove(task)}>"Remove"</menus.MenuItem>
     </menus.Menu>
   </div>
-  if @is_editing { <EditTask task={task} on.close={@is_editing = false}/> }
 }
 
 fn progress_text(task: Task) -> Text {

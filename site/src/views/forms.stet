@@ -1,0 +1,30 @@
+// The dialog that's open on a task, an appointment or the log. The page draws it, and not the
+// screen that opened it, since the clock can replace that screen while she's typing.
+import ../rules/calendar { Appointment }
+import ../rules/timeline { Stretch }
+import ../rules/todo { Task }
+import ../today { DayId }
+import ./appointment_form { AppointmentForm }
+import ./correction { Correction }
+import ./task_form { EditTask }
+
+pub type Form = task(Task) | new_appointment | appointment(Appointment) | correction(Stretch)
+
+var opened: (DayId, Form)? = none
+
+pub fn open(form: Form) { @opened = (today.id, form) }
+
+fn close() { @opened = none }
+
+pub view OpenForm() {
+  (id, form) = @opened else return
+
+  if id != today.id { return }
+
+  match form {
+    :task(task) => <EditTask key={task.id} task={task} on.close={close()}/>
+    :new_appointment => <AppointmentForm key="new" original={none} on.close={close()}/>
+    :appointment(it) => <AppointmentForm key={it.id} original={it} on.close={close()}/>
+    :correction(it) => <Correction key={it.span.start} stretch={it} on.close={close()}/>
+  }
+}
