@@ -117,7 +117,7 @@ Everything else is only tested.
   setting the clock back takes back the minutes since the last one until it catches up.
 
 No test listens to the chime, and the page has only been tried in Chromium. A browser may delay an
-alert while the tab is hidden.
+alert while the tab is hidden, and after a reload it plays no chime until you click or press a key.
 
 ## The code
 

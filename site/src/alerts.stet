@@ -58,8 +58,15 @@ fn speaker() -> AudioContext? {
   @audio
 }
 
-fn chime() {
+action chime() {
+  restart if running
+
+  // After a reload, the browser holds sound back until she uses the page. By then it's old news.
   context = speaker() else return
+  asked_at = Clock.now()
+  await context.resume()
+  if Clock.now() - asked_at > 5s { return }
+
   for i, frequency in [659.25, 880.0] {
     start = context.current_time + F64(i) * 0.2
     tone = OscillatorNode(context, frequency: frequency)
