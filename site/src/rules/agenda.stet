@@ -61,7 +61,9 @@ pub spec fn Agenda.follows_from(self, before: Agenda, change: Change) -> Bool {
 
 // A change to something that isn't there does nothing, since another tab may have begun a new day.
 pub fn Agenda.apply(edit self, change: Change) {
-  claim @tasks.size >= old @tasks.size and @appointments.size >= old @appointments.size
+  claim @tasks.size == old @tasks.size + if change is :add_task(_) { 1 } else { 0 }
+  claim @appointments.size
+    == old @appointments.size + if change is :add_appointment(_) { 1 } else { 0 }
   claim @follows_from(old self, change)
 
   match change {

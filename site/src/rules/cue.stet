@@ -1,4 +1,5 @@
 // What the timer tells her at this minute.
+import ./calendar { is_free }
 import ./day { Day }
 import ./minutes { Minute }
 import ./timeline { Activity, Stretch }
@@ -29,6 +30,13 @@ pub fn Cue.of(day: Day) -> Cue? {
 
   // Once she's rested and a task fits, she's told so.
   claim if day.mode == :resting and day.has_work_to_do() { result?.phase == :ready }
+
+  // The countdown of a focus period stops short of every appointment, and of the day's end.
+  claim if result is some(cue) and cue.activity.is_work() {
+    cue.until is some(end)
+      and day.now() < end <= day.agenda.ends_at
+      and every minute in day.now()..end { is_free(day.agenda.appointments, minute) }
+  }
 
   if not day.is_running() { return none }
 

@@ -220,7 +220,12 @@ pub fn Day.activity(self) -> Activity {
   // The timer is never idle while she's at work and one of her tasks fits, unless a break is due.
   claim if @mode == :working and @has_work_to_do() { result.is_work() }
 
-  // Nor does it begin a task for too short a time.
+  // Straight after an interruption, even one of a few seconds, any work is a warm-up.
+  claim if @was_interrupted_at(@now()) or @log.minutes.last() == :interruption {
+    result is not :focus(_)
+  }
+
+  // It doesn't begin a task for too short a time.
   claim if result.task_id() is some(id) { @pace().is_on(id) or @is_worth_beginning(id) }
 
   if appointment_at(@agenda.appointments, @now()) is some(found) { return :appointment(found.id) }

@@ -54,6 +54,32 @@ pub fn Accuracy.percent_off(self) -> Int {
 
 // Tomorrow begins with what's left of the unfinished tasks, and the daily appointments.
 pub fn tomorrow(day: Day) -> Day {
+  claim result.mode == :planning and result.log.minutes.is_empty()
+  claim result.agenda.rhythm == day.agenda.rhythm and result.agenda.ends_at == day.usual_end
+
+  // Nothing that she still has to do is lost.
+  claim every task in day.agenda.tasks {
+    if task.status is :open | :postponed {
+      any it in result.agenda.tasks {
+        it == Task {
+          ..task,
+          id: it.id,
+          rank: it.rank,
+          estimate: day.minutes_left(task),
+          status: :open,
+        }
+      }
+    }
+  }
+
+  claim every appointment in day.agenda.appointments {
+    if appointment.daily is some(span) {
+      any it in result.agenda.appointments {
+        it == Appointment { ..appointment, id: it.id, span, is_canceled: false }
+      }
+    }
+  }
+
   var agenda = Agenda()
   agenda.apply(:set_rhythm(day.agenda.rhythm))
   agenda.apply(:set_end(day.usual_end))

@@ -99,6 +99,7 @@ pub fn Timeline.stretches(self) -> List<Stretch> {
   }
 
   claim every i in 1..result.size { result[i].span.start == result[i - 1].span.end }
+  claim every stretch in result { stretch.span.end <= @end() }
 
   // Each one says what all of its minutes were.
   claim every stretch in result {
