@@ -8,6 +8,33 @@ is saved only in your browser. It's written in Stet, whose pages are experimenta
     stet test           # some of the page tests need Chromium
     stet prove
 
+## Questions for the owner
+
+The spec doesn't settle these. Each says what happens today, and the first three bear on its rules.
+
+1. **Should the minimum gap count only time to work in?** A gap includes its breaks. So if 45
+   minutes lie between two calls and you're owed 10, concentration gets 35, or less if you're slow
+   to start. Measuring from when the work begins would give such gaps to small tasks.
+2. **Should a running day follow a new time zone, or daylight saving?** It keeps the clock that it
+   started on, so that every minute is logged once. If your device moves on an hour, a call that you
+   enter by its time is an hour late in the plan, and focus can run across the real one. The page
+   could relabel the day's times, but would have to know which appointments move.
+3. **What should setting the device's clock back do?** Only your presses are saved, so the log goes
+   back with the clock, as far as your last press. If you press anything before it catches up, those
+   minutes go to whatever you do next. Further back than that, the timer waits for the clock, and
+   **Keep working** may do nothing. Saving each minute would keep them, but then a clock that was
+   wrongly ahead for a moment would end the day.
+4. **Who gets a meeting's minutes once lunch has begun?** The appointment that began last does. So
+   **5 more minutes** has no effect if another follows at once, and a meeting that runs into lunch
+   counts as rest until you correct it. The meeting could have those minutes instead.
+5. **Should a new rhythm apply to the hours that have passed?** It does. Going from 50 minutes of
+   focus to 25 after six hours brings a break of an hour, though you took every break. It could
+   apply from then on.
+6. **Should the end that you set in Rhythm last?** Once the day has started, or has ended, it's for
+   that day alone, though the dialog's other settings carry over. It could become your usual end.
+7. **What's tomorrow's estimate for a task that has outlasted today's?** It's what's left of its
+   latest ten minutes, which can be just one. It could be a full ten, or the page could ask.
+
 ## Using it
 
 **Watch a sample day** plays a whole day in about a minute. For your own:
@@ -55,6 +82,12 @@ is saved only in your browser. It's written in Stet, whose pages are experimenta
   your minimum gap if any open task needs concentration, and never past 4:00. Appointments and
   interruptions cut that time into gaps as usual, even if nothing then fits. Pressed earlier, it
   leaves the end alone. Tomorrow keeps your usual end.
+- **A daily appointment** keeps its usual time when today's runs short or long. Only editing its
+  times changes that.
+- **Undo** is offered for ten seconds when you remove something or say **It's over**. It can't reach
+  back once you've planned a new day.
+- **What you've typed** stays when the day ends or you watch the sample, but not after a reload. If
+  two tabs have the same dialog open, the later save wins.
 - **A minute** belongs to whatever you were doing as it ended.
 - **A day runs from 4:00 to 4:00,** so you can work past midnight, but not through 4:00.
 
@@ -62,7 +95,8 @@ is saved only in your browser. It's written in Stet, whose pages are experimenta
 
 1. **No focus period is scheduled across an appointment.** It's proved that the plan and the timer
    give each booked minute to an appointment that's on just then, and so never to a task, even one
-   that you pick by hand. Which of two overlapping appointments gets it is only tested.
+   that you pick by hand. Nor does a period's countdown run past one's start. Which of two
+   overlapping appointments gets a minute is only tested.
 2. **A concentration task never goes into a gap shorter than your minimum.** That's proved for the
    plan and for each minute that's logged, even when a closed page catches up. So is that a gap
    holds no appointment and no interruption, however short, that a long absence ends it, and that
@@ -72,7 +106,8 @@ is saved only in your browser. It's written in Stet, whose pages are experimenta
    present. A minute is logged as an interruption exactly when you're interrupted, which lasts until
    you say otherwise, an appointment begins or the day ends. Until the next day is planned, nothing
    changes an entry but a correction, which changes just the minutes that it names. The log's rows
-   and the four totals cover each minute once.
+   cover each minute once, and the four totals add up to it. Those proofs take the time as given, so
+   they don't cover a clock that's set back between presses (question 3).
 
 The first two rules are about what's scheduled, by what the page knew at the time. A correction
 records what you say happened, even if you worked through a meeting, and an appointment that you
@@ -84,7 +119,7 @@ These are proved too:
   none is saved up. Meetings and interruptions neither earn nor pay. The timer only says "Ready when
   you are" if no rest is owed, and does say so once you've rested and a task fits.
 - **Warm-ups.** A minute of interruption costs a whole one, and only work shortens it. A minute of
-  work is a warm-up exactly when one is due.
+  work is a warm-up exactly when one is due, as it is straight after even the shortest interruption.
 - **Gaps are filled.** If an open task fits, each minute of the plan goes to work or to a break, and
   so does the timer's while you're at work. It's a break only if rest is owed and you're on one
   already, have just left an appointment, or are within ten minutes and any warm-up of earning a
@@ -96,7 +131,10 @@ These are proved too:
 - **Breaks come.** Left alone, the timer stays on one task until its gap ends, or until you've earned
   a whole break and any putting off has run out. It logs no work after that. Only asking to work or
   picking a task puts a break off, and for ten minutes at most.
-- **Your list** and your appointments hold what a change says, and lose nothing else.
+- **Your list** and your appointments hold what a change says, and neither lose nor gain anything
+  else. An edit that leaves a daily appointment's times alone keeps its usual time.
+- **A new day** has your rhythm, your usual end, what's left of each unfinished task, and each daily
+  appointment at its usual time.
 
 ### Where the proofs stop
 
@@ -107,14 +145,15 @@ checked as it's read, and refused if its log names a task or an appointment that
 
 Everything else is only tested.
 
-- **On generated days:** which task is chosen, against a plain model; that a break that has come is
-  put off for the whole ten minutes; that following the morning's plan gives a log that's the same
-  as that plan; and that overtime has room for each of your tasks. The first two take every kind of
+- **On generated days:** which task is chosen, and so that long gaps go to concentration and that
+  you go back to a task that you picked, against a plain model; that a break that has come is put
+  off for the whole ten minutes; that following the morning's plan gives a log that's the same as
+  that plan; and that overtime has room for each of your tasks. The first two take every kind of
   step that you can, and so do second checks of the minimum gap and the ten-minute rule.
 - **On examples:** which changes end a putting off, reordering your list, the length of overtime,
-  the comparison with your estimates, what goes on to tomorrow, saving, the forms and buttons, all
-  that the page draws, and turning the device's clock into minutes. Only your presses are saved, so
-  setting the clock back takes back the minutes since the last one until it catches up.
+  the comparison with your estimates, which total each minute goes to, what a new day leaves behind,
+  saving, Undo, the forms and buttons, all that the page draws, and turning the device's clock into
+  minutes.
 
 No test listens to the chime, and the page has only been tried in Chromium. A browser may delay an
 alert while the tab is hidden, and after a reload it plays no chime until you click or press a key.
