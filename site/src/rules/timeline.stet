@@ -51,6 +51,8 @@ pub fn Timeline.minutes_on(self, task: TaskId) -> Size {
 
 // Whether the timeline has this minute, and gives it to some other activity.
 pub fn Timeline.differs_at(self, minute: Minute, activity: Activity) -> Bool {
+  claim result == any i, it in @minutes { @start + i == minute and it != activity }
+
   @start <= minute < @end() and @minutes[minute - @start] != activity
 }
 
