@@ -1,7 +1,7 @@
 import test_tabs { BrowserTab, css, open_tab }
 import ../steps {
-  add_appointment, add_task, come_back_after, coming_up, logged, open_quiet_tab, open_started_day,
-  timer,
+  add_appointment, add_task, appointment_rows, come_back_after, coming_up, logged, open_quiet_tab,
+  open_started_day, plan_new_day, timer,
 }
 
 with test_tabs
@@ -101,4 +101,44 @@ test "an appointment that a stray key ends in its first minute can be brought ba
   expect timer(tab) == "Essay | until 9:50 AM | 0m"
   tab.click("Undo")
   expect timer(tab) == "Call | until 9:30 AM | 0m"
+}
+
+// It's 11:59, and she has just added five minutes to a meeting that lunch follows.
+fn open_overrun() -> BrowserTab {
+  var tab = open_quiet_tab()
+  add_task(tab, "Mail", 200)
+  add_appointment(tab, "Meeting", "09:50", "12:00")
+  add_appointment(tab, "Lunch", "12:00", "12:30", ticks: [
+    "It counts as rest, as lunch does",
+    "It happens every day",
+  ])
+  tab.click("Start the day")
+  come_back_after(edit tab, 2h + 59m)
+  tab.click("5 more minutes")
+  tab
+}
+
+test "a meeting that runs into lunch gets its added minutes, which aren't rest" {
+  set_time_limit(2m)
+  var tab = open_overrun()
+  expect coming_up(tab)[..2] == ["11:59 AM Meeting 6m", "12:05 PM Lunch 25m"]
+  come_back_after(edit tab, 8m)
+  tab.click("So far")
+  expect logged(tab) == ["9:00 AM Mail 50m", "9:50 AM Meeting 2h 15m", "12:05 PM Lunch 2m"]
+  expect timer(tab) == "Lunch | until 12:30 PM | 8m"
+}
+
+test "lunch takes over when she says that the meeting is over, and keeps its usual time" {
+  set_time_limit(2m)
+  var tab = open_overrun()
+  come_back_after(edit tab, 5m)
+  tab.click("5 more minutes")
+  come_back_after(edit tab, 4m)
+  tab.click("It's over")
+  expect coming_up(tab)[0] == "12:08 PM Lunch 22m"
+  expect timer(tab) == "Lunch | until 12:30 PM | 10m"
+  tab.click("Undo")
+  expect timer(tab) == "Meeting | until 12:10 PM | 10m"
+  plan_new_day(tab)
+  expect appointment_rows(tab) == ["Lunch 12:00 PM to 12:30 PM · counts as rest · daily"]
 }
