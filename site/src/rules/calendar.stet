@@ -57,6 +57,26 @@ pub fn appointment_at(appointments: [Appointment], minute: Minute) -> Appointmen
   appointments.filter(it => it.occupies(minute)).max_by(it => (it.span.start, -it.span.end))
 }
 
+// A minute that she adds to the meeting that she's in goes to it, unless another appointment began
+// during the meeting itself and is still on.
+pub proof fn added_minutes_go_to_the_meeting(
+  appointments: [Appointment],
+  meeting: Appointment,
+  added: Minute,
+  now: Minute,
+  minute: Minute,
+) {
+  spec longer = meeting.extended(added)
+
+  require appointment_at(appointments, now) == longer
+  require now < meeting.span.end <= minute < min(meeting.span.end + added, minutes_in_day)
+  require every it in appointments {
+    it == longer or not (it.occupies(minute) and meeting.span.has(it.span.start))
+  }
+
+  claim appointment_at(appointments, minute) == longer
+}
+
 pub spec fn is_free(appointments: [Appointment], minute: Int) -> Bool {
   every it in appointments {
     it.is_canceled or minute < it.span.start or it.span.end <= minute

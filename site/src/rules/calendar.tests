@@ -31,3 +31,29 @@ test "the first and last gaps stop at the working hours" {
   expect gap_around(booked, hours(8, 17), at(16, 0)) == hours(16, 17)
   expect gap_around([], hours(8, 17), at(12, 0)) == hours(8, 17)
 }
+
+// These ranges are small so that generated appointments run into each other.
+type Start = Int where 0 <= it <= 40
+type Length = Int where 1 <= it <= 20
+type Presses = Int where 1 <= it <= 3
+
+fn lasting(start: Start, length: Length) -> Appointment {
+  Appointment { title: "", span: Span { start, end: start + length } }
+}
+
+test "what begins during added minutes waits for them, and otherwise the latest to begin has its own" (
+  start: Start,
+  length: Length,
+  presses: Presses,
+  others: [(Start, Length)],
+) {
+  var meeting = lasting(start, length)
+  for _ in 0..presses { meeting = meeting.extended(5) }
+  added = Span { start: start + length, end: start + length + 5 * presses }
+  all = others.map(it => lasting(it.0, it.1)) + [meeting]
+  for minute in 0..80 {
+    var spans = all.map(it => it.span).filter(it => it.has(minute))
+    if added.has(minute) { spans.retain(it => not added.has(it.start)) }
+    expect appointment_at(all, minute)?.span == spans.sorted_by(it => (-it.start, it.end)).first()
+  }
+}
