@@ -24,15 +24,12 @@ The spec doesn't settle these. Each says what happens today, and the first three
    minutes go to whatever you do next. Further back than that, the timer waits for the clock, and
    **Keep working** may do nothing. Saving each minute would keep them, but then a clock that was
    wrongly ahead for a moment would end the day.
-4. **Who gets a meeting's minutes once lunch has begun?** The appointment that began last does. So
-   **5 more minutes** has no effect if another follows at once, and a meeting that runs into lunch
-   counts as rest until you correct it. The meeting could have those minutes instead.
-5. **Should a new rhythm apply to the hours that have passed?** It does. Going from 50 minutes of
+4. **Should a new rhythm apply to the hours that have passed?** It does. Going from 50 minutes of
    focus to 25 after six hours brings a break of an hour, though you took every break. It could
    apply from then on.
-6. **Should the end that you set in Rhythm last?** Once the day has started, or has ended, it's for
+5. **Should the end that you set in Rhythm last?** Once the day has started, or has ended, it's for
    that day alone, though the dialog's other settings carry over. It could become your usual end.
-7. **What's tomorrow's estimate for a task that has outlasted today's?** It's what's left of its
+6. **What's tomorrow's estimate for a task that has outlasted today's?** It's what's left of its
    latest ten minutes, which can be just one. It could be a full ten, or the page could ask.
 
 ## Using it
@@ -82,6 +79,10 @@ The spec doesn't settle these. Each says what happens today, and the first three
   your minimum gap if any open task needs concentration, and never past 4:00. Appointments and
   interruptions cut that time into gaps as usual, even if nothing then fits. Pressed earlier, it
   leaves the end alone. Tomorrow keeps your usual end.
+- **Where appointments overlap,** the one that began last has the minute. But what you add with
+  **5 more minutes** goes to the meeting, over any appointment that begins during those minutes.
+  That one keeps its end, and takes over when they run out or you say **It's over**. Editing the
+  meeting's times makes it an ordinary overlap.
 - **A daily appointment** keeps its usual time when today's runs short or long. Only editing its
   times changes that.
 - **Undo** is offered for ten seconds when you remove something or say **It's over**. It can't reach
@@ -95,8 +96,7 @@ The spec doesn't settle these. Each says what happens today, and the first three
 
 1. **No focus period is scheduled across an appointment.** It's proved that the plan and the timer
    give each booked minute to an appointment that's on just then, and so never to a task, even one
-   that you pick by hand. Nor does a period's countdown run past one's start. Which of two
-   overlapping appointments gets a minute is only tested.
+   that you pick by hand. Nor does a period's countdown run past one's start.
 2. **A concentration task never goes into a gap shorter than your minimum.** That's proved for the
    plan and for each minute that's logged, even when a closed page catches up. So is that a gap
    holds no appointment and no interruption, however short, that a long absence ends it, and that
@@ -115,6 +115,9 @@ enter afterward doesn't change the log.
 
 These are proved too:
 
+- **Added minutes.** A minute that you add to the meeting that you're in goes to it, and not to the
+  next appointment. That leaves out an ordinary overlap, where another began during the meeting's
+  own time and is still on. Which one gets the minute then is only tested.
 - **Rest.** A minute of work earns its share. A minute of break or of lunch pays off one minute, and
   none is saved up. Meetings and interruptions neither earn nor pay. The timer only says "Ready when
   you are" if no rest is owed, and does say so once you've rested and a task fits.

@@ -13,6 +13,8 @@ pub data Appointment {
   // Its usual time, if it happens every day. That stays the same when today's runs short or long.
   daily: Span? = none,
   is_canceled: Bool = false,
+  // When it was meant to end, if she has added minutes to it.
+  added_from: Minute? = none,
 }
 
 pub Appointment is Json
@@ -31,13 +33,29 @@ pub fn Appointment.ended_at(self, end: Minute) -> Appointment {
   Appointment { ..self, span: Span { start: @span.start, end } }
 }
 
+// Its end, without the minutes that she has added.
+fn Appointment.booked_end(self) -> Minute {
+  if @added_from is some(end) and @span.start < end < @span.end { end } else { @span.end }
+}
+
 pub fn Appointment.extended(self, minutes: Minute) -> Appointment {
-  @ended_at(min(@span.end + minutes, minutes_in_day))
+  claim result.booked_end() == @booked_end() and result.daily == @daily
+
+  Appointment { ..@ended_at(min(@span.end + minutes, minutes_in_day)), added_from: @booked_end() }
+}
+
+// Whether it began during another's added minutes, which haven't run out.
+fn Appointment.is_waiting(self, appointments: [Appointment], minute: Minute) -> Bool {
+  appointments.any(it => it.occupies(minute) and it.booked_end() <= @span.start)
 }
 
 // Returns the appointment as she has left it in its form, which only shows today's time.
 pub fn Appointment.edited_to(self, entered: Appointment) -> Appointment {
-  claim result == Appointment { ..entered, id: @id, daily: result.daily }
+  claim result
+    == Appointment { ..entered, id: @id, daily: result.daily, added_from: result.added_from }
+
+  // Once she changes its times, none of its minutes count as added.
+  claim result.added_from == if entered.span == @span { @added_from } else { none }
 
   // Its usual time only changes if she changes the time, or whether it's daily.
   spec is_left_alone = entered.span == @span and (entered.daily is none) == (@daily is none)
@@ -45,16 +63,24 @@ pub fn Appointment.edited_to(self, entered: Appointment) -> Appointment {
 
   keeps_time = entered.span == @span
   daily = entered.daily.map(span => if keeps_time { @daily else span } else { span })
-  Appointment { ..entered, id: @id, daily }
+  Appointment { ..entered, id: @id, daily, added_from: if keeps_time { @added_from } else { none } }
 }
 
 // Where appointments overlap, the one that began last has the minute, so that a short one inside a
-// long one still shows.
+// long one still shows. But one that begins during another's added minutes waits for them.
 pub fn appointment_at(appointments: [Appointment], minute: Minute) -> Appointment? {
   claim (result is none) == is_free(appointments, minute)
   claim if result is some(found) { appointments.has(found) and found.occupies(minute) }
+  claim if result is some(found) { not found.is_waiting(appointments, minute) }
 
-  appointments.filter(it => it.occupies(minute)).max_by(it => (it.span.start, -it.span.end))
+  current = appointments.filter(it => it.occupies(minute))
+
+  // The one that began first has none to wait for.
+  prove if current.min_by(it => it.span.start) is some(first) {
+    not first.is_waiting(appointments, minute)
+  }
+
+  current.max_by(it => (not it.is_waiting(appointments, minute), it.span.start, -it.span.end))
 }
 
 // A minute that she adds to the meeting that she's in goes to it, unless another appointment began
@@ -69,12 +95,16 @@ pub proof fn added_minutes_go_to_the_meeting(
   spec longer = meeting.extended(added)
 
   require appointment_at(appointments, now) == longer
-  require now < meeting.span.end <= minute < min(meeting.span.end + added, minutes_in_day)
+  require now <= minute
+    and meeting.booked_end() <= minute < min(meeting.span.end + added, minutes_in_day)
   require every it in appointments {
-    it == longer or not (it.occupies(minute) and meeting.span.has(it.span.start))
+    it == longer
+      or not (it.occupies(minute) and meeting.span.start <= it.span.start < meeting.booked_end())
   }
 
   claim appointment_at(appointments, minute) == longer
+
+  prove longer.occupies(minute) and not longer.is_waiting(appointments, minute)
 }
 
 pub spec fn is_free(appointments: [Appointment], minute: Int) -> Bool {

@@ -75,7 +75,7 @@ pub fn tomorrow(day: Day) -> Day {
   claim every appointment in day.agenda.appointments {
     if appointment.daily is some(span) {
       any it in result.agenda.appointments {
-        it == Appointment { ..appointment, id: it.id, span, is_canceled: false }
+        it == Appointment { ..appointment, id: it.id, span, is_canceled: false, added_from: none }
       }
     }
   }
@@ -90,7 +90,8 @@ pub fn tomorrow(day: Day) -> Day {
 
   for appointment in day.agenda.appointments {
     span = appointment.daily else continue
-    agenda.apply(:add_appointment(Appointment { ..appointment, span, is_canceled: false }))
+    usual = Appointment { ..appointment, span, is_canceled: false, added_from: none }
+    agenda.apply(:add_appointment(usual))
   }
 
   Day(agenda)

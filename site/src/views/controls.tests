@@ -1,6 +1,6 @@
 import test_tabs { BrowserTab, css, open_tab }
 import ../steps {
-  add_appointment, add_task, appointment_rows, come_back_after, coming_up, logged, open_quiet_tab,
+  add_appointment, add_task, appointment_rows, choose_option, come_back_after, coming_up, logged, open_quiet_tab,
   open_started_day, plan_new_day, timer,
 }
 
@@ -141,4 +141,17 @@ test "lunch takes over when she says that the meeting is over, and keeps its usu
   expect timer(tab) == "Meeting | until 12:10 PM | 10m"
   plan_new_day(tab)
   expect appointment_rows(tab) == ["Lunch 12:00 PM to 12:30 PM · counts as rest · daily"]
+}
+
+test "editing the meeting's times makes it an ordinary overlap, and renaming it doesn't" {
+  set_time_limit(2m)
+  tab = open_overrun()
+  choose_option(tab, "Meeting", "Edit")
+  tab.type("What is it?", "Board")
+  tab.click("Save")
+  expect coming_up(tab)[..2] == ["11:59 AM Board 6m", "12:05 PM Lunch 25m"]
+  choose_option(tab, "Board", "Edit")
+  tab.type("To", "12:06")
+  tab.click("Save")
+  expect coming_up(tab)[..2] == ["11:59 AM Board 1m", "12:00 PM Lunch 30m"]
 }
