@@ -1,4 +1,4 @@
-import test_tabs { BrowserTab, wait }
+import test_tabs { BrowserTab, css, wait }
 import ../steps { add_task, come_back_after, coming_up, open_quiet_tab, open_started_day, timer }
 
 with test_tabs
@@ -56,4 +56,57 @@ test "a length that's out of range isn't saved, and nor is an end that has passe
   expect tab.is_disabled("Save") and tab.is_visible("That time has passed.")
   tab.click("Cancel")
   expect timer(tab) == "Essay | until 9:50 AM | 0m"
+}
+
+fn save_setting(tab: BrowserTab, field: Str, value: Str) {
+  tab.click("Rhythm")
+  tab.type(field, value)
+  tab.click("Save")
+}
+
+fn open_day_of_mail() -> BrowserTab {
+  tab = open_quiet_tab()
+  add_task(tab, "Mail", 600)
+  tab.click("Start the day")
+  tab
+}
+
+test "a shorter focus after six hours with every break taken leaves nothing owed" {
+  set_time_limit(2m)
+  var tab = open_day_of_mail()
+  for _ in 0..6 {
+    come_back_after(edit tab, 1h)
+    tab.click("Start focusing")
+  }
+
+  save_setting(tab, "Minutes of focus", "25")
+  expect timer(tab) == "Mail | until 3:25 PM | 0m"
+  expect coming_up(tab)[..2] == ["3:00 PM Mail 25m", "3:25 PM Break 10m"]
+}
+
+test "a minute that's corrected after a new rhythm counts by the old one" {
+  set_time_limit(2m)
+  var tab = open_day_of_mail()
+  come_back_after(edit tab, 20m)
+  save_setting(tab, "Minutes of focus", "25")
+  expect timer(tab) == "Mail | until 9:35 AM | 4m" and coming_up(tab)[1] == "9:35 AM Break 10m"
+  tab.click("So far")
+  tab.click("Correct 9:00 AM")
+  tab.type("To", "09:10")
+  tab.type("It was really", "Break")
+  tab.click("Save")
+  expect timer(tab) == "Mail | until 9:40 AM | 2m"
+  tab.reload()
+  expect timer(tab) == "Mail | until 9:40 AM | 2m" and coming_up(tab)[1] == "9:40 AM Break 10m"
+}
+
+test "a warm-up that's due keeps its length, and the next one has the new length" {
+  tab = open_day_of_mail()
+  tab.click("Interrupted")
+  save_setting(tab, "Warm-up after an interruption", "2")
+  expect tab.has_text(css(".advice"), "You'll get 5m to warm up")
+  tab.click("I'm back")
+  expect coming_up(tab)[0] == "9:00 AM Warm-up: Mail 5m"
+  for button in ["Interrupted", "I'm back"] { tab.click(button) }
+  expect coming_up(tab)[0] == "9:00 AM Warm-up: Mail 2m"
 }
