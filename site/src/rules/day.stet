@@ -365,6 +365,11 @@ pub spec fn Command.correction_of(self, minute: Int, agenda: Agenda) -> Activity
   if span.start <= minute < span.end and agenda.can_log(activity) { activity } else { none }
 }
 
+pub spec fn Day.has_same_dues(self, other: Day) -> Bool {
+  @pace().rest_owed(@agenda.rhythm) == other.pace().rest_owed(other.agenda.rhythm)
+    and @pace().warm_up_left == other.pace().warm_up_left
+}
+
 // Does what she asks at `now`. A command that doesn't suit the moment does nothing.
 pub fn Day.apply(edit self, command: Command, now: Minute) {
   // Nothing that she does loses a minute, and only a correction changes whose it is.
@@ -425,6 +430,11 @@ pub fn Day.apply(edit self, command: Command, now: Minute) {
         and uncorrected.differs_at(minute, corrected)
       @was_interrupted_at(minute) == ((old self).was_interrupted_at(minute) and not is_taken_back)
     }
+  }
+
+  // Saving a rhythm changes neither the rest that she's owed nor the warm-up that's due.
+  claim if command is :change(:set_rhythm(_)) and old @is_consistent() {
+    @has_same_dues((old self).advanced(now))
   }
 
   // Only asking to work puts a break off, and then for ten minutes at most.

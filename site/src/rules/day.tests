@@ -2,6 +2,7 @@ import ./calendar { Appointment }
 import ./choice { expect_plain_choices }
 import ./cue { Cue }
 import ./fixtures { call, deep, describe, small, started_day }
+import ./ledger { Ledger }
 import ./pace { Rhythm }
 import ./todo { Status }
 
@@ -500,18 +501,20 @@ test "whatever she does, no task is begun for under ten minutes unless it's fini
   }
 }
 
-// Returns how long she can work before she's owed more than a whole break. It goes by the log
-// alone, and counts in parts of a minute.
-fn minutes_until_due(day: Day) -> Int {
-  (minute, earned) = (day.agenda.rhythm.focus, day.agenda.rhythm.rest)
-  var owed = 0
-  for activity in day.log.minutes {
-    is_lunch = activity is :appointment(id) and day.agenda.appointments[id].is_restful
-    if activity.is_work() { owed += earned }
-    if activity == :rest or is_lunch { owed = max(0, owed - minute) }
+test "whatever she does, each minute earns and pays by the rhythm of its time" (
+  tasks: [(Length, Bool)],
+  calls: [(Start, Length)],
+  steps: [(Pause, Rhythm?, Step)],
+) {
+  var day = generated_day(tasks, calls), ledger = Ledger()
+  for (pause, rhythm, step) in steps {
+    day.advance(later_by(pause, day))
+    if rhythm is some(chosen) { take_step(edit day, :set_rhythm(chosen)) }
+    ledger.note_rhythm(day)
+    take_step(edit day, step)
+    ledger.note_rhythm(day)
+    expect ledger.parts_owed(day).last() == day.pace().strain
   }
-
-  (day.agenda.rhythm.rest * minute - owed) / earned
 }
 
 // Most moves ask to work, so that many breaks are put off.
@@ -533,7 +536,9 @@ test "a break that has come is put off for ten minutes if the gap has them, and 
 ) {
   var day = generated_day(tasks, calls)
   if rhythm is some(chosen) { day.apply(:change(:set_rhythm(chosen)), 0) }
+  var ledger = Ledger()
   for (pause, move) in rounds {
+    ledger.note_rhythm(day)
     day.advance(Cue.of(day)?.until else day.now())
     day.advance(later_by(pause, day))
     step = move.step()
@@ -549,7 +554,7 @@ test "a break that has come is put off for ten minutes if the gap has them, and 
     }
 
     id = day.activity().task_id() else continue
-    length = max(10, minutes_until_due(day))
+    length = max(10, ledger.minutes_until_due(day))
     var later = copy day
     later.advance(later_by(length, day))
     is_cut_short = later.log.minutes[day.now()..].any(it => it is :appointment(_))
@@ -576,4 +581,24 @@ test "with no appointment in the way, she can go on with any task for half an ho
   day.apply(:reopen, day.agenda.ends_at + late_by)
   day.advance(day.now() + delay)
   expect day.agenda.tasks.all(task => day.can_pick(task.id))
+}
+
+// The rest that she's owed, and the warm-up that's due.
+fn dues(day: Day) -> (Int, Int) {
+  (day.pace().rest_owed(day.agenda.rhythm), day.pace().warm_up_left)
+}
+
+test "whatever she has done, saving a rhythm changes neither the rest owed nor the warm-up" (
+  tasks: [(Length, Bool)],
+  calls: [(Start, Length)],
+  steps: [(Pause, Step, Rhythm)],
+) {
+  var day = generated_day(tasks, calls)
+  for (pause, step, rhythm) in steps {
+    day.advance(later_by(pause, day))
+    take_step(edit day, step)
+    before = dues(day)
+    take_step(edit day, :set_rhythm(rhythm))
+    expect dues(day) == before
+  }
 }
