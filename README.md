@@ -24,12 +24,9 @@ The spec doesn't settle these. Each says what happens today, and the first three
    minutes go to whatever you do next. Further back than that, the timer waits for the clock, and
    **Keep working** may do nothing. Saving each minute would keep them, but then a clock that was
    wrongly ahead for a moment would end the day.
-4. **Should a new rhythm apply to the hours that have passed?** It does. Going from 50 minutes of
-   focus to 25 after six hours brings a break of an hour, though you took every break. It could
-   apply from then on.
-5. **Should the end that you set in Rhythm last?** Once the day has started, or has ended, it's for
+4. **Should the end that you set in Rhythm last?** Once the day has started, or has ended, it's for
    that day alone, though the dialog's other settings carry over. It could become your usual end.
-6. **What's tomorrow's estimate for a task that has outlasted today's?** It's what's left of its
+5. **What's tomorrow's estimate for a task that has outlasted today's?** It's what's left of its
    latest ten minutes, which can be just one. It could be a full ten, or the page could ask.
 
 ## Using it
@@ -60,6 +57,10 @@ The spec doesn't settle these. Each says what happens today, and the first three
 - **Work earns rest,** at first 10 minutes for 50. Any time away pays it off, and so does an
   appointment such as lunch that you mark as rest. Meetings and interruptions neither earn nor pay.
   Rest can't be saved up, and a break that you put off is longer.
+- **A new rhythm applies from when you save it.** The rest that you're owed, and any warm-up that's
+  due, stay as they were, though a part of a minute may be rounded in your favor. Each past minute,
+  even one that you correct later, earns and costs by the rhythm of its time. Your next break comes
+  when you're owed a whole new one. A new minimum gap applies at once.
 - **A break is put off only for the task that you go on with,** and for ten minutes at most. That's
   over once the task stops: it's done, postponed, removed or no longer allowed in its gap, an
   appointment begins, you step away or are interrupted, or a correction says that you've left it.
@@ -121,6 +122,7 @@ These are proved too:
 - **Rest.** A minute of work earns its share. A minute of break or of lunch pays off one minute, and
   none is saved up. Meetings and interruptions neither earn nor pay. The timer only says "Ready when
   you are" if no rest is owed, and does say so once you've rested and a task fits.
+- **Saving a rhythm** changes neither the minutes of rest that you're owed nor the warm-up that's due.
 - **Warm-ups.** A minute of interruption costs a whole one, and only work shortens it. A minute of
   work is a warm-up exactly when one is due, as it is straight after even the shortest interruption.
 - **Gaps are filled.** If an open task fits, each minute of the plan goes to work or to a break, and

@@ -3,7 +3,7 @@ import json { Json }
 import ./agenda { Agenda, Change }
 import ./calendar { appointment_at, gap_around, is_free }
 import ./minutes { Minute, Span, minutes_in_day }
-import ./pace { Pace }
+import ./pace { Pace, Rhythm }
 import ./planner { Planner, Progress, period_end_stays }
 import ./timeline { Activity, Timeline, has_no_false_starts }
 import ./todo { Task, TaskId }
@@ -16,6 +16,11 @@ pub const overtime = 30
 
 pub type Mode = planning | working | resting | interrupted | finished
 pub Mode is Json
+
+// A rhythm that she had until she saved another. An interruption in that same minute costs this
+// one's warm-up, unless it came after the saving.
+data PastRhythm { rhythm: Rhythm, until: Minute, was_interrupted_after: Bool = false }
+PastRhythm is Json
 
 pub type Day {
   pub readonly agenda: Agenda,
@@ -35,20 +40,24 @@ pub type Day {
   interrupted_earlier: List<Minute> = [],
   // When a break that she has put off comes. It's cleared if the task that she went on with stops.
   no_break_before: Int = 0,
+  // The rhythms that she has replaced since the day started, oldest first.
+  past_rhythms: List<PastRhythm> = [],
 }
   // Every minute in the log belongs to a real task, a break, a real appointment or an interruption.
   claim every activity in @log.minutes { @agenda.can_log(activity) }
 
 pub Day is Json
 
-// No interruption is in the future, and no break is put off for more than ten minutes from now.
-// Each day begins so and stays so. It isn't a claim on the type, which would change what can be
-// read back.
+// No interruption is in the future, nor a running day's change of rhythm, and no break is put off
+// for more than ten minutes from now. Each day begins so and stays so. It isn't a claim on the
+// type, which would change what can be read back.
 pub spec fn Day.is_consistent(self) -> Bool {
   has_started = @mode != :planning
-  @no_break_before <= (if has_started { @now() + 10 } else { 0 }) and every minute: Minute {
-    if @was_interrupted_at(minute) { has_started and minute <= @now() }
-  }
+  @no_break_before <= (if has_started { @now() + 10 } else { 0 })
+    and (@mode == :finished or every it in @past_rhythms { has_started and it.until <= @now() })
+    and every minute: Minute {
+      if @was_interrupted_at(minute) { has_started and minute <= @now() }
+    }
 }
 
 pub fn Day.new(agenda: Agenda) -> Day {
@@ -67,9 +76,26 @@ pub fn Day.was_interrupted_at(self, minute: Int) -> Bool {
   @interrupted_at == minute or @interrupted_earlier.any(it => it == minute)
 }
 
-// Returns the pace that the log and her interruptions lead to.
+fn Day.rhythm_at(self, minute: Int) -> Rhythm {
+  @past_rhythms.first_where(it => minute < it.until)?.rhythm else @agenda.rhythm
+}
+
+// Returns the rhythm that she had when she said that she was interrupted, in this minute.
+fn Day.rhythm_when_interrupted(self, minute: Int) -> Rhythm {
+  past = @past_rhythms.first_where(
+    it => minute < it.until or (minute == it.until and not it.was_interrupted_after)
+  )
+  past?.rhythm else @agenda.rhythm
+}
+
+// Takes in what happened in a minute that the log doesn't show: a new rhythm, or an interruption.
+fn Day.begin_minute(self, edit pace: Pace, minute: Int, rhythm: Rhythm) {
+  pace.change_rhythm(@rhythm_at(minute - 1), rhythm)
+  if @was_interrupted_at(minute) { pace.interrupt(@rhythm_when_interrupted(minute)) }
+}
+
+// Returns the pace that the log and her interruptions lead to, each by the rhythm of its time.
 fn Day.replay(self) -> Pace {
-  rhythm = @agenda.rhythm
   var pace = Pace {}
   for i, activity in @log.minutes {
     invariant pace.undisturbed <= i and @may_begin_gap(i - pace.undisturbed)
@@ -79,11 +105,12 @@ fn Day.replay(self) -> Pace {
 
     invariant every j in i - pace.idle..i { not @log.minutes[j].is_work() }
 
-    if @was_interrupted_at(@log.start + i) { pace.interrupt(rhythm) }
+    rhythm = @rhythm_at(@log.start + i)
+    @begin_minute(edit pace, @log.start + i, rhythm)
     pace.pass(activity, rhythm, @agenda.appointments)
   }
 
-  if @was_interrupted_at(@now()) { pace.interrupt(rhythm) }
+  @begin_minute(edit pace, @now(), @agenda.rhythm)
   pace
 }
 
@@ -254,7 +281,7 @@ pub spec fn Day.may_log(self, minute: Int, activity: Activity) -> Bool {
 
 // Logs the minutes that have gone by. A clock that's set back changes nothing.
 pub fn Day.advance(edit self, now: Minute) {
-  claim identical(@agenda, old @agenda)
+  claim identical(@agenda, old @agenda) and identical(@past_rhythms, old @past_rhythms)
   claim @interrupted_at == old @interrupted_at
     and identical(@interrupted_earlier, old @interrupted_earlier)
 
@@ -452,7 +479,7 @@ pub fn Day.apply(edit self, command: Command, now: Minute) {
   @advance(now)
   put_off_for = @put_off_for()
   match command {
-    :change(change) => @agenda.apply(change)
+    :change(change) => @change(change, now)
     :start => if @mode == :planning and @has_time_left() {
       (@mode, @usual_end) = (:working, @agenda.ends_at)
     }
@@ -473,6 +500,15 @@ pub fn Day.apply(edit self, command: Command, now: Minute) {
   @advance(now)
 }
 
+fn Day.change(edit self, change: Change, now: Minute) {
+  // A finished day's log has stopped short of `now`, and goes on if she reopens it.
+  if change is :set_rhythm(chosen) and chosen != @agenda.rhythm and @mode != :planning {
+    @past_rhythms.push(PastRhythm { rhythm: @agenda.rhythm, until: max(now, @now()) })
+  }
+
+  @agenda.apply(change)
+}
+
 // Returns the task that a break is being put off for.
 fn Day.put_off_for(self) -> TaskId? {
   if @now() < @no_break_before { @activity().task_id() } else { none }
@@ -491,6 +527,9 @@ fn Day.switch_to(edit self, mode: Mode) {
   if mode == :interrupted and @mode != :interrupted {
     if @interrupted_at is some(minute) and minute != @now() { @interrupted_earlier.push(minute) }
     @interrupted_at = @now()
+    for edit past in @past_rhythms {
+      if past.until == @log.end() { past.was_interrupted_after = true }
+    }
   }
 
   (@mode, @picked, @no_break_before) = (mode, none, 0)
@@ -577,11 +616,16 @@ fn Day.reopen(edit self, now: Minute) {
     mode: :resting,
     picked: none,
     no_break_before: 0,
+    past_rhythms: @past_rhythms,
   })
 
   claim @agenda.follows_from(old @agenda, :set_end(@agenda.ends_at))
   claim identical(@agenda.appointments, old @agenda.appointments)
   claim @agenda.ends_at >= min(now + 1, minutes_in_day)
+  claim every it in @past_rhythms { it.until <= max(now, @now()) }
+
+  // Her latest rhythm holds from here on, even if the clock has gone back since she saved it.
+  for edit past in @past_rhythms { past.until = min(past.until, max(now, @log.end())) }
 
   if now >= @agenda.ends_at {
     needs_gap = @agenda.open_tasks().any(task => task.needs_concentration)

@@ -243,6 +243,31 @@ test "a break that she worked through is owed again" {
   expect day.pace().rest_owed(day.agenda.rhythm) == 12
 }
 
+test "a break comes at once if she's owed more than a whole new one, and pays all of it" {
+  var day = started_day(70, [small("mail", 100)], [])
+  day.apply(:change(:set_rhythm(Rhythm { rest: 5 })), 40)
+  expect planned(day) == "break 8, mail 22"
+}
+
+test "an interruption that she reports afterward costs the warm-up of its time" {
+  (start, expected) = each((8, 5), (12, 2))
+  var day = started_day(70, [small("mail", 100)], [])
+  day.apply(:step_away, 5)
+  day.apply(:change(:set_rhythm(Rhythm { warm_up: 2 })), 10)
+  day.apply(:correct(Span { start, end: start + 2 }, :interruption), 20)
+  expect day.pace().warm_up_left == expected
+}
+
+test "a rhythm that's saved while the day is finished applies from then, if she reopens it" {
+  var day = started_day(200, [small("mail", 100)], [])
+  day.apply(:finish, 10)
+  day.apply(:change(:set_rhythm(Rhythm { focus: 10 })), 30)
+  (reopened_at, owed) = each((35, 6 + 10), (20, 4 + 20))  // In the second, the clock has gone back.
+  day.apply(:reopen, reopened_at)
+  day.apply(:correct(Span { start: 10, end: 40 }, :focus(0)), 40)
+  expect day.pace().rest_owed(day.agenda.rhythm) == owed
+}
+
 test "reopening a day accounts for the time since it ended" {
   var day = started_day(20, [small("mail", 100)], [])
   day.apply(:reopen, 35)

@@ -64,6 +64,15 @@ pub spec fn Pace.follows_work_on(self, id: TaskId, before: Pace, rhythm: Rhythm)
     and @warm_up_left == max(0, before.warm_up_left - 1)
 }
 
+// Strain is counted in parts of a minute, whose size depends on the rhythm.
+pub fn Pace.change_rhythm(edit self, from: Rhythm, to: Rhythm) {
+  claim @rest_owed(to) == old @rest_owed(from)
+  claim identical(self, Pace { ..old self, strain: @strain })
+  claim if from.focus == to.focus { @strain == old @strain }
+
+  if from.focus != to.focus { @strain = (@strain * to.focus).ceil_div(from.focus) }
+}
+
 pub fn Pace.interrupt(edit self, rhythm: Rhythm) {
   @warm_up_left = rhythm.warm_up
   @undisturbed = 0

@@ -101,8 +101,14 @@ pub fn advice(cue: Cue, day: Day) -> Text {
     :free if day.agenda.open_tasks().is_empty() => "Add another task, or enjoy the time."
     :free => "The time that's left in this gap is too short for any of your tasks."
     :appointment => "The timer will wait for you afterward."
-    :interrupted => "This doesn't count as work or as rest. You'll get {length_text(day.agenda.rhythm.warm_up)} to warm up afterward."
+    :interrupted => "This doesn't count as work or as rest. You'll get {length_text(coming_warm_up(day))} to warm up afterward."
   }
+}
+
+// One that's due already keeps its length if she saves a new rhythm.
+fn coming_warm_up(day: Day) -> Int {
+  pace = day.pace()
+  if pace.last == :interruption { pace.warm_up_left } else { day.agenda.rhythm.warm_up }
 }
 
 fn is_over_estimate(cue: Cue, day: Day) -> Bool {

@@ -5,6 +5,7 @@ spec fn is_a_minute_later(before: Day, after: Day) -> Bool {
   identical(after.agenda, before.agenda)
     and after.interrupted_at == before.interrupted_at
     and after.interrupted_earlier == before.interrupted_earlier
+    and identical(after.past_rhythms, before.past_rhythms)
     and after.log.start == before.log.start
     and after.log.minutes.size == before.log.minutes.size + 1
     and every i, was in before.log.minutes { after.log.minutes[i] == was }
@@ -14,7 +15,9 @@ spec fn is_a_minute_later(before: Day, after: Day) -> Bool {
 proof fn replay_goes_on(before: Day, after: Day) {
   require is_a_minute_later(before, after)
   claim after.replay().undisturbed <= before.replay().undisturbed + 1
-  claim if not after.was_interrupted_at(after.now())
+  claim if before.is_consistent()
+      and before.mode != :finished
+      and not after.was_interrupted_at(after.now())
       and after.log.minutes.last()?.task_id() is some(id) {
     after.replay().follows_work_on(id, before.replay(), before.agenda.rhythm)
       and after.replay().undisturbed == before.replay().undisturbed + 1
