@@ -38,3 +38,18 @@ test "tomorrow has what's left of a task, a daily call at its usual time, and no
   expect next.appointments.map(it => it.span) == [call(70, 90).span]
   expect next.ends_at == 300
 }
+
+test "a task that has reached its estimate carries over with ten minutes" {
+  (worked, estimate) = each((29, 1), (30, 10), (39, 10))
+  var day = started_day(300, [small("mail", 30)], [])
+  day.apply(:finish, worked)
+  expect tomorrow(day).agenda.tasks == [small("mail", estimate)]
+}
+
+test "a warm-up takes nothing off what carries over" {
+  var day = started_day(300, [small("mail", 30)], [])
+  day.apply(:interrupt, 10)
+  day.apply(:resume, 10)
+  day.apply(:finish, 32)
+  expect tomorrow(day).agenda.tasks == [small("mail", 3)]
+}
