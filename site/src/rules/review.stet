@@ -57,15 +57,17 @@ pub fn tomorrow(day: Day) -> Day {
   claim result.mode == :planning and result.log.minutes.is_empty()
   claim result.agenda.rhythm == day.agenda.rhythm and result.agenda.ends_at == day.usual_end
 
-  // Nothing that she still has to do is lost.
+  // Nothing that she still has to do is lost, and a task that has used its estimate gets ten
+  // minutes.
   claim every task in day.agenda.tasks {
+    left = task.estimate - day.log.minutes.count(it => it == :focus(task.id))
     if task.status is :open | :postponed {
       any it in result.agenda.tasks {
         it == Task {
           ..task,
           id: it.id,
           rank: it.rank,
-          estimate: day.minutes_left(task),
+          estimate: if left > 0 { left } else { 10 },
           status: :open,
         }
       }
