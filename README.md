@@ -26,8 +26,6 @@ The spec doesn't settle these. Each says what happens today, and the first three
    wrongly ahead for a moment would end the day.
 4. **Should the end that you set in Rhythm last?** Once the day has started, or has ended, it's for
    that day alone, though the dialog's other settings carry over. It could become your usual end.
-5. **What's tomorrow's estimate for a task that has outlasted today's?** It's what's left of its
-   latest ten minutes, which can be just one. It could be a full ten, or the page could ask.
 
 ## Using it
 
@@ -76,6 +74,8 @@ The spec doesn't settle these. Each says what happens today, and the first three
   Giving all of an interruption's minutes to something else takes it back, along with any of its
   warm-up that's still to come. For one of a few seconds, that's the minute that it fell in.
 - **A task that outlasts its estimate** gets ten minutes at a time until you say that it's done.
+  Once its focus has reached the estimate, it carries over to a new day with ten minutes. Any other
+  unfinished task carries what's left.
 - **Keep working,** pressed at or after the day's end, moves the end to 30 minutes from then, plus
   your minimum gap if any open task needs concentration, and never past 4:00. Appointments and
   interruptions cut that time into gaps as usual, even if nothing then fits. Pressed earlier, it
@@ -138,8 +138,8 @@ These are proved too:
   picking a task puts a break off, and for ten minutes at most.
 - **Your list** and your appointments hold what a change says, and neither lose nor gain anything
   else. An edit that leaves a daily appointment's times alone keeps its usual time.
-- **A new day** has your rhythm, your usual end, what's left of each unfinished task, and each daily
-  appointment at its usual time.
+- **A new day** has your rhythm, your usual end, each unfinished task with what's left of it or else
+  ten minutes, and each daily appointment at its usual time.
 
 ### Where the proofs stop
 

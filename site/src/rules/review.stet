@@ -2,7 +2,7 @@
 import ./agenda { Agenda }
 import ./calendar { Appointment }
 import ./day { Day }
-import ./todo { Task }
+import ./todo { Task, extension }
 
 // `spent` includes `warm_up`.
 pub data Outcome { task: Task, spent: Size, warm_up: Size }
@@ -87,7 +87,9 @@ pub fn tomorrow(day: Day) -> Day {
   agenda.apply(:set_end(day.usual_end))
   for task in day.agenda.listed_tasks() {
     if task.status == :done { continue }
-    agenda.apply(:add_task(Task { ..task, estimate: day.minutes_left(task), status: :open }))
+    focused = day.log.minutes_of(:focus(task.id))
+    estimate = if focused < task.estimate { task.estimate - focused } else { extension }
+    agenda.apply(:add_task(Task { ..task, estimate, status: :open }))
   }
 
   for appointment in day.agenda.appointments {
