@@ -1,7 +1,7 @@
 import test_tabs { BrowserTab, css, open_tab }
 import ../steps {
-  add_appointment, add_task, appointment_rows, come_back_after, coming_up, logged, open_quiet_tab,
-  open_started_day, task_rows, timer,
+  add_appointment, add_task, appointment_rows, choose_option, come_back_after, coming_up, logged,
+  open_quiet_tab, open_started_day, task_rows, timer,
 }
 
 with test_tabs
@@ -115,4 +115,21 @@ test "tasks that are unfinished or weren't timed don't flatter her estimates" {
   expect tab.texts(css("tr:has(.entry)"))
     == ["Mail 10m 25m 15m over", "Bill 10m 0m unfinished", "Note 10m 0m not timed"]
   expect tab.attribute(css("tr:has(.warning) .estimated"), "style") == "width: 40%;"
+}
+
+test "a removed task that's ticked and unticked stays off the next day's list" {
+  set_time_limit(2m)
+  var tab = open_quiet_tab()
+  add_task(tab, "Report", 30, needs_concentration: true)
+  add_task(tab, "Mail", 30)
+  tab.click("Start the day")
+  come_back_after(edit tab, 10m)
+  choose_option(tab, "Report", "Remove")
+  come_back_after(edit tab, 39m)
+  tab.click("Finish the day")
+  tab.click("Report is done")
+  tab.reload()
+  expect tab.is_checked("Report is done")
+  for control in ["Report is done", "Plan a new day", "Start afresh"] { tab.click(control) }
+  expect task_rows(tab) == ["Mail Small task · 10m"]
 }
