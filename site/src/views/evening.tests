@@ -133,3 +133,31 @@ test "a removed task that's ticked and unticked stays off the next day's list" {
   for control in ["Report is done", "Plan a new day", "Start afresh"] { tab.click(control) }
   expect task_rows(tab) == ["Mail Small task · 10m"]
 }
+
+test "unticking puts a task back as it was, whatever that was and whichever screen she's on" {
+  set_time_limit(2m)
+  var tab = open_started_day()
+  come_back_after(edit tab, 1m)
+  if each(none, some("Leave for tomorrow"), some("Remove")) is some(option) {
+    choose_option(tab, "Essay", option)
+  }
+
+  before = task_rows(tab)
+  for control in ["Finish the day", "Essay is done"] { tab.click(control) }
+  tab.reload()
+  for control in each(["Essay is done", "Keep working"], ["Keep working", "Essay is done"]) {
+    tab.click(control)
+  }
+
+  expect task_rows(tab) == before
+}
+
+test "a ticked task that's removed and brought back by Undo is open once it's unticked" {
+  set_time_limit(2m)
+  tab = open_started_day()
+  before = task_rows(tab)
+  tab.click("Done")
+  choose_option(tab, "Essay", "Remove")
+  for control in ["Undo", "Essay is done"] { tab.click(control) }
+  expect task_rows(tab) == before and tab.is_visible("0 of 2 done")
+}
