@@ -76,6 +76,7 @@ The spec doesn't settle these. Each says what happens today, and the first three
 - **A task that outlasts its estimate** gets ten minutes at a time until you say that it's done.
   Once its focus has reached the estimate, it carries over to a new day with ten minutes. Any other
   unfinished task carries what's left.
+- **Unticking a task** puts it back as it was when you ticked it: open, left for tomorrow or removed.
 - **Keep working,** pressed at or after the day's end, moves the end to 30 minutes from then, plus
   your minimum gap if any open task needs concentration, and never past 4:00. Appointments and
   interruptions cut that time into gaps as usual, even if nothing then fits. Pressed earlier, it

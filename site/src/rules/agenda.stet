@@ -24,6 +24,8 @@ pub type Change =
   | add_task(Task)
   | edit_task(Task)
   | set_status(TaskId, Status)
+  | tick(TaskId)
+  | untick(TaskId)
   | reorder(List<TaskId>)
   | add_appointment(Appointment)
   | edit_appointment(Appointment)
@@ -43,8 +45,22 @@ pub spec fn Agenda.follows_from(self, before: Agenda, change: Change) -> Bool {
   keeps_tasks = every id, was in before.tasks {
     @tasks.get(id) is some(task)
       and task == match change {
-        :edit_task(it) if it.id == id => Task { ..it, status: was.status, rank: was.rank }
+        :edit_task(it) if it.id == id => Task {
+          ..it,
+          status: was.status,
+          rank: was.rank,
+          before_done: was.before_done,
+        }
         :set_status(changed, status) if changed == id => Task { ..was, status }
+        :tick(changed) if changed == id and was.status != :done => Task {
+          ..was,
+          status: :done,
+          before_done: was.status,
+        }
+        :untick(changed) if changed == id and was.status == :done => Task {
+          ..was,
+          status: was.before_done,
+        }
         :reorder(_) => Task { ..was, rank: task.rank }
         else => was
       }
@@ -69,9 +85,15 @@ pub fn Agenda.apply(edit self, change: Change) {
   match change {
     :add_task(task) => @tasks.push(Task { ..task, id: @tasks.size, rank: @tasks.size })
     :edit_task(edited) => if edit @tasks.get(edited.id) is some(task) {
-      task = Task { ..edited, status: task.status, rank: task.rank }
+      task = Task { ..edited, status: task.status, rank: task.rank, before_done: task.before_done }
     }
     :set_status(id, status) => if edit @tasks.get(id) is some(task) { task.status = status }
+    :tick(id) => if edit @tasks.get(id) is some(task) and task.status != :done {
+      task.before_done = replace(edit task.status, :done)
+    }
+    :untick(id) => if edit @tasks.get(id) is some(task) and task.status == :done {
+      task.status = task.before_done
+    }
     :reorder(ids) => for rank, id in ids {
       if edit @tasks.get(id) is some(task) { task.rank = rank }
     }

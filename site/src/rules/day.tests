@@ -142,6 +142,7 @@ fn put_off_day() -> Day {
 test "a put-off break comes once its task stops, even if she takes that back" {
   (stop, undo) = each(
     (Change.set_status(0, :done), Change.set_status(0, :open)),
+    (:tick(0), :untick(0)),
     (:set_status(0, :postponed), :set_status(0, :open)),
     (:set_status(0, :removed), :set_status(0, :open)),
     (:set_rhythm(Rhythm { minimum_gap: 81 }), :set_rhythm(Rhythm {})),
@@ -351,6 +352,7 @@ type Step =
   | edit_task(id: FewIds, estimate: Length, needs_concentration: Bool)
   | move_to_top(FewIds)
   | finish_task(FewIds)
+  | untick(FewIds)
   | mark(FewIds, Status)
   | book(Length)
   | move_appointment(id: FewIds, start: Start, length: Length, is_restful: Bool)
@@ -389,7 +391,8 @@ fn Step.command(self, day: Day) -> Command {
       :change(:edit_task(Task { id, title: "", estimate, needs_concentration }))
     :move_to_top(id) =>
       :change(:reorder(day.agenda.listed_tasks().map(it => it.id).sorted_by(it => it != id)))
-    :finish_task(id) => :change(:set_status(id, :done))
+    :finish_task(id) => :change(:tick(id))
+    :untick(id) => :change(:untick(id))
     :mark(id, status) => :change(:set_status(id, status))
     :book(delay) =>
       :change(:add_appointment(Appointment { title: "", span: span_from(now + delay, 10) }))

@@ -7,7 +7,9 @@ import ./pace { Rhythm }
 // The rhythm of each minute of the day.
 pub type Ledger { rhythms: List<Rhythm> }
 
-pub fn Ledger.new() -> Ledger { Ledger { rhythms: List.filled(minutes_in_day + 1, Rhythm {}) } }
+pub fn Ledger.new() -> Ledger {
+  Ledger { rhythms: List.filled(minutes_in_day + 1, Rhythm {}) }
+}
 
 // This has to be called in each minute in which she may have saved a rhythm.
 pub fn Ledger.note_rhythm(edit self, day: Day) {

@@ -55,7 +55,7 @@ fn next_move(day: Day) -> Command? {
   if cue.activity is :focus(id) {
     // A task that a visitor has added takes as long as they said.
     length = true_lengths.get(id) else day.agenda.tasks[id].estimate
-    if day.log.minutes_of(cue.activity) >= length { return :change(:set_status(id, :done)) }
+    if day.log.minutes_of(cue.activity) >= length { return :change(:tick(id)) }
   }
 
   match cue.phase {

@@ -18,6 +18,8 @@ pub data Task {
   status: Status = :open,
   // A task with a lower rank comes earlier in the list.
   rank: Int = 0,
+  // What it was when she ticked it off, and goes back to if she unticks it.
+  before_done: Status = :open,
 }
 
 pub Task is Json

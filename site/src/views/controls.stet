@@ -48,7 +48,7 @@ fn press(control: Control) {
   day = today.day
   appointment = appointment_at(day.agenda.appointments, day.now())
   match control {
-    :done => today.change(:set_status(day.activity().task_id() else return, :done))
+    :done => today.change(:tick(day.activity().task_id() else return))
     :begin | :come_back | :put_off_break => today.run(:resume)
     :end_appointment => end_now(appointment else return)
     :extend_appointment => today.change(:edit_appointment((appointment else return).extended(5)))

@@ -1,7 +1,7 @@
 import test_tabs { BrowserTab, css, open_tab }
 import ../steps {
-  add_appointment, add_task, appointment_rows, choose_option, come_back_after, coming_up, logged, open_quiet_tab,
-  open_started_day, plan_new_day, timer,
+  add_appointment, add_task, appointment_rows, choose_option, come_back_after, coming_up, logged,
+  open_quiet_tab, open_started_day, plan_new_day, timer,
 }
 
 with test_tabs

@@ -65,7 +65,7 @@ view TaskCell(row: Row) {
       type="checkbox"
       aria-label="{row.title} is done"
       checked={row.status == :done}
-      on.change={today.change(:set_status(row.id, if checked { :done } else { :open }))}
+      on.change={today.change(if checked { :tick(row.id) } else { :untick(row.id) })}
     />
     <div class="entry-text">
       <span class="title">{row.title}</span>

@@ -55,7 +55,7 @@ view TaskRow(task: Task) {
       type="checkbox"
       aria-label="{task.title} is done"
       checked={task.status == :done}
-      on.change={mark(if checked { :done } else { :open })}
+      on.change={today.change(if checked { :tick(task.id) } else { :untick(task.id) })}
     />
     <div class="entry-text">
       <span class="title">{task.title}</span>
