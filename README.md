@@ -8,25 +8,6 @@ is saved only in your browser. It's written in Stet, whose pages are experimenta
     stet test           # some of the page tests need Chromium
     stet prove
 
-## Questions for the owner
-
-The spec doesn't settle these. Each says what happens today, and the first three bear on its rules.
-
-1. **Should the minimum gap count only time to work in?** A gap includes its breaks. So if 45
-   minutes lie between two calls and you're owed 10, concentration gets 35, or less if you're slow
-   to start. Measuring from when the work begins would give such gaps to small tasks.
-2. **Should a running day follow a new time zone, or daylight saving?** It keeps the clock that it
-   started on, so that every minute is logged once. If your device moves on an hour, a call that you
-   enter by its time is an hour late in the plan, and focus can run across the real one. The page
-   could relabel the day's times, but would have to know which appointments move.
-3. **What should setting the device's clock back do?** Only your presses are saved, so the log goes
-   back with the clock, as far as your last press. If you press anything before it catches up, those
-   minutes go to whatever you do next. Further back than that, the timer waits for the clock, and
-   **Keep working** may do nothing. Saving each minute would keep them, but then a clock that was
-   wrongly ahead for a moment would end the day.
-4. **Should the end that you set in Rhythm last?** Once the day has started, or has ended, it's for
-   that day alone, though the dialog's other settings carry over. It could become your usual end.
-
 ## Using it
 
 **Watch a sample day** plays a whole day in about a minute. For your own:
@@ -41,9 +22,11 @@ The spec doesn't settle these. Each says what happens today, and the first three
 
 ## How it decides
 
-- **A gap** is the time between two appointments, or the start or end of your day, and includes the
-  breaks in it. A new one begins after an interruption, or once you've been away for ten minutes
-  with no rest owed.
+- **A gap** is the time between two appointments, or the start or end of your day. A new one opens
+  after an interruption, or once you've waited ten minutes with no rest owed.
+- **A break that's owed as a gap opens is no part of it.** The gap begins once that rest is paid or
+  you start work, whichever is first. Later breaks do count, and so does a wait of under ten minutes
+  once you're rested, even after a long lunch.
 - **You stay with a task,** through breaks and interruptions, until it's done, it no longer fits or
   an appointment comes.
 - **Long gaps go to concentration,** in the order of your list. Once you've worked since the last
@@ -78,9 +61,12 @@ The spec doesn't settle these. Each says what happens today, and the first three
   unfinished task carries what's left.
 - **Unticking a task** puts it back as it was when you ticked it: open, left for tomorrow or removed.
 - **Keep working,** pressed at or after the day's end, moves the end to 30 minutes from then, plus
-  your minimum gap if any open task needs concentration, and never past 4:00. Appointments and
+  your minimum gap and any rest owed beyond 30 minutes if an open task needs concentration, and
+  never past 4:00. It counts from the day's time if your device is behind that. Appointments and
   interruptions cut that time into gaps as usual, even if nothing then fits. Pressed earlier, it
   leaves the end alone. Tomorrow keeps your usual end.
+- **An end that you set in Rhythm** once the day has started is for that day alone, as the dialog
+  then says.
 - **Where appointments overlap,** the one that began last has the minute. But what you add with
   **5 more minutes** goes to the meeting, over any appointment that begins during those minutes.
   That one keeps its end, and takes over when they run out or you say **It's over**. Editing the
@@ -93,6 +79,18 @@ The spec doesn't settle these. Each says what happens today, and the first three
   two tabs have the same dialog open, the later save wins.
 - **A minute** belongs to whatever you were doing as it ended.
 - **A day runs from 4:00 to 4:00,** so you can work past midnight, but not through 4:00.
+
+### Limits of the clock
+
+- **A running day keeps the clock that it started on,** through a new time zone or daylight saving,
+  so that every minute is logged once. Enter appointments by the day's time, or focus can run across
+  the real ones. A new day follows the device again.
+- **The log follows a clock that's set back, as far as your last press,** since only presses are
+  saved. If you press anything before it catches up, those minutes go to whatever you do next.
+  Further back than that, the timer waits for the clock.
+
+While a running day's time differs from your device's for either reason, the page and the
+appointment form say so, and give the day's time.
 
 ## The rules, and what's proved
 
@@ -109,7 +107,7 @@ The spec doesn't settle these. Each says what happens today, and the first three
    you say otherwise, an appointment begins or the day ends. Until the next day is planned, nothing
    changes an entry but a correction, which changes just the minutes that it names. The log's rows
    cover each minute once, and the four totals add up to it. Those proofs take the time as given, so
-   they don't cover a clock that's set back between presses (question 3).
+   they don't cover a clock that's set back between presses.
 
 The first two rules are about what's scheduled, by what the page knew at the time. A correction
 records what you say happened, even if you worked through a meeting, and an appointment that you
