@@ -1,5 +1,6 @@
 // README.md's choice of task, worked out the plain way. It shares no code with the planner.
 import ./day { Day }
+import ./ledger { Ledger }
 import ./timeline { Activity }
 import ./todo { TaskId }
 
@@ -21,9 +22,8 @@ fn is_clear(day: Day, minute: Int) -> Bool {
     )
 }
 
-fn Situation.choice(self, day: Day, first_minute: Int) -> TaskId? {
-  var start = @minute, end = @minute
-  while start > first_minute and is_clear(day, start - 1) { start -= 1 }
+fn Situation.choice(self, day: Day, start: Int) -> TaskId? {
+  var end = @minute
   while is_clear(day, end) { end += 1 }
   room = end - @minute
   if room == 0 { return none }
@@ -69,7 +69,7 @@ fn Situation.remember(edit self, activity: Activity) {
 
 // Checks each minute of the plan that isn't a break. `wanted` is a task that she has picked by hand
 // since her last work or appointment, and `begun` is one that she has just gone to work on.
-pub fn expect_plain_choices(day: Day, wanted: TaskId?, begun: TaskId?) {
+pub fn expect_plain_choices(day: Day, ledger: Ledger, wanted: TaskId?, begun: TaskId?) {
   if not day.has_time_left() { return }
 
   var situation = Situation {
@@ -81,17 +81,19 @@ pub fn expect_plain_choices(day: Day, wanted: TaskId?, begun: TaskId?) {
   for activity in day.log.minutes { situation.remember(activity) }
 
   // She may have stepped away, been interrupted or picked a task since the log's last minute.
-  first_minute = day.hours().start
-  if day.mode == :resting or first_minute == day.now() { situation.is_at_work = false }
+  if day.mode == :resting or day.was_interrupted_at(day.now()) { situation.is_at_work = false }
   if wanted is some(id) and situation.latest != id {
     (situation.latest, situation.is_at_work) = (id, false)
   }
 
   if begun is some(id) { situation.remember(:focus(id)) }
 
-  for activity in day.plan().minutes {
+  planned = day.plan().minutes
+  gap_starts = ledger.gap_starts(day, planned)
+  expect day.hours().start == gap_starts[day.log.minutes.size]
+  for i, activity in planned {
     if activity != :rest {
-      expect activity.task_id() == situation.choice(day, first_minute)
+      expect activity.task_id() == situation.choice(day, gap_starts[day.log.minutes.size + i])
     }
 
     situation.remember(activity)

@@ -88,10 +88,16 @@ fn Day.rhythm_when_interrupted(self, minute: Int) -> Rhythm {
   past?.rhythm else @agenda.rhythm
 }
 
-// Takes in what happened in a minute that the log doesn't show: a new rhythm, or an interruption.
+fn Day.is_end_of_appointment(self, minute: Int) -> Bool {
+  @agenda.appointments.any(it => it.span.end == minute and not it.is_canceled)
+}
+
+// Takes in what the log may not show: a new rhythm, an interruption of a few seconds, or the end of
+// an appointment that she entered afterward or worked through.
 fn Day.begin_minute(self, edit pace: Pace, minute: Int, rhythm: Rhythm) {
   pace.change_rhythm(@rhythm_at(minute - 1), rhythm)
   if @was_interrupted_at(minute) { pace.interrupt(@rhythm_when_interrupted(minute)) }
+  if @is_end_of_appointment(minute) { pace.undisturbed = 0 }
 }
 
 // Returns the pace that the log and her interruptions lead to, each by the rhythm of its time.
@@ -130,15 +136,24 @@ pub fn Day.pace(self) -> Pace {
   pace
 }
 
-// Whether there's a reason for a gap to begin after this many minutes of the log.
+// Whether a gap may begin after this many minutes of the log, since one has opened and she has
+// done nothing but rest.
 spec fn Day.may_begin_gap(self, count: Int) -> Bool {
-  if count == 0 or @was_interrupted_at(@log.start + count) { return true }
+  any opened in 0..=count {
+    @may_open_gap(opened) and every i in opened..count { @log.minutes[i] == :rest }
+  }
+}
+
+// Whether there's a reason for a gap to open after this many minutes of the log.
+spec fn Day.may_open_gap(self, count: Int) -> Bool {
+  minute = @log.start + count
+  if count == 0 or @was_interrupted_at(minute) or @is_end_of_appointment(minute) { return true }
   @log.minutes[count - 1] is :appointment(_) | :interruption
     or (count >= 10 and every i in count - 10..count { not @log.minutes[i].is_work() })
 }
 
 // Returns the hours that gaps are measured in. An interruption cuts a gap short as an appointment
-// does, so they begin after the latest one.
+// does, so they begin after the latest one, and after any break that was owed then.
 pub fn Day.hours(self) -> Span {
   require @has_time_left()
   claim @log.start <= result.start <= @now() and result.end == @agenda.ends_at
@@ -150,7 +165,7 @@ pub fn Day.hours(self) -> Span {
   claim every minute in result.start + 1..=@now() { not @was_interrupted_at(minute) }
   claim if @pace().idle >= 10 { result.start == @now() }
 
-  // Neither work nor a short break ever cuts a gap.
+  // Once a gap has begun, neither work nor a short break ever cuts it.
   claim @may_begin_gap(result.start - @log.start)
 
   Span { start: @now() - @pace().undisturbed, end: @agenda.ends_at }
@@ -196,8 +211,7 @@ pub spec fn Day.allows(self, minute: Int, activity: Activity) -> Bool {
 // One of her open tasks fits in this gap, and no break is due.
 pub spec fn Day.has_work_to_do(self) -> Bool {
   @has_time_left() and not @pace().may_break(@agenda.rhythm) and any task in @agenda.tasks {
-    task.status == :open
-      and @planner().fits(task, @now(), @minutes_left(task), @pace().warm_up_left)
+    task.status == :open and @planner().fits(task, @now(), @minutes_left(task), @pace())
   }
 }
 

@@ -213,6 +213,59 @@ test "concentration stops if a change makes its gap too short" {
   expect logged(day) == "essay 10, mail 5"
 }
 
+// She's owed ten minutes when the first call ends, at minute 60.
+fn between_calls(second: Minute) -> Day {
+  started_day(120, [deep("report", 200), small("mail", 30)], [call(50, 60), call(second, 120)])
+}
+
+test "a break that's owed as a gap opens is no part of it" {
+  var day = between_calls(105)
+  expect planned(day) == "report 50, call 10, break 10, mail 30, break 5, call 15"
+  day.advance(70)
+  expect not day.can_pick(0)
+  day.apply(:resume, 70)
+  day.advance(80)
+  expect logged(day) == "report 50, call 10, break 10, mail 10"
+}
+
+test "a wait of under ten minutes once she's rested is part of the gap" {
+  (start, expected) = each((70, "report 45,"), (73, "report 42,"), (79, "report 36,"), (80, "mail"))
+  var day = between_calls(115)
+  expect planned(day) == "report 50, call 10, break 10, report 45, call 5"
+  day.apply(:resume, start)
+  expect planned(day).starts_with(expected)
+}
+
+test "a long lunch is no part of that wait" {
+  (start, expected) = each((89, "report 36"), (90, "mail 30, break 5"))
+  lunch = Appointment { ..call(50, 80), is_restful: true }
+  var day = started_day(125, [deep("report", 200), small("mail", 30)], [lunch])
+  day.apply(:resume, start)
+  expect planned(day) == expected
+}
+
+test "the gap begins when she starts work, and a later break is part of it" {
+  var day = between_calls(105)
+  expect not day.advanced(61).can_pick(0)
+  day.apply(each(Command.resume, :pick(0)), 60)
+  expect planned(day) == "report 10, break 12, report 23, call 15"
+}
+
+test "a break that's owed after an interruption is no part of the gap" {
+  (end, is_allowed) = each((109, false), (110, true))
+  var day = started_day(end, [deep("report", 200)], [])
+  day.apply(:interrupt, 50)
+  day.apply(:resume, 55)
+  expect planned(day).contains("report") == is_allowed
+  expect day.advanced(65).can_pick(0) == is_allowed
+}
+
+test "nor is one after an appointment that isn't in the log" {
+  var day = started_day(95, [deep("report", 200)], [])
+  day.apply(:change(:add_appointment(call(40, 50))), each(50, 55))
+  expect not planned(day).contains("report") and not day.advanced(60).can_pick(0)
+}
+
 test "she can pick any open task that the rules allow" {
   var day =
     started_day(200, [small("mail", 20), small("bill", 20), deep("essay", 20)], [call(30, 40)])
@@ -466,21 +519,23 @@ test "whatever she does, each minute of the plan goes to the task that README.md
   set_time_limit(2m)
   var day = generated_day(tasks, calls)
   if rhythm is some(chosen) { day.apply(:change(:set_rhythm(chosen)), 0) }
-  var wanted: TaskId? = none
-  expect_plain_choices(day, wanted, none)
+  var wanted: TaskId? = none, ledger = Ledger()
+  ledger.note_rhythm(day)
+  expect_plain_choices(day, ledger, wanted, none)
   for (pause, step) in steps {
     since = day.now()
     day.advance(later_by(pause, day))
     if day.log.minutes[since..].any(it => it.is_work() or it is :appointment(_)) { wanted = none }
     take_step(edit day, step)
     if step is :pick(id) and day.activity().task_id() == id { wanted = id }
-    expect_plain_choices(day, wanted, day.picked)
+    ledger.note_rhythm(day)
+    expect_plain_choices(day, ledger, wanted, day.picked)
 
     // Few runs would have her leave in the very minute of a step by chance.
     for leaving in [Step.interrupt, :step_away] {
       var away = copy day
       take_step(edit away, leaving)
-      expect_plain_choices(away, wanted, none)
+      expect_plain_choices(away, ledger, wanted, none)
     }
   }
 }

@@ -1,8 +1,9 @@
-// README.md's account of rest, worked out the plain way. It goes by the log and by its own record
-// of her rhythms, and shares no code with the pace.
+// README.md's account of rest and of gaps, worked out the plain way. It goes by the log and by its
+// own record of her rhythms, and shares no code with the pace.
 import ./day { Day }
 import ./minutes { minutes_in_day }
 import ./pace { Rhythm }
+import ./timeline { Activity }
 
 // The rhythm of each minute of the day.
 pub type Ledger { rhythms: List<Rhythm> }
@@ -16,11 +17,11 @@ pub fn Ledger.note_rhythm(edit self, day: Day) {
   for minute in day.now()..=minutes_in_day { @rhythms[minute] = day.agenda.rhythm }
 }
 
-// Returns the rest that was owed as each logged minute began, and then what's owed now. A minute
-// has as many parts as its rhythm has minutes of focus, and a part is rounded in her favor.
-pub fn Ledger.parts_owed(self, day: Day) -> List<Int> {
+// Returns the rest that was owed as each logged or planned minute began, and after the last. A
+// minute has as many parts as its rhythm has minutes of focus, and a part is rounded in her favor.
+pub fn Ledger.parts_owed(self, day: Day, planned: [Activity] = []) -> List<Int> {
   var history: List<Int> = [0]
-  for i, activity in day.log.minutes {
+  for i, activity in day.log.minutes + planned {
     (rhythm, next) = (@rhythms[day.log.start + i], @rhythms[day.log.start + i + 1])
     is_lunch = activity is :appointment(id) and day.agenda.appointments[id].is_restful
     var owed = history[i]
@@ -36,4 +37,24 @@ pub fn Ledger.parts_owed(self, day: Day) -> List<Int> {
 pub fn Ledger.minutes_until_due(self, day: Day) -> Int {
   rhythm = day.agenda.rhythm
   (rhythm.rest * rhythm.focus - @parts_owed(day)[day.log.minutes.size]) / rhythm.rest
+}
+
+// Returns when the gap began, for each minute of the log and then of these planned ones. One that
+// hasn't begun yet would begin in that very minute.
+pub fn Ledger.gap_starts(self, day: Day, planned: [Activity]) -> List<Int> {
+  owed = @parts_owed(day, planned: planned)
+  var starts = List<Int>(), begun: Int? = none, waited = 0
+  for i, activity in day.log.minutes + planned {
+    minute = day.log.start + i
+    has_ended = day.agenda.listed_appointments().any(it => it.span.end == minute)
+    if has_ended or day.was_interrupted_at(minute) { begun = none }
+    starts.push(begun else minute)
+
+    is_waiting = activity is :rest | :free and owed[i] == 0
+    waited = if is_waiting { waited + 1 } else { 0 }
+    if begun is none and (is_waiting or activity.is_work()) { begun = minute }
+    if waited >= 10 or activity is :appointment(_) | :interruption { begun = none }
+  }
+
+  starts
 }

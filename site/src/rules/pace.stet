@@ -31,9 +31,10 @@ pub data Pace {
   // The task that she has in her head, which is the latest one since her last appointment.
   thread: TaskId? = none,
   last: Activity = :free,
-  // The minutes of rest in a row for which none was owed.
+  // The minutes in a row that she has waited, outside any appointment, with no rest owed.
   idle: Int = 0,
-  // The minutes since the latest appointment, interruption or long absence.
+  // The minutes since the latest appointment, interruption or long absence, leaving out a break
+  // that was owed then.
   undisturbed: Size = 0,
 }
 
@@ -104,10 +105,14 @@ pub fn Pace.pass(edit self, activity: Activity, rhythm: Rhythm, appointments: [A
   claim if activity.is_work() { @warm_up_left == max(0, old @warm_up_left - 1) }
   claim if activity is :rest | :free | :appointment(_) { @warm_up_left == old @warm_up_left }
 
-  // A gap ends at an appointment, an interruption, or the tenth minute away with no rest owed.
-  claim @idle == if is_away and old @strain == 0 { old @idle + 1 } else { 0 }
+  // A gap ends at an appointment, an interruption, or the tenth minute of a wait with no rest owed.
+  // The next doesn't begin until she has had the rest that she's owed, or starts work.
+  spec is_break = activity is :rest | :free
+  claim @idle == if is_break and old @strain == 0 { old @idle + 1 } else { 0 }
   spec is_disturbed = activity is :appointment(_) | :interruption
-  claim @undisturbed == if is_disturbed or @idle >= 10 { 0 } else { old @undisturbed + 1 }
+  spec is_opening = is_break and old @undisturbed == 0 and old @rest_owed(rhythm) > 0
+  claim @undisturbed
+    == if is_disturbed or is_opening or @idle >= 10 { 0 } else { old @undisturbed + 1 }
 
   // A task stays in her head through a break or an interruption, but not an appointment.
   claim @last == activity
@@ -117,11 +122,12 @@ pub fn Pace.pass(edit self, activity: Activity, rhythm: Rhythm, appointments: [A
     :rest | :free | :interruption => old @thread
   }
 
-  is_resting = is_restful(activity, appointments)
-  @idle = if is_resting and @strain == 0 { @idle + 1 } else { 0 }
-  @undisturbed = if @idle >= long_absence { 0 } else { @undisturbed + 1 }
+  is_on_break = activity is :rest | :free
+  is_opening_break = is_on_break and @strain > 0 and @undisturbed == 0
+  @idle = if is_on_break and @strain == 0 { @idle + 1 } else { 0 }
+  @undisturbed = if is_opening_break or @idle >= long_absence { 0 } else { @undisturbed + 1 }
   @last = activity
-  if is_resting { @strain = max(0, @strain - rhythm.focus) }
+  if is_restful(activity, appointments) { @strain = max(0, @strain - rhythm.focus) }
 
   match activity {
     :focus(id) | :warm_up(id) => {

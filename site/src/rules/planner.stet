@@ -48,6 +48,23 @@ pub spec fn Planner.allows(self, minute: Int, activity: Activity) -> Bool {
   }
 }
 
+// Returns the gap that she's in, or would begin by starting work now. It leaves out its opening
+// break, which only her pace can tell.
+pub fn Planner.gap_at(self, now: Int, pace: Pace) -> Span {
+  require @hours.has(now)
+
+  gap = gap_around(@appointments, @hours, now)
+  Span { start: max(gap.start, now - pace.undisturbed), end: gap.end }
+}
+
+// If this task needs concentration, its gap is long enough even without the opening break.
+pub spec fn Planner.has_gap_for(self, id: TaskId, now: Int, pace: Pace) -> Bool {
+  @hours.has(now) and any task in @tasks {
+    task.id == id
+      and (not task.needs_concentration or @gap_at(now, pace).length() >= @rhythm.minimum_gap)
+  }
+}
+
 // She's on a break that she hasn't put off, and more rest is owed.
 pub spec fn Planner.is_mid_break(self, minute: Int, pace: Pace) -> Bool {
   pace.last == :rest and pace.strain != 0 and @no_break_before <= minute
@@ -55,10 +72,10 @@ pub spec fn Planner.is_mid_break(self, minute: Int, pace: Pace) -> Bool {
 
 // Whether the rules leave room to begin a task now. It can be finished in this gap, or else have
 // ten minutes after its warm-up, though concentration isn't owed the tail end of a gap.
-pub spec fn Planner.fits(self, task: Task, now: Int, left: Int, warm_up: Int) -> Bool {
+pub spec fn Planner.fits(self, task: Task, now: Int, left: Int, pace: Pace) -> Bool {
   if left <= 0 or not (@hours.has(now) and is_free(@appointments, now)) { return false }
 
-  gap = gap_around(@appointments, @hours, now)
+  (gap, warm_up) = (@gap_at(now, pace), pace.warm_up_left)
   minimum = if task.needs_concentration { @rhythm.minimum_gap } else { 0 }
   gap.end - gap.start >= minimum
     and (now + warm_up + left <= gap.end or now + max(warm_up + 10, minimum) <= gap.end)
@@ -75,7 +92,10 @@ pub spec fn Planner.period_end(self, now: Int, pace: Pace) -> Int {
 
 // She's on a task that isn't finished, and is still allowed.
 pub spec fn Planner.can_go_on(self, id: TaskId, now: Int, progress: Progress) -> Bool {
-  progress.pace.is_on(id) and progress.left_of(id) > 0 and @allows(now, :focus(id))
+  progress.pace.is_on(id)
+    and progress.left_of(id) > 0
+    and @allows(now, :focus(id))
+    and @has_gap_for(id, now, progress.pace)
 }
 
 // Plans the rest of the day, supposing that each task takes just the time that it has left.
@@ -152,6 +172,7 @@ pub fn Planner.decide(self, now: Minute, progress: Progress) -> Activity {
   require @hours.has(now)
   claim never panics
   claim @allows(now, result)
+  claim if result.task_id() is some(id) { @has_gap_for(id, now, progress.pace) }
   claim (result is :appointment(_)) == not is_free(@appointments, now)
   claim result.keeps(@appointments, now)
 
@@ -163,7 +184,7 @@ pub fn Planner.decide(self, now: Minute, progress: Progress) -> Activity {
   claim if result == :rest { progress.pace.strain > 0 }
   claim if result == :free { progress.pace.strain == 0 }
   claim every task in @tasks {
-    if @fits(task, now, progress.left(task), progress.pace.warm_up_left) {
+    if @fits(task, now, progress.left(task), progress.pace) {
       result.is_work() or (result == :rest and progress.pace.may_break(@rhythm))
     }
   }
@@ -198,7 +219,7 @@ fn Planner.has_room_for(self, task: Task, gap: Span) -> Bool {
 }
 
 fn Planner.choose_task(self, now: Minute, progress: Progress) -> Task? {
-  gap = gap_around(@appointments, @hours, now)
+  gap = @gap_at(now, progress.pace)
   room = gap.end - now
   allowed = @tasks.filter(task => progress.left(task) > 0 and @has_room_for(task, gap))
   worthwhile =

@@ -1,5 +1,7 @@
-import test_tabs { css, open_blank_tab, open_tab, wait }
-import ../steps { add_appointment, add_task, coming_up, open_planned_day }
+import test_tabs { BrowserTab, css, open_blank_tab, open_tab, wait }
+import ../steps {
+  add_appointment, add_task, come_back_after, coming_up, open_planned_day, open_quiet_tab,
+}
 
 with test_tabs
 
@@ -42,4 +44,33 @@ test "a task says how much of it doesn't fit" {
   add_task(tab, "Bills", 40)
   expect tab.texts(css(".tasks .warning"))
     == ["No long enough gap is left for it", "15m of it won't fit today", "No room is left for it"]
+}
+
+// She'll be owed ten minutes when the first call ends, at 10:00.
+fn open_day_of_calls(second: Str) -> BrowserTab {
+  tab = open_quiet_tab()
+  add_task(tab, "Report", 200, needs_concentration: true)
+  add_task(tab, "Mail", 30)
+  add_appointment(tab, "Call", "09:50", "10:00")
+  add_appointment(tab, "Call", second, "11:00")
+  tab.click("Start the day")
+  tab
+}
+
+test "a gap that's too short without its opening break gets no concentration" {
+  set_time_limit(2m)
+  var tab = open_day_of_calls("10:45")
+  expect coming_up(tab)[2..5] == ["10:00 AM Break 10m", "10:10 AM Mail 30m", "10:40 AM Break 5m"]
+  come_back_after(edit tab, 70m)
+  expect tab.is_visible("Work on Mail now") and not tab.is_visible("Work on Report now")
+}
+
+test "one that's just long enough keeps its concentration if she starts a little late" {
+  set_time_limit(2m)
+  var tab = open_day_of_calls("10:55")
+  expect coming_up(tab)[2..4] == ["10:00 AM Break 10m", "10:10 AM Report 45m"]
+  come_back_after(edit tab, 73m)
+  expect tab.is_visible("Work on Report now")
+  tab.click("Start focusing")
+  expect coming_up(tab)[0] == "10:13 AM Report 42m"
 }
