@@ -77,6 +77,8 @@ is saved only in your browser. It's written in Stet, whose pages are experimenta
   back once you've planned a new day.
 - **What you've typed** stays when the day ends or you watch the sample, but not after a reload. If
   two tabs have the same dialog open, the later save wins.
+- **A day that an earlier version saved** keeps its log, up to when this one first opens it, even if
+  a period was running in a gap that would now be too short. Today's rules apply from then on.
 - **A minute** belongs to whatever you were doing as it ended.
 - **A day runs from 4:00 to 4:00,** so you can work past midnight, but not through 4:00.
 

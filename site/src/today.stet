@@ -10,14 +10,21 @@ import ./rules/sample
 
 // `dawn` is when a started day's minute 0 was. It's fixed at the start, so the log counts real
 // minutes even if the device changes its time zone. `number` counts the days before this one.
-data Saved { day: Day, dawn: Moment = Moment.epoch(), number: Int = 0 }
+data Saved {
+  day: Day,
+  dawn: Moment = Moment.epoch(),
+  number: Int = 0,
+  // This is only true of what an earlier version of the page saved (rules/old_gaps.stet).
+  has_old_gaps: Bool = true,
+}
+
 Saved is Json
 
 // Each day numbers its tasks and appointments afresh, so whatever holds on to one has to know which
 // day it's from.
 pub type DayId = own(Int) | sample
 
-live store = storage.slot("day", Saved { day: Day(Agenda()) })
+live store = storage.slot("day", Saved { day: Day(Agenda()), has_old_gaps: false })
 
 var clock = Clock.now()
 var utc_offset = Window.utc_offset_minutes()
@@ -34,7 +41,7 @@ pub live minute = minute_at(@clock, @dawn)
 
 // Only her commands are saved. The minutes since the last one follow from it, so a tab that was
 // closed or asleep catches up, and two tabs never race to save the same minute.
-pub live day = @sample_day else @store.value.day.advanced(@minute)
+pub live day = @sample_day else @store.value.day_at(@minute)
 pub live plan = @day.plan()
 pub live cue = Cue.of(@day)
 
@@ -43,6 +50,14 @@ task tick {
     await sleep(@clock.round_down(1s) + 1s - @clock)
     read_clock()
   }
+}
+
+// Saving an older day once brings the rest of its period under today's rules.
+task upgrade_saved_day {
+  run while @store.value.has_old_gaps and @store.value.day.mode == :working
+
+  now = @clock
+  @store.change(saved => saved.upgrade_at(minute_at(now, saved.dawn)))
 }
 
 fn read_clock() {
@@ -60,6 +75,7 @@ fn run_on_own_day(command: Command) {
   (now, offset) = (@clock, @utc_offset)
   @store.change(saved => {
     saved.dawn = saved.dawn_at(now, offset)
+    saved.upgrade_at(minute_at(now, saved.dawn))
     saved.day.apply(command, minute_at(now, saved.dawn))
   })
 }
@@ -81,9 +97,9 @@ pub fn change_on(target: DayId, wanted: Change) -> Bool {
 pub fn begin_new_day() {
   now = @clock
   @store.change(saved => {
-    ended = saved.day.advanced(minute_at(now, saved.dawn))
+    ended = saved.day_at(minute_at(now, saved.dawn))
     if ended.mode == :finished {
-      saved = Saved { day: tomorrow(ended), number: saved.number + 1 }
+      saved = Saved { day: tomorrow(ended), number: saved.number + 1, has_old_gaps: false }
     }
   })
 }
@@ -94,6 +110,17 @@ pub fn close_sample() { @sample_day = none }
 
 pub fn play_sample_minute() {
   if edit @sample_day is some(shown) { sample.play_minute(edit shown) }
+}
+
+fn Saved.upgrade_at(edit self, now: Minute) {
+  if @has_old_gaps { @day.log_period_by_old_gaps(now) }
+  @has_old_gaps = false
+}
+
+fn Saved.day_at(self, now: Minute) -> Day {
+  var saved = copy self
+  saved.upgrade_at(now)
+  saved.day.advanced(now)
 }
 
 // A day that hasn't started is always the one that the clock is in.

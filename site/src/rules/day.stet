@@ -3,11 +3,12 @@ import json { Json }
 import ./agenda { Agenda, Change }
 import ./calendar { appointment_at, gap_around, is_free }
 import ./minutes { Minute, Span, minutes_in_day }
-import ./pace { Pace, Rhythm }
+import ./pace { Pace, Rhythm, is_restful }
 import ./planner { Planner, Progress, period_end_stays }
 import ./timeline { Activity, Timeline, has_no_false_starts }
 import ./todo { Task, TaskId }
 
+part old_gaps
 part proofs/day
 
 // How many minutes a break can be put off for, and how many are added to a day that has ended.

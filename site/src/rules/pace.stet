@@ -152,7 +152,7 @@ pub fn Pace.after(
   self
 }
 
-fn is_restful(activity: Activity, appointments: [Appointment]) -> Bool {
+pub fn is_restful(activity: Activity, appointments: [Appointment]) -> Bool {
   match activity {
     :rest | :free => true
     :appointment(id) => appointments.any(it => it.id == id and it.is_restful)
