@@ -448,7 +448,7 @@ pub fn Day.apply(edit self, command: Command, now: Minute) {
     :step_away => if is_under_way { @mode == :resting }
     :interrupt => if is_under_way { @mode == :interrupted }
     :finish => not @is_running()
-    :reopen => if old @mode == :finished and old @now() <= now < minutes_in_day { @is_running() }
+    :reopen => if old @mode == :finished and max(old @now(), now) < minutes_in_day { @is_running() }
     :change(_) | :pick(_) | :correct(_, _) => if is_under_way {
       @is_running() == (@now() < @agenda.ends_at)
     }
@@ -504,7 +504,7 @@ pub fn Day.apply(edit self, command: Command, now: Minute) {
     :interrupt => if @is_running() { @switch_to(:interrupted) }
     :correct(span, activity) => @correct(span, activity)
     :finish => if @is_running() { @switch_to(:finished) }
-    :reopen => if @mode == :finished { @reopen(now) }
+    :reopen => if @mode == :finished { @reopen(max(now, @now())) }
   }
 
   // Once its task has stopped, no change hands a put-off break to another task or brings it back.
@@ -623,7 +623,8 @@ fn Day.correct(edit self, span: Span, activity: Activity) {
   @log.reassign(span, activity)
 }
 
-// Concentration gets a whole gap on top of the overtime, so it fits even if she's slow to start.
+// Concentration gets a whole gap on top of the overtime, or of her break if that's longer, so it
+// fits even if she's slow to start.
 fn Day.reopen(edit self, now: Minute) {
   claim identical(self, Day {
     ..old self,
@@ -637,16 +638,18 @@ fn Day.reopen(edit self, now: Minute) {
   claim @agenda.follows_from(old @agenda, :set_end(@agenda.ends_at))
   claim identical(@agenda.appointments, old @agenda.appointments)
   claim @agenda.ends_at >= min(now + 1, minutes_in_day)
-  claim every it in @past_rhythms { it.until <= max(now, @now()) }
+  claim every it in @past_rhythms { it.until <= now }
 
   // Her latest rhythm holds from here on, even if the clock has gone back since she saved it.
-  for edit past in @past_rhythms { past.until = min(past.until, max(now, @log.end())) }
-
-  if now >= @agenda.ends_at {
-    needs_gap = @agenda.open_tasks().any(task => task.needs_concentration)
-    gap = if needs_gap { @agenda.rhythm.minimum_gap } else { 0 }
-    @agenda.apply(:set_end(min(now + overtime + gap, minutes_in_day)))
-  }
-
+  for edit past in @past_rhythms { past.until = min(past.until, now) }
   @switch_to(:resting)
+  if now < @agenda.ends_at { return }
+
+  @agenda.apply(:set_end(min(now + overtime, minutes_in_day)))
+  if @agenda.open_tasks().any(task => task.needs_concentration) {
+    // The time since the day ended has paid off some rest, though it isn't in the log yet.
+    owed = (copy self).advanced(now).pace().rest_owed(@agenda.rhythm)
+    length = max(overtime, owed) + @agenda.rhythm.minimum_gap
+    @agenda.apply(:set_end(min(now + length, minutes_in_day)))
+  }
 }

@@ -337,6 +337,30 @@ test "overtime is only added from the day's end on, and never goes past 4:00" {
   expect day.agenda.ends_at == end and day.usual_end == 60
 }
 
+test "overtime for concentration adds the rest beyond half an hour that's still owed" {
+  (now, end) = each((120, 205), (126, 205), (130, 205), (131, 206))
+  var day = started_day(120, [deep("report", 200)], [])
+  day.apply(:change(:set_rhythm(Rhythm { focus: 120, rest: 40 })), 0)
+  day.apply(:reopen, now)
+  expect day.agenda.ends_at == end
+}
+
+test "that leaves a whole gap after an opening break, and adds nothing for a small task" {
+  (task, expected) =
+    each((deep("report", 200), "break 40, report 45"), (small("mail", 200), "break 30"))
+  var day = started_day(130, [task], [call(120, 130)])
+  day.apply(:change(:set_rhythm(Rhythm { focus: 120, rest: 40 })), 0)
+  day.apply(:reopen, 130)
+  expect planned(day) == expected
+}
+
+test "overtime counts from the day's time if the clock is behind that" {
+  var day = started_day(60, [small("mail", 200)], [])
+  day.advance(60)
+  day.apply(:reopen, each(0, 59))
+  expect day.is_running() and planned(day) == "mail 30"
+}
+
 test "a concentration task that isn't open adds nothing to overtime" {
   var day = started_day(60, [deep("essay", 200), small("mail", 20)], [])
   day.apply(:change(:set_status(0, each(Status.done, :postponed, :removed))), 70)

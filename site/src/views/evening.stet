@@ -19,7 +19,7 @@ pub view Evening() {
       <button class="primary" on.click={await plan_new_day()}>
         <Icon name={icons.sunrise}/>"Plan a new day"
       </button>
-      if today.minute < minutes_in_day {
+      if max(today.minute, log.end()) < minutes_in_day {
         <button on.click={today.run(:reopen)}>"Keep working"</button>
       }
     </div>

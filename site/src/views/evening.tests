@@ -77,6 +77,21 @@ test "overtime is half an hour if she has only small tasks" {
   expect tab.is_visible("30m of focus before 10:45 AM")
 }
 
+test "overtime has room for concentration after a break of over half an hour" {
+  set_time_limit(2m)
+  var tab = open_quiet_tab()
+  add_task(tab, "Report", 200, needs_concentration: true)
+  tab.click("Rhythm")
+  tab.type("Minutes of focus", "120")
+  tab.type("Minutes of break", "40")
+  tab.type("The day ends at", "11:00")
+  for button in ["Save", "Start the day"] { tab.click(button) }
+  come_back_after(edit tab, 2h)
+  tab.click("Keep working")
+  expect coming_up(tab) == ["11:00 AM Break 40m", "11:40 AM Report 45m"]
+  expect tab.is_visible("45m of focus before 12:25 PM")
+}
+
 test "a forgotten day is reviewed the next morning, and what's left of it carries over" {
   set_time_limit(2m)
   var tab = open_started_day()
