@@ -4,6 +4,7 @@ import widgets/tooltips
 import ./alerts
 import ./today
 import ./views/appointment_list { AppointmentList }
+import ./views/clock_notice { ClockNotice }
 import ./views/controls
 import ./views/evening { Evening }
 import ./views/forms { OpenForm }
@@ -30,6 +31,7 @@ view Page() {
         </p>
       }
       if today.is_sample { <SampleBar/> }
+      <ClockNotice/>
       <Ribbon/>
       if today.day.mode == :finished { <Evening/> } else { <Desk/> }
     </main>

@@ -45,6 +45,11 @@ pub live day = @sample_day else @store.value.day_at(@minute)
 pub live plan = @day.plan()
 pub live cue = Cue.of(@day)
 
+// The device's zone has changed since her day started, or its clock is behind her last press.
+pub live differs_from_device = not @is_sample
+  and @day.is_running()
+  and (@minute < @day.now() or local_minute(@clock, @utc_offset) != @minute)
+
 task tick {
   loop {
     await sleep(@clock.round_down(1s) + 1s - @clock)
@@ -126,8 +131,10 @@ fn Saved.day_at(self, now: Minute) -> Day {
 // A day that hasn't started is always the one that the clock is in.
 fn Saved.dawn_at(self, now: Moment, offset: Int) -> Moment {
   if @day.mode != :planning { return @dawn }
-  now.round_down(1m) - 1m * at(0, now.seconds() / 60 + offset)
+  now.round_down(1m) - 1m * local_minute(now, offset)
 }
+
+fn local_minute(now: Moment, offset: Int) -> Minute { at(0, now.seconds() / 60 + offset) }
 
 fn minute_at(now: Moment, since: Moment) -> Minute {
   ((now - since).ms() / 60_000).clamp(0, minutes_in_day)

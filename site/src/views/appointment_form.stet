@@ -3,6 +3,7 @@ import unicode
 import widgets/dialog
 import ../rules/calendar { Appointment }
 import ../today
+import ./clock_notice { ClockNotice }
 import ./span_fields { SpanDraft, SpanFields }
 
 // `original` is none for a new appointment.
@@ -37,6 +38,7 @@ pub view AppointmentForm(original: Appointment?, on.close) {
       <label>
         "What is it?" <input required pattern=`.*\S.*` autocomplete="off" value={edit @title}/>
       </label>
+      <ClockNotice/>
       <SpanFields times={edit @times}/>
       <label>
         <input type="checkbox" checked={edit @is_restful}/>"It counts as rest, as lunch does"
