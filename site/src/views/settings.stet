@@ -62,7 +62,13 @@ pub view Settings(on.close) {
         />
         <small>"The minutes that it takes you to get back into your work."</small>
       </label>
-      <label>"The day ends at" <input type="time" required value={edit @finish}/></label>
+      <label>
+        "The day ends at"
+        <input aria-label="The day ends at" type="time" required value={edit @finish}/>
+        if today.day.mode != :planning {
+          <small>"This is for today alone. Tomorrow keeps your usual end."</small>
+        }
+      </label>
       if @has_passed {
         <small class="danger" role="alert">"That time has passed."</small>
       }

@@ -110,3 +110,21 @@ test "a warm-up that's due keeps its length, and the next one has the new length
   for button in ["Interrupted", "I'm back"] { tab.click(button) }
   expect coming_up(tab)[0] == "9:00 AM Warm-up: Mail 2m"
 }
+
+test "once the day has started, the dialog says that its end is for today alone, and it is" {
+  set_time_limit(2m)
+  hint = "This is for today alone. Tomorrow keeps your usual end."
+  tab = open_quiet_tab()
+  add_task(tab, "Mail", 30)
+  tab.click("Rhythm")
+  expect not tab.is_visible(hint)
+  for button in ["Cancel", "Start the day", "Rhythm"] { tab.click(button) }
+  expect tab.is_visible(hint)
+  tab.type("The day ends at", "16:00")
+  tab.click("Save")
+  expect tab.is_visible("30m of focus before 4:00 PM")
+  for button in ["Finish the day", "Rhythm"] { tab.click(button) }
+  expect tab.is_visible(hint)
+  for button in ["Cancel", "Plan a new day", "Start afresh"] { tab.click(button) }
+  expect tab.value("and finish by") == "17:30"
+}
