@@ -134,3 +134,17 @@ pub fn gap_around(appointments: [Appointment], hours: Span, minute: Int) -> Span
 
   Span { start, end }
 }
+
+// Returns when an appointment last ended, up to this minute, or 0 if none has.
+pub fn latest_end(appointments: [Appointment], minute: Minute) -> Minute {
+  claim result <= minute
+  claim result == 0 or any it in appointments { not it.is_canceled and it.span.end == result }
+  claim every it in appointments { it.is_canceled or not (result < it.span.end <= minute) }
+
+  var latest: Minute = 0
+  for it in appointments {
+    if not it.is_canceled and it.span.end <= minute { latest = max(latest, it.span.end) }
+  }
+
+  latest
+}

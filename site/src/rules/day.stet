@@ -1,7 +1,7 @@
 // One working day: what she means to do, what has happened so far, and what she's doing now.
 import json { Json }
 import ./agenda { Agenda, Change }
-import ./calendar { appointment_at, gap_around, is_free }
+import ./calendar { appointment_at, gap_around, is_free, latest_end }
 import ./minutes { Minute, Span, minutes_in_day }
 import ./pace { Pace, Rhythm, is_restful }
 import ./planner { Planner, Progress, period_end_stays }
@@ -89,20 +89,17 @@ fn Day.rhythm_when_interrupted(self, minute: Int) -> Rhythm {
   past?.rhythm else @agenda.rhythm
 }
 
-fn Day.is_end_of_appointment(self, minute: Int) -> Bool {
-  @agenda.appointments.any(it => it.span.end == minute and not it.is_canceled)
-}
-
-// Takes in what the log may not show: a new rhythm, an interruption of a few seconds, or the end of
-// an appointment that she entered afterward or worked through.
-fn Day.begin_minute(self, edit pace: Pace, minute: Int, rhythm: Rhythm) {
+// Takes in what the log may not show: a new rhythm, an interruption of a few seconds, or a new gap.
+fn Day.begin_minute(self, edit pace: Pace, minute: Minute, rhythm: Rhythm, opened_at: Minute) {
   pace.change_rhythm(@rhythm_at(minute - 1), rhythm)
   if @was_interrupted_at(minute) { pace.interrupt(@rhythm_when_interrupted(minute)) }
-  if @is_end_of_appointment(minute) { pace.undisturbed = 0 }
+  if minute == opened_at { pace.undisturbed = 0 }
 }
 
 // Returns the pace that the log and her interruptions lead to, each by the rhythm of its time.
 fn Day.replay(self) -> Pace {
+  // An appointment opens a gap even if it isn't in the log, as when she enters it afterward.
+  opened_at = latest_end(@agenda.appointments, @now())
   var pace = Pace {}
   for i, activity in @log.minutes {
     invariant pace.undisturbed <= i and @may_begin_gap(i - pace.undisturbed)
@@ -113,11 +110,11 @@ fn Day.replay(self) -> Pace {
     invariant every j in i - pace.idle..i { not @log.minutes[j].is_work() }
 
     rhythm = @rhythm_at(@log.start + i)
-    @begin_minute(edit pace, @log.start + i, rhythm)
+    @begin_minute(edit pace, @log.start + i, rhythm, opened_at)
     pace.pass(activity, rhythm, @agenda.appointments)
   }
 
-  @begin_minute(edit pace, @now(), @agenda.rhythm)
+  @begin_minute(edit pace, @now(), @agenda.rhythm, opened_at)
   pace
 }
 
@@ -148,7 +145,8 @@ spec fn Day.may_begin_gap(self, count: Int) -> Bool {
 // Whether there's a reason for a gap to open after this many minutes of the log.
 spec fn Day.may_open_gap(self, count: Int) -> Bool {
   minute = @log.start + count
-  if count == 0 or @was_interrupted_at(minute) or @is_end_of_appointment(minute) { return true }
+  if count == 0 or @was_interrupted_at(minute) { return true }
+  if not is_free(@agenda.appointments, minute - 1) { return true }
   @log.minutes[count - 1] is :appointment(_) | :interruption
     or (count >= 10 and every i in count - 10..count { not @log.minutes[i].is_work() })
 }
