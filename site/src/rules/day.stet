@@ -3,7 +3,7 @@ import json { Json }
 import ./agenda { Agenda, Change }
 import ./calendar { appointment_at, gap_around, is_free, latest_end }
 import ./minutes { Minute, Span, minutes_in_day }
-import ./pace { Pace, Rhythm, is_restful }
+import ./pace { Pace, Rhythm, is_restful, most_rest_earned }
 import ./planner { Planner, Progress, period_end_stays }
 import ./timeline { Activity, Timeline, has_no_false_starts }
 import ./todo { Task, TaskId }
@@ -91,6 +91,9 @@ fn Day.rhythm_when_interrupted(self, minute: Int) -> Rhythm {
 
 // Takes in what the log may not show: a new rhythm, an interruption of a few seconds, or a new gap.
 fn Day.begin_minute(self, edit pace: Pace, minute: Minute, rhythm: Rhythm, opened_at: Minute) {
+  require pace.rest_owed(@rhythm_at(minute - 1)) <= most_rest_earned * minutes_in_day
+  claim pace.rest_owed(rhythm) == (old pace).rest_owed(@rhythm_at(minute - 1))
+
   pace.change_rhythm(@rhythm_at(minute - 1), rhythm)
   if @was_interrupted_at(minute) { pace.interrupt(@rhythm_when_interrupted(minute)) }
   if minute == opened_at { pace.undisturbed = 0 }
@@ -98,6 +101,9 @@ fn Day.begin_minute(self, edit pace: Pace, minute: Minute, rhythm: Rhythm, opene
 
 // Returns the pace that the log and her interruptions lead to, each by the rhythm of its time.
 fn Day.replay(self) -> Pace {
+  claim never panics
+  claim terminates
+
   // An appointment opens a gap even if it isn't in the log, as when she enters it afterward.
   opened_at = latest_end(@agenda.appointments, @now())
   var pace = Pace {}
@@ -107,10 +113,13 @@ fn Day.replay(self) -> Pace {
       not @was_interrupted_at(minute)
     }
 
+    invariant pace.rest_owed(@rhythm_at(@log.start + i - 1)) <= most_rest_earned * i
+    invariant 0 <= pace.idle <= i
     invariant every j in i - pace.idle..i { not @log.minutes[j].is_work() }
 
     rhythm = @rhythm_at(@log.start + i)
     @begin_minute(edit pace, @log.start + i, rhythm, opened_at)
+    prove pace.strain <= 2_000_000
     pace.pass(activity, rhythm, @agenda.appointments)
   }
 
@@ -119,6 +128,10 @@ fn Day.replay(self) -> Pace {
 }
 
 pub fn Day.pace(self) -> Pace {
+  claim never panics
+  claim terminates
+  claim result.undisturbed <= @log.minutes.size
+
   // She only counts as being on a task if it had her latest minute, or she has just picked it.
   claim if result.last.task_id() is some(id) {
     result.is_on(id) and (@picked == id or @log.minutes.last()?.task_id() == id)
@@ -155,6 +168,7 @@ spec fn Day.may_open_gap(self, count: Int) -> Bool {
 // does, so they begin after the latest one, and after any break that was owed then.
 pub fn Day.hours(self) -> Span {
   require @has_time_left()
+  claim result.start == @now() - @pace().undisturbed
   claim @log.start <= result.start <= @now() and result.end == @agenda.ends_at
   claim every i, activity in @log.minutes {
     if activity == :interruption { @log.start + i < result.start }
@@ -209,6 +223,7 @@ pub spec fn Day.allows(self, minute: Int, activity: Activity) -> Bool {
 
 // One of her open tasks fits in this gap, and no break is due.
 pub spec fn Day.has_work_to_do(self) -> Bool {
+  if not is_free(@agenda.appointments, @now()) { return false }
   @has_time_left() and not @pace().may_break(@agenda.rhythm) and any task in @agenda.tasks {
     task.status == :open and @planner().fits(task, @now(), @minutes_left(task), @pace())
   }
@@ -345,8 +360,8 @@ pub fn Day.advance(edit self, now: Minute) {
   if @mode == :planning { @log = Timeline { start: now } }
   if not @is_running() { return }
 
-  spec task = @activity().task_id()
-  spec end = @period_end()
+  spec task = old @activity().task_id()
+  spec end = old @period_end()
   while @now() < min(now, @agenda.ends_at) {
     invariant if @mode == :working { old @mode == :working }
     invariant (@mode == :interrupted)
@@ -361,9 +376,18 @@ pub fn Day.advance(edit self, now: Minute) {
       @is_consistent() and (identical(self, old self) or @is_in_period(task, end))
     }
 
+    invariant if old @is_consistent() {
+      every i in old @log.minutes.size..@log.minutes.size {
+        @log.minutes[i].task_id() == if @log.start + i < end { task } else { none }
+      }
+    }
+
     spec before = self
+    proof has_hours(before)
+    prove before.hours().start >= old @hours().start
     @log_minute()
     proof replay_goes_on(before, self)
+    prove if @has_time_left() { @hours().start >= before.hours().start }
     proof period_goes_on(before, self, task, end)
   }
 
@@ -378,6 +402,7 @@ pub fn Day.advanced(take self, now: Minute) -> Day {
 
 fn Day.log_minute(edit self) {
   require @has_time_left()
+  claim is_a_minute_later(old self, self)
 
   activity = @activity()
   @log.minutes.push(activity)
@@ -490,6 +515,7 @@ pub fn Day.apply(edit self, command: Command, now: Minute) {
   claim if @wanted is some(id) { old @wanted == id or command == :pick(id) }
 
   @advance(now)
+  spec before = self
   put_off_for = @put_off_for()
   match command {
     :change(change) => @change(change, now)
@@ -511,6 +537,11 @@ pub fn Day.apply(edit self, command: Command, now: Minute) {
   }
 
   @advance(now)
+  prove if command is :change(:set_rhythm(_)) and old @is_consistent() {
+    keeps_past_rhythms(before, self)
+  }
+
+  proof dues_stay(before, self)
 }
 
 fn Day.change(edit self, change: Change, now: Minute) {
@@ -529,6 +560,9 @@ fn Day.put_off_for(self) -> TaskId? {
 
 fn Day.switch_to(edit self, mode: Mode) {
   claim identical((@agenda, @log), old (@agenda, @log))
+  claim mode == :interrupted
+    or identical(self, Day { ..old self, mode, picked: none, no_break_before: 0 })
+  claim @past_rhythms.map(it => it.until) == (old @past_rhythms).map(it => it.until)
   claim @mode == mode and @picked is none and @no_break_before == 0
 
   spec is_new = mode == :interrupted and old @mode != :interrupted

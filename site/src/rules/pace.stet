@@ -2,6 +2,7 @@
 // It's worked out from the log, so a correction there changes everything that follows from it.
 import json { Json }
 import ./calendar { Appointment }
+import ./minutes { minutes_in_day }
 import ./timeline { Activity }
 import ./todo { TaskId }
 
@@ -13,6 +14,9 @@ pub type FocusLength = Int where 10 <= it <= 180, "Enter from 10 to 180 minutes.
 pub type BreakLength = Int where 1 <= it <= 60, "Enter from 1 to 60 minutes."
 pub type GapLength = Int where 5 <= it <= 480, "Enter from 5 to 480 minutes."
 pub type WarmUpLength = Int where 1 <= it <= 30, "Enter from 1 to 30 minutes."
+
+// The minutes of rest that one of work earns, with the shortest focus and the longest break.
+pub const most_rest_earned = 6
 
 // Her choices, in minutes. Each `focus` of work earns one `rest`.
 pub data Rhythm {
@@ -41,6 +45,7 @@ pub data Pace {
 pub fn Pace.rest_owed(self, rhythm: Rhythm) -> Int {
   // A part of a minute is rounded in her favor.
   claim (result - 1) * rhythm.focus < @strain <= result * rhythm.focus
+  claim @strain <= result * 180
 
   @strain.ceil_div(rhythm.focus)
 }
@@ -63,10 +68,13 @@ pub spec fn Pace.follows_work_on(self, id: TaskId, before: Pace, rhythm: Rhythm)
   @is_on(id)
     and @strain == before.strain + rhythm.rest
     and @warm_up_left == max(0, before.warm_up_left - 1)
+    and @undisturbed == before.undisturbed + 1
 }
 
 // Strain is counted in parts of a minute, whose size depends on the rhythm.
 pub fn Pace.change_rhythm(edit self, from: Rhythm, to: Rhythm) {
+  require @rest_owed(from) <= most_rest_earned * minutes_in_day
+  claim never panics
   claim @rest_owed(to) == old @rest_owed(from)
   claim identical(self, Pace { ..old self, strain: @strain })
   claim if from.focus == to.focus { @strain == old @strain }
@@ -98,6 +106,7 @@ pub fn Pace.pass(edit self, activity: Activity, rhythm: Rhythm, appointments: [A
   // Work earns rest, and time away pays it off. A meeting or an interruption does neither.
   spec is_away = is_time_away(activity, appointments)
   claim if activity.is_work() { @strain == old @strain + rhythm.rest }
+  claim @rest_owed(rhythm) <= old @rest_owed(rhythm) + most_rest_earned
   claim if is_away { @strain == max(0, old @strain - rhythm.focus) }
   claim if not activity.is_work() and not is_away { @strain == old @strain }
 

@@ -15,17 +15,99 @@ spec fn is_a_minute_later(before: Day, after: Day) -> Bool {
 proof fn replay_goes_on(before: Day, after: Day) {
   require is_a_minute_later(before, after)
   claim after.replay().undisturbed <= before.replay().undisturbed + 1
+  claim if before.has_time_left() and after.has_time_left() {
+    after.hours().start >= before.hours().start
+  }
+
   claim if before.is_consistent()
       and before.mode != :finished
       and not after.was_interrupted_at(after.now())
+      and is_free(before.agenda.appointments, before.now())
       and after.log.minutes.last()?.task_id() is some(id) {
     after.replay().follows_work_on(id, before.replay(), before.agenda.rhythm)
-      and after.replay().undisturbed == before.replay().undisturbed + 1
   }
 
-  prove every n in 0..before.log.minutes.size + 1 {
+  appointments = before.agenda.appointments
+  if latest_end(appointments, after.now()) != after.now() {
+    prove latest_end(appointments, after.now()) == latest_end(appointments, before.now())
+    replays_agree(before, after)
+  } else {
+    prove after.replay().undisturbed == 0
+  }
+}
+
+spec fn has_same_past(before: Day, after: Day) -> Bool {
+  appointments = before.agenda.appointments
+  identical(after.agenda.appointments, appointments)
+    and latest_end(appointments, after.now()) == latest_end(appointments, before.now())
+    and after.log.start == before.log.start
+    and after.log.minutes.size >= before.log.minutes.size
+    and (every i, was in before.log.minutes { after.log.minutes[i] == was })
+    and every minute in before.log.start - 1..before.now() {
+      after.rhythm_at(minute) == before.rhythm_at(minute)
+        and after.was_interrupted_at(minute) == before.was_interrupted_at(minute)
+        and after.rhythm_when_interrupted(minute) == before.rhythm_when_interrupted(minute)
+    }
+}
+
+// Two days with the same past have the same pace after each minute of it.
+proof fn replays_agree(before: Day, after: Day) {
+  spec count = before.log.minutes.size
+
+  require has_same_past(before, after)
+
+  claim Day.replay.given(after).after(count).pace == Day.replay.given(before).after(count).pace
+
+  prove every n in 0..count + 1 {
     Day.replay.given(after).after(n).pace == Day.replay.given(before).after(n).pace
   }
+}
+
+// The same things have happened in both days, and if the rhythm that they went by has been
+// replaced, it's among the past ones.
+spec fn keeps_past_rhythms(before: Day, after: Day) -> Bool {
+  has_same_events = identical(after.log, before.log)
+    and identical(after.agenda.appointments, before.agenda.appointments)
+    and after.interrupted_at == before.interrupted_at
+    and after.interrupted_earlier == before.interrupted_earlier
+  if not has_same_events { return false }
+
+  if after.past_rhythms == before.past_rhythms {
+    is_blank = before.log.minutes.is_empty() and not before.was_interrupted_at(before.now())
+    return is_blank or after.agenda.rhythm == before.agenda.rhythm
+  }
+
+  past = after.past_rhythms.last() else return false
+  after.past_rhythms == before.past_rhythms + [past]
+    and past == PastRhythm { rhythm: before.agenda.rhythm, until: past.until }
+    and past.until >= before.now()
+}
+
+proof fn dues_stay(before: Day, after: Day) {
+  claim if keeps_past_rhythms(before, after) { after.has_same_dues(before) }
+
+  is_blank = before.log.minutes.is_empty() and not before.was_interrupted_at(before.now())
+  if keeps_past_rhythms(before, after) and not is_blank {
+    prove every minute in -1..before.now() { after.rhythm_at(minute) == before.rhythm_at(minute) }
+    prove every minute in -1..=before.now() {
+      after.rhythm_when_interrupted(minute) == before.rhythm_when_interrupted(minute)
+    }
+
+    replays_agree(before, after)
+    prove after.replay().warm_up_left == before.replay().warm_up_left
+    logged = Day.replay.given(before).after(before.log.minutes.size).pace
+    owed = logged.rest_owed(before.rhythm_at(before.now() - 1))
+    prove before.replay().rest_owed(before.agenda.rhythm) == owed
+    prove after.replay().rest_owed(after.agenda.rhythm) == owed
+  }
+}
+
+proof fn has_hours(day: Day) {
+  require day.has_time_left()
+  claim day.hours() returns _
+
+  prove day.pace() returns _
+  prove day.pace().undisturbed <= day.now()
 }
 
 proof fn work_is_planned(day: Day) {
