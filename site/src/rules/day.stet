@@ -245,6 +245,10 @@ pub fn Day.plan(self) -> Timeline {
   }
 
   claim has_no_false_starts(result.minutes, @pace().last.task_id(), @progress().minutes_left)
+  claim if @has_time_left() {
+    @planner().leaves_out_opening_breaks(@now(), result.minutes, @hours().start == @now())
+  }
+
   claim if @has_work_to_do() { result.minutes[0].is_work() }
   claim if @has_time_left() { result == @planner().plan(@now(), @progress()) }
 

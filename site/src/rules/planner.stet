@@ -3,7 +3,7 @@
 import ./calendar { Appointment, appointment_at, gap_around, is_free }
 import ./minutes { Minute, Span }
 import ./pace { Pace, Rhythm }
-import ./timeline { Activity, Timeline, has_no_false_starts, task_begun_at }
+import ./timeline { Activity, Timeline, has_no_false_starts, is_opening_after, task_begun_at }
 import ./todo { Task, TaskId }
 
 part proofs/planner
@@ -50,18 +50,19 @@ pub spec fn Planner.allows(self, minute: Int, activity: Activity) -> Bool {
 
 // Returns the gap that she's in, or would begin by starting work now. It leaves out its opening
 // break, which only her pace can tell.
-pub fn Planner.gap_at(self, now: Int, pace: Pace) -> Span {
+fn Planner.gap_at(self, now: Int, pace: Pace) -> Span {
   require @hours.has(now)
 
   gap = gap_around(@appointments, @hours, now)
   Span { start: max(gap.start, now - pace.undisturbed), end: gap.end }
 }
 
-// If this task needs concentration, its gap is long enough even without the opening break.
-pub spec fn Planner.has_gap_for(self, id: TaskId, now: Int, pace: Pace) -> Bool {
+// If this task needs concentration, the gap that she's in has her minimum from `begun` on.
+pub spec fn Planner.has_minimum_from(self, begun: Int, id: TaskId, now: Int) -> Bool {
   @hours.has(now) and any task in @tasks {
     task.id == id
-      and (not task.needs_concentration or @gap_at(now, pace).length() >= @rhythm.minimum_gap)
+      and (not task.needs_concentration
+        or gap_around(@appointments, @hours, now).end - begun >= @rhythm.minimum_gap)
   }
 }
 
@@ -95,7 +96,23 @@ pub spec fn Planner.can_go_on(self, id: TaskId, now: Int, progress: Progress) ->
   progress.pace.is_on(id)
     and progress.left_of(id) > 0
     and @allows(now, :focus(id))
-    and @has_gap_for(id, now, progress.pace)
+    and @has_minimum_from(now - progress.pace.undisturbed, id, now)
+}
+
+// Each concentration task in a plan has her minimum between any opening break and its gap's end.
+pub spec fn Planner.leaves_out_opening_breaks(
+  self,
+  start: Int,
+  minutes: [Activity],
+  was_opening: Bool,
+) -> Bool {
+  every i, activity in minutes {
+    every paid in 0..=i {
+      if activity.task_id() is some(id) and is_opening_after(minutes[..paid], was_opening) {
+        @has_minimum_from(start + paid, id, start + i)
+      }
+    }
+  }
 }
 
 // Plans the rest of the day, supposing that each task takes just the time that it has left.
@@ -112,6 +129,10 @@ pub fn Planner.plan(self, start: Minute, take progress: Progress) -> Timeline {
     old progress.pace.last.task_id(),
     old progress.minutes_left,
   )
+
+  // No opening break is counted toward a task's minimum gap.
+  spec was_opening = old progress.pace.undisturbed == 0
+  claim @leaves_out_opening_breaks(start, result.minutes, was_opening)
 
   // All that's claimed of `decide` holds for each minute of the plan.
   claim every i, activity in result.minutes {
@@ -136,6 +157,12 @@ pub fn Planner.plan(self, start: Minute, take progress: Progress) -> Timeline {
     }
 
     invariant @keeps_periods_whole(start, old progress, minutes, progress)
+    invariant @leaves_out_opening_breaks(start, minutes, was_opening)
+    invariant every paid in 0..=minutes.size {
+      if is_opening_after(minutes[..paid], was_opening) {
+        progress.pace.undisturbed <= minutes.size - paid
+      }
+    }
 
     spec before = progress
     activity = @decide(now, progress)
@@ -172,7 +199,10 @@ pub fn Planner.decide(self, now: Minute, progress: Progress) -> Activity {
   require @hours.has(now)
   claim never panics
   claim @allows(now, result)
-  claim if result.task_id() is some(id) { @has_gap_for(id, now, progress.pace) }
+  claim if result.task_id() is some(id) {
+    @has_minimum_from(now - progress.pace.undisturbed, id, now)
+  }
+
   claim (result is :appointment(_)) == not is_free(@appointments, now)
   claim result.keeps(@appointments, now)
 

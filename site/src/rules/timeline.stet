@@ -90,6 +90,14 @@ pub spec fn task_begun_at(minutes: [Activity], i: Int, current: TaskId?) -> Task
   if minutes[i].task_id() == previous { none } else { minutes[i].task_id() }
 }
 
+// Whether a gap has opened by the end of these planned minutes, and has had nothing but the rest
+// that she's owed. `was_opening` says whether that was so before the first of them.
+pub spec fn is_opening_after(minutes: [Activity], was_opening: Bool) -> Bool {
+  last = minutes.last() else return was_opening
+  last is :appointment(_)
+    or (last == :rest and is_opening_after(minutes[..minutes.size - 1], was_opening))
+}
+
 pub data Stretch { span: Span, activity: Activity }
 
 // Joins each run of minutes that have the same activity, which is how a timeline is shown.

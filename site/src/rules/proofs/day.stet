@@ -36,6 +36,28 @@ proof fn replay_goes_on(before: Day, after: Day) {
   }
 }
 
+// On the timer, a gap that hasn't begun still hasn't after a minute of the rest that she's owed.
+pub proof fn opening_break_is_left_out(before: Day, after: Day) {
+  require is_a_minute_later(before, after) and before.is_consistent()
+  require before.has_time_left() and after.has_time_left()
+
+  spec is_owed = before.pace().rest_owed(before.agenda.rhythm) > 0
+  claim if before.hours().start == before.now() and is_owed and after.log.minutes.last() == :rest {
+    after.hours().start == after.now()
+  }
+
+  // None has begun straight after an appointment or an interruption.
+  claim if after.log.minutes.last() is some(:appointment(_) | :interruption) {
+    after.hours().start == after.now()
+  }
+
+  appointments = before.agenda.appointments
+  if latest_end(appointments, after.now()) != after.now() {
+    prove latest_end(appointments, after.now()) == latest_end(appointments, before.now())
+    replays_agree(before, after)
+  }
+}
+
 spec fn has_same_past(before: Day, after: Day) -> Bool {
   appointments = before.agenda.appointments
   identical(after.agenda.appointments, appointments)
