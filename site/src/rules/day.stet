@@ -3,7 +3,7 @@ import json { Json }
 import ./agenda { Agenda, Change }
 import ./calendar { appointment_at, gap_around, is_free, latest_end }
 import ./minutes { Minute, Span, minutes_in_day }
-import ./pace { Pace, Rhythm, is_restful, most_rest_earned }
+import ./pace { Pace, Rhythm, is_restful, most_rest_earned, most_strain }
 import ./planner { Planner, Progress, period_end_stays }
 import ./timeline { Activity, Timeline, has_no_false_starts }
 import ./todo { Task, TaskId }
@@ -91,7 +91,7 @@ fn Day.rhythm_when_interrupted(self, minute: Int) -> Rhythm {
 
 // Takes in what the log may not show: a new rhythm, an interruption of a few seconds, or a new gap.
 fn Day.begin_minute(self, edit pace: Pace, minute: Minute, rhythm: Rhythm, opened_at: Minute) {
-  require pace.rest_owed(@rhythm_at(minute - 1)) <= most_rest_earned * minutes_in_day
+  require pace.strain <= most_strain
   claim pace.rest_owed(rhythm) == (old pace).rest_owed(@rhythm_at(minute - 1))
 
   pace.change_rhythm(@rhythm_at(minute - 1), rhythm)
@@ -103,6 +103,16 @@ fn Day.begin_minute(self, edit pace: Pace, minute: Minute, rhythm: Rhythm, opene
 fn Day.replay(self) -> Pace {
   claim never panics
   claim terminates
+  claim if result.idle >= 10 { result.undisturbed == 0 }
+  claim if @was_interrupted_at(@now()) or @log.minutes.last() == :interruption {
+    result.warm_up_left > 0
+  }
+
+  claim every i, activity in @log.minutes {
+    if activity == :interruption { i < @log.minutes.size - result.undisturbed }
+  }
+
+  claim if latest_end(@agenda.appointments, @now()) == @now() { result.undisturbed == 0 }
 
   // An appointment opens a gap even if it isn't in the log, as when she enters it afterward.
   opened_at = latest_end(@agenda.appointments, @now())
@@ -114,12 +124,14 @@ fn Day.replay(self) -> Pace {
     }
 
     invariant pace.rest_owed(@rhythm_at(@log.start + i - 1)) <= most_rest_earned * i
-    invariant 0 <= pace.idle <= i
+    invariant 0 <= pace.idle <= i and (pace.idle < 10 or pace.undisturbed == 0)
+    invariant if i > 0 and @log.minutes[i - 1] == :interruption { pace.warm_up_left > 0 }
+    invariant every j in i - pace.undisturbed..i { @log.minutes[j] != :interruption }
     invariant every j in i - pace.idle..i { not @log.minutes[j].is_work() }
 
     rhythm = @rhythm_at(@log.start + i)
     @begin_minute(edit pace, @log.start + i, rhythm, opened_at)
-    prove pace.strain <= 2_000_000
+    prove pace.strain <= most_strain
     pace.pass(activity, rhythm, @agenda.appointments)
   }
 

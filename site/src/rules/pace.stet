@@ -18,6 +18,9 @@ pub type WarmUpLength = Int where 1 <= it <= 30, "Enter from 1 to 30 minutes."
 // The minutes of rest that one of work earns, with the shortest focus and the longest break.
 pub const most_rest_earned = 6
 
+// A whole day of such work, in the smallest parts of a minute. No day can lead to more.
+pub const most_strain = most_rest_earned * minutes_in_day * 180
+
 // Her choices, in minutes. Each `focus` of work earns one `rest`.
 pub data Rhythm {
   focus: FocusLength = 50,
@@ -73,13 +76,19 @@ pub spec fn Pace.follows_work_on(self, id: TaskId, before: Pace, rhythm: Rhythm)
 
 // Strain is counted in parts of a minute, whose size depends on the rhythm.
 pub fn Pace.change_rhythm(edit self, from: Rhythm, to: Rhythm) {
-  require @rest_owed(from) <= most_rest_earned * minutes_in_day
+  require @strain <= most_strain
   claim never panics
   claim @rest_owed(to) == old @rest_owed(from)
   claim identical(self, Pace { ..old self, strain: @strain })
   claim if from.focus == to.focus { @strain == old @strain }
 
-  if from.focus != to.focus { @strain = (@strain * to.focus).ceil_div(from.focus) }
+  if from.focus == to.focus { return }
+
+  spec owed = @rest_owed(from)
+  scaled = @strain * to.focus
+  prove (owed - 1) * to.focus * from.focus < scaled <= owed * to.focus * from.focus
+  @strain = scaled.ceil_div(from.focus)
+  prove (owed - 1) * to.focus < @strain <= owed * to.focus
 }
 
 pub fn Pace.interrupt(edit self, rhythm: Rhythm) {

@@ -31,8 +31,6 @@ proof fn replay_goes_on(before: Day, after: Day) {
   if latest_end(appointments, after.now()) != after.now() {
     prove latest_end(appointments, after.now()) == latest_end(appointments, before.now())
     replays_agree(before, after)
-  } else {
-    prove after.replay().undisturbed == 0
   }
 }
 
@@ -79,6 +77,11 @@ proof fn replays_agree(before: Day, after: Day) {
   require has_same_past(before, after)
 
   claim Day.replay.given(after).after(count).pace == Day.replay.given(before).after(count).pace
+
+  prove before.replay() returns _ and after.replay() returns _
+  prove every n in 0..count + 1 {
+    Day.replay.given(before).reaches(n) and Day.replay.given(after).reaches(n)
+  }
 
   prove every n in 0..count + 1 {
     Day.replay.given(after).after(n).pace == Day.replay.given(before).after(n).pace
