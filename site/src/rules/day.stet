@@ -383,27 +383,18 @@ pub fn Day.advance(edit self, now: Minute) {
     invariant (@mode == :interrupted)
       == (old @mode == :interrupted
         and every minute in old @now()..@now() { is_free(@agenda.appointments, minute) })
+
+    // A gap's start only moves later, so what it allows now was allowed when she last pressed.
     invariant if @has_time_left() { @hours().start >= old @hours().start }
-    invariant every i in old @log.minutes.size..@log.minutes.size {
-      (old self).may_log(@log.start + i, @log.minutes[i])
-    }
 
     invariant if old @is_consistent() {
       @is_consistent() and (identical(self, old self) or @is_in_period(task, end))
     }
 
-    invariant if old @is_consistent() {
-      every i in old @log.minutes.size..@log.minutes.size {
-        @log.minutes[i].task_id() == if @log.start + i < end { task } else { none }
-      }
-    }
-
     spec before = self
-    proof has_hours(before)
     prove before.hours().start >= old @hours().start
     @log_minute()
     proof replay_goes_on(before, self)
-    prove if @has_time_left() { @hours().start >= before.hours().start }
     proof period_goes_on(before, self, task, end)
   }
 

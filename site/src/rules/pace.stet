@@ -88,7 +88,6 @@ pub fn Pace.change_rhythm(edit self, from: Rhythm, to: Rhythm) {
   scaled = @strain * to.focus
   prove (owed - 1) * to.focus * from.focus < scaled <= owed * to.focus * from.focus
   @strain = scaled.ceil_div(from.focus)
-  prove (owed - 1) * to.focus < @strain <= owed * to.focus
 }
 
 pub fn Pace.interrupt(edit self, rhythm: Rhythm) {

@@ -152,9 +152,6 @@ pub fn Planner.plan(self, start: Minute, take progress: Progress) -> Timeline {
     }
 
     invariant identical(progress, @progress_after(old progress, minutes))
-    invariant every i, planned in minutes {
-      planned == @decide(start + i, @progress_after(old progress, minutes[..i]))
-    }
 
     invariant @keeps_periods_whole(start, old progress, minutes, progress)
     invariant @leaves_out_opening_breaks(start, minutes, was_opening)

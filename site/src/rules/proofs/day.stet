@@ -127,14 +127,6 @@ proof fn dues_stay(before: Day, after: Day) {
   }
 }
 
-proof fn has_hours(day: Day) {
-  require day.has_time_left()
-  claim day.hours() returns _
-
-  prove day.pace() returns _
-  prove day.pace().undisturbed <= day.now()
-}
-
 proof fn work_is_planned(day: Day) {
   claim if day.has_work_to_do() { day.planner().decide(day.now(), day.progress()).is_work() }
 }

@@ -65,8 +65,6 @@ proof fn stays_assured(
   claim if activity.task_id() == id and before.pace.last.task_id() != id and until == now + 10 {
     planner.is_assured(id, until, now + 1, after)
   }
-
-  if activity.task_id() == id { period_end_stays(planner, id, now, before.pace, after.pace) }
 }
 
 spec fn focused(minutes: [Activity], id: TaskId) -> Int { minutes.count(it => it == :focus(id)) }
