@@ -102,7 +102,9 @@ appointment form say so, and give the day's time.
 2. **A concentration task never goes into a gap shorter than your minimum.** That's proved for the
    plan and for each minute that's logged, even when a closed page catches up. So is that a gap
    holds no appointment and no interruption, however short, that a long absence ends it, and that
-   nothing shorter than ten minutes without work counts as one.
+   once you've worked in it, nothing shorter than ten minutes without work counts as one. That a gap
+   leaves out its opening break is proved for the whole plan, and a minute at a time for the timer.
+   None of this covers the minutes that an earlier version's day has gained since your last press.
 3. **Every elapsed minute belongs to exactly one task, break, appointment or interruption.** It's
    proved that whatever you press, a running day's log has one such entry for each minute up to the
    present. A minute is logged as an interruption exactly when you're interrupted, which lasts until
@@ -123,7 +125,8 @@ These are proved too:
 - **Rest.** A minute of work earns its share. A minute of break or of lunch pays off one minute, and
   none is saved up. Meetings and interruptions neither earn nor pay. The timer only says "Ready when
   you are" if no rest is owed, and does say so once you've rested and a task fits.
-- **Saving a rhythm** changes neither the minutes of rest that you're owed nor the warm-up that's due.
+- **Saving a rhythm** changes neither the rest that you're owed, in whole minutes as it's shown, nor
+  the warm-up that's due.
 - **Warm-ups.** A minute of interruption costs a whole one, and only work shortens it. A minute of
   work is a warm-up exactly when one is due, as it is straight after even the shortest interruption.
 - **Gaps are filled.** If an open task fits, each minute of the plan goes to work or to a break, and
@@ -138,16 +141,18 @@ These are proved too:
   a whole break and any putting off has run out. It logs no work after that. Only asking to work or
   picking a task puts a break off, and for ten minutes at most.
 - **Your list** and your appointments hold what a change says, and neither lose nor gain anything
-  else. An edit that leaves a daily appointment's times alone keeps its usual time.
+  else. Unticking gives a task the status that it had when it was ticked. An edit that leaves an
+  appointment's times alone keeps its usual time and its added minutes.
 - **A new day** has your rhythm, your usual end, each unfinished task with what's left of it or else
   ten minutes, and each daily appointment at its usual time.
 
 ### Where the proofs stop
 
-They cover site/src/rules/, and calls that return, so they don't rule out a panic. The one about
-breaks supposes that nobody has edited the saved day by hand. Rest, warm-ups and long absences are
-proved a minute at a time, and adding them up over the whole log is only tested. A saved day is
-checked as it's read, and refused if its log names a task or an appointment that isn't there.
+They cover site/src/rules/, and calls that return, so they don't rule out a panic. Those about
+breaks and saving a rhythm suppose that nobody has edited the saved day by hand. Rest, warm-ups and
+long absences are proved a minute at a time. Adding them up over the whole log, each by the rhythm
+of its time, is only tested. A saved day is checked as it's read, and refused if its log names a
+task or an appointment that isn't there.
 
 Everything else is only tested.
 
@@ -155,11 +160,13 @@ Everything else is only tested.
   you go back to a task that you picked, against a plain model; that a break that has come is put
   off for the whole ten minutes; that following the morning's plan gives a log that's the same as
   that plan; and that overtime has room for each of your tasks. The first two take every kind of
-  step that you can, and so do second checks of the minimum gap and the ten-minute rule.
+  step that you can. So do plain models of the rest that's owed and of where each gap begins, and
+  second checks of the minimum gap and the ten-minute rule.
 - **On examples:** which changes end a putting off, reordering your list, the length of overtime,
   the comparison with your estimates, which total each minute goes to, what a new day leaves behind,
-  saving, Undo, the forms and buttons, all that the page draws, and turning the device's clock into
-  minutes.
+  which rhythm a warm-up goes by, saving, an earlier version's log, Undo, the forms and buttons, all
+  that the page draws, and turning the device's clock into minutes. The notice about the clock is
+  tested on a page that opens after the clock or the zone has changed, and not one that's open then.
 
 No test listens to the chime, and the page has only been tried in Chromium. A browser may delay an
 alert while the tab is hidden, and after a reload it plays no chime until you click or press a key.
