@@ -12,8 +12,9 @@ is saved only in your browser. It's written in Stet, whose pages are experimenta
 
 **Watch a sample day** plays a whole day in about a minute. For your own:
 
-1. List your tasks with rough estimates, and mark those that need concentration. Add your
-   appointments. **Rhythm** sets the lengths of focus, breaks, warm-ups and the shortest gap.
+1. List your tasks with rough estimates, and mark those that need concentration. A task can also
+   have a **Due by** time, a **Not before** time or both. Add your appointments. **Rhythm** sets the
+   lengths of focus, breaks, warm-ups and the shortest gap.
 2. Press **Start the day**, and do what the timer says. Tell it when you're **Done** (D), when
    you're **Interrupted** (I), when you **Step away** (A), and when you start again (S).
 3. If you forgot to say, correct those minutes under **So far**.
@@ -27,8 +28,8 @@ is saved only in your browser. It's written in Stet, whose pages are experimenta
 - **A break that's owed as a gap opens is no part of it.** The gap begins once that rest is paid or
   you start work, whichever is first. Later breaks do count, and so does a wait of under ten minutes
   once you're rested, even after a long lunch.
-- **You stay with a task,** through breaks and interruptions, until it's done, it no longer fits or
-  an appointment comes.
+- **You stay with a task,** through breaks and interruptions, until it's done, it no longer fits, an
+  appointment comes or a due task can't wait.
 - **Long gaps go to concentration,** in the order of your list. Once you've worked since the last
   appointment, a tail end that's under your minimum is only a scrap. A scrap, or a gap that no
   concentration task can use, goes to the first small task that fits whole, or else the first
@@ -43,11 +44,11 @@ is saved only in your browser. It's written in Stet, whose pages are experimenta
   even one that you correct later, earns and costs by the rhythm of its time. Your next break comes
   when you're owed a whole new one. A new minimum gap applies at once.
 - **A break is put off only for the task that you go on with,** and for ten minutes at most. That's
-  over once the task stops: it's done, postponed, removed or no longer allowed in its gap, an
-  appointment begins, you step away or are interrupted, or a correction says that you've left it.
-  Then the usual rules for breaks apply. The plan shows this by the estimate, but a task that
-  outlasts its estimate still gets the whole ten minutes. Picking another task meanwhile leaves the
-  ten minutes running, now for that task.
+  over once the task stops: it's done, postponed, removed, made to wait or no longer allowed in its
+  gap, an appointment begins, you step away or are interrupted, or a correction says that you've
+  left it. Then the usual rules for breaks apply. The plan shows this by the estimate, but a task
+  that outlasts its estimate still gets the whole ten minutes. Picking another task meanwhile leaves
+  the ten minutes running, now for that task.
 - **Once a break has come,** which is whenever **Coming up** begins with one, **Work instead** or
   picking a task puts it off for a fresh ten minutes. You get longer only where the usual rules
   allow it, as when you've taken most of the break.
@@ -81,6 +82,31 @@ is saved only in your browser. It's written in Stet, whose pages are experimenta
   a period was running in a gap that would now be too short. Today's rules apply from then on.
 - **A minute** belongs to whatever you were doing as it ended.
 - **A day runs from 4:00 to 4:00,** so you can work past midnight, but not through 4:00.
+
+### Due by and Not before
+
+- **Both are times in today's day,** and may be past or after your day's end. Due by has to be the
+  later. Not before 4:00 is the day's start, and due by 4:00 is its end. A new day clears both.
+- **Until its Not before,** a task isn't planned or timed and you can't pick it, so the one that
+  you're doing stops at once if you make it wait. Its wait opens no gap. A correction can still give
+  it any past minute.
+- **A period** is an unbroken run on one task, with its warm-up. Neither a due time nor the end of
+  another task's wait cuts one short, and you can still pick a task by hand. Like any other, a
+  period's first minute isn't settled until it ends. **Work instead,** in a break's first minute,
+  goes on with the same period.
+- **Due first** gives each period to the open task with the earliest due time that may be begun then,
+  even in the tail end of a long gap. Ties go by your list, and a time that has passed still counts.
+  If a break is too near to begin that task, the break comes first. With no such task, the choice is
+  as usual. Breaks, warm-ups, appointments, the minimum gap and the ten-minute rule all still hold.
+- **Between periods, Pacer looks ahead.** It makes the usual choice if, after that one period, going
+  due first would finish every open due task at least 15 minutes early. Otherwise this period goes
+  due first. So while one due task can't be finished that early, or today at all, every period does.
+  Where the usual choice is to wait, as for a longer gap, its period is the one after the wait.
+- **An open due task's row says when the plan finishes it,** and warns you if that's after its due
+  time or not today. Exactly at the due time is in time. While the day runs, the timer names the
+  earliest due of those with a warning, and a tie goes by your list. A warning doesn't chime.
+- **The comparison** says that a due task was in time, how late it was, or that it's unfinished. A
+  done task was finished when its last logged minute ended, and gets no verdict if it has none.
 
 ### Limits of the clock
 
