@@ -33,6 +33,7 @@ fn Situation.choice(self, day: Day, start: Int) -> TaskId? {
   var candidates = List<(Int, Int, TaskId)>()
   for task in day.agenda.tasks {
     if task.status != :open or @left[task.id] == 0 { continue }
+    if task.not_before is some(first) and @minute < first { continue }
     if task.needs_concentration and end - start < minimum { continue }
 
     fit: Fit = if @warm_up + @left[task.id] <= room {

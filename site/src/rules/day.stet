@@ -222,11 +222,12 @@ pub fn Day.minutes_left(self, task: Task) -> Size {
   task.minutes_left(@log.minutes_of(:focus(task.id)))
 }
 
-// The brief's rules for a plan, said of her own agenda and not of what the planner was given.
+// The rules for a plan, said of her own agenda and not of what the planner was given.
 pub spec fn Day.allows(self, minute: Int, activity: Activity) -> Bool {
   id = activity.task_id() else return true
   task = @agenda.tasks.get(id) else return false
   if not (@has_time_left() and @hours().has(minute)) { return false }
+  if minute < (task.not_before else 0) { return false }
 
   gap = gap_around(@agenda.appointments, @hours(), minute)
   is_long_enough = not task.needs_concentration or gap.end - gap.start >= @agenda.rhythm.minimum_gap

@@ -1,7 +1,7 @@
 import ./calendar { Appointment }
 import ./choice { expect_plain_choices }
 import ./cue { Cue }
-import ./fixtures { call, deep, describe, small, started_day }
+import ./fixtures { call, deep, describe, not_before, small, started_day }
 import ./ledger { Ledger }
 import ./pace { Rhythm }
 import ./todo { Status }
@@ -380,13 +380,48 @@ test "an appointment or an interruption cuts overtime into gaps, even if nothing
   expect planned(interrupted) == "free 44" and not interrupted.can_pick(0)
 }
 
+test "other work goes on around a task that waits, and then the timer waits for her" {
+  var day = started_day(120, [not_before(60, deep("report", 60)), small("invoice", 20)], [])
+  expect planned(day) == "invoice 20, break 4, free 36, report 50, break 10"
+  day.apply(:change(:tick(1)), 20)
+  expect not day.advanced(59).can_pick(0) and day.advanced(60).can_pick(0)
+  expect Cue.of(day.advanced(59))?.phase == :free and Cue.of(day.advanced(60))?.phase == :ready
+  day.apply(:resume, 65)
+  day.advance(70)
+  expect logged(day) == "invoice 20, break 45, report 5"
+}
+
+test "the end of one task's wait doesn't take her off another" {
+  day = started_day(510, [not_before(30, deep("report", 60)), small("invoice", 80)], [])
+  expect planned(day).starts_with("invoice 50, break 10, invoice 30, report 20,")
+}
+
+test "a task that she makes wait stops at once, and so does the putting off of her break" {
+  (first, expected) = each((55, "report 3, break 12, mail 10"), (56, "break 11, report 3, mail 11"))
+  var day = put_off_day()
+  day.apply(:change(:edit_task(not_before(first, deep("report", 58)))), 55)
+  expect planned(day) == expected
+}
+
+test "a correction can give a task minutes from before its time, but doesn't end its wait" {
+  var day = started_day(60, [not_before(100, small("mail", 30)), small("bill", 30)], [])
+  day.apply(:correct(Span { start: 0, end: 10 }, :focus(0)), 10)
+  day.advance(15)
+  expect logged(day) == "mail 10, bill 5"
+}
+
 // These ranges are small so that generated tasks, appointments and commands run into each other.
 type Length = Int where 1 <= it <= 70
 type Start = Int where 0 <= it <= 200
 type FewIds = Int where 0 <= it <= 3
 
-fn generated_day(tasks: [(Length, Bool)], calls: [(Start, Length)]) -> Day {
-  started_day(
+type Times { not_before: Start? }
+
+fn Times.set_on(self, task: Task) -> Change { :edit_task(Task { ..task, not_before: @not_before }) }
+
+// The times are for the first few tasks, so that some days have none.
+fn generated_day(tasks: [(Length, Bool)], calls: [(Start, Length)], times: [Times]) -> Day {
+  var day = started_day(
     240,
     tasks.map(((estimate, needs_concentration)) => Task {
       title: "",
@@ -395,14 +430,21 @@ fn generated_day(tasks: [(Length, Bool)], calls: [(Start, Length)]) -> Day {
     }),
     calls.map(((start, length)) => call(start, start + length)),
   )
+
+  for id in 0..min(tasks.size, times.size) {
+    day.apply(:change(times[id].set_on(day.agenda.tasks[id])), 0)
+  }
+
+  day
 }
 
 test "if she does just what the morning's plan says, the log comes out the same as that plan" (
   tasks: [(Length, Bool)],
   calls: [(Start, Length)],
+  times: [Times],
   rhythm: Rhythm,
 ) {
-  var day = generated_day(tasks, calls)
+  var day = generated_day(tasks, calls, times)
   day.apply(:change(:set_rhythm(rhythm)), 0)
   plan = day.plan()
   for now, activity in plan.minutes {
@@ -427,6 +469,7 @@ type Step =
   | pick(FewIds)
   | add_task(estimate: Length, needs_concentration: Bool)
   | edit_task(id: FewIds, estimate: Length, needs_concentration: Bool)
+  | set_times(FewIds, Times)
   | move_to_top(FewIds)
   | finish_task(FewIds)
   | untick(FewIds)
@@ -466,6 +509,8 @@ fn Step.command(self, day: Day) -> Command {
       :change(:add_task(Task { title: "", estimate, needs_concentration }))
     :edit_task(id, estimate, needs_concentration) =>
       :change(:edit_task(Task { id, title: "", estimate, needs_concentration }))
+    :set_times(id, times) =>
+      :change(times.set_on(day.agenda.tasks.get(id) else Task { id, title: "", estimate: 1 }))
     :move_to_top(id) =>
       :change(:reorder(day.agenda.listed_tasks().map(it => it.id).sorted_by(it => it != id)))
     :finish_task(id) => :change(:tick(id))
@@ -517,12 +562,14 @@ fn clear_minutes(day: Day) -> Int {
 test "whatever she does, each minute of work has the clear time that it needs" (
   tasks: [(Length, Bool)],
   calls: [(Start, Length)],
+  times: [Times],
   steps: [(Length, Step)],
 ) {
-  var day = generated_day(tasks, calls)
+  var day = generated_day(tasks, calls, times)
   for (delay, step) in steps {
     for _ in 1..delay {
       if day.activity().task_id() is some(id) {
+        expect day.now() >= (day.agenda.tasks[id].not_before else 0)
         is_deep = day.agenda.tasks[id].needs_concentration
         expect clear_minutes(day) >= if is_deep { day.agenda.rhythm.minimum_gap } else { 1 }
       }
@@ -537,11 +584,12 @@ test "whatever she does, each minute of work has the clear time that it needs" (
 test "whatever she does, each minute of the plan goes to the task that README.md says" (
   tasks: [(Length, Bool)],
   calls: [(Start, Length)],
+  times: [Times],
   steps: [(Pause, Step)],
   rhythm: Rhythm?,
 ) {
   set_time_limit(2m)
-  var day = generated_day(tasks, calls)
+  var day = generated_day(tasks, calls, times)
   if rhythm is some(chosen) { day.apply(:change(:set_rhythm(chosen)), 0) }
   var wanted: TaskId? = none, ledger = Ledger()
   ledger.note_rhythm(day)
@@ -589,10 +637,11 @@ fn useless_starts(day: Day, current: [TaskId?]) -> List<Int> {
 test "whatever she does, no task is begun for under ten minutes unless it's finished or picked" (
   tasks: [(Length, Bool)],
   calls: [(Start, Length)],
+  times: [Times],
   rounds: [List<(Pause, Step)>],
   rhythm: Rhythm?,
 ) {
-  var day = generated_day(tasks, calls)
+  var day = generated_day(tasks, calls, times)
   if rhythm is some(chosen) { day.apply(:change(:set_rhythm(chosen)), 0) }
   for round in rounds {
     day.advance(Cue.of(day)?.until else day.now())
@@ -611,9 +660,10 @@ test "whatever she does, no task is begun for under ten minutes unless it's fini
 test "whatever she does, each minute earns and pays by the rhythm of its time" (
   tasks: [(Length, Bool)],
   calls: [(Start, Length)],
+  times: [Times],
   steps: [(Pause, Rhythm?, Step)],
 ) {
-  var day = generated_day(tasks, calls), ledger = Ledger()
+  var day = generated_day(tasks, calls, times), ledger = Ledger()
   for (pause, rhythm, step) in steps {
     day.advance(later_by(pause, day))
     if rhythm is some(chosen) { take_step(edit day, :set_rhythm(chosen)) }
@@ -638,10 +688,11 @@ fn Move.step(self) -> Step {
 test "a break that has come is put off for ten minutes if the gap has them, and then it's taken" (
   tasks: [(Length, Bool)],
   calls: [(Start, Length)],
+  times: [Times],
   rounds: [(Pause, Move)],
   rhythm: Rhythm?,
 ) {
-  var day = generated_day(tasks, calls)
+  var day = generated_day(tasks, calls, times)
   if rhythm is some(chosen) { day.apply(:change(:set_rhythm(chosen)), 0) }
   var ledger = Ledger()
   for (pause, move) in rounds {
@@ -655,7 +706,8 @@ test "a break that has come is put off for ten minutes if the gap has them, and 
     if not (has_come and is_asking_to_work) { continue }
 
     if step is :pick(picked) and day.agenda.tasks.get(picked) is some(task) {
-      if task.status == :open and not task.needs_concentration {
+      is_waiting = day.now() < (task.not_before else 0)
+      if task.status == :open and not task.needs_concentration and not is_waiting {
         expect day.activity().task_id() == picked
       }
     }
@@ -683,7 +735,7 @@ test "with no appointment in the way, she can go on with any task for half an ho
   late_by: Start,
   delay: UnderHalfAnHour,
 ) {
-  var day = generated_day(tasks, [])
+  var day = generated_day(tasks, [], [])
   day.apply(:change(:set_rhythm(rhythm)), 0)
   day.apply(:reopen, day.agenda.ends_at + late_by)
   day.advance(day.now() + delay)
@@ -698,9 +750,10 @@ fn dues(day: Day) -> (Int, Int) {
 test "whatever she has done, saving a rhythm changes neither the rest owed nor the warm-up" (
   tasks: [(Length, Bool)],
   calls: [(Start, Length)],
+  times: [Times],
   steps: [(Pause, Step, Rhythm)],
 ) {
-  var day = generated_day(tasks, calls)
+  var day = generated_day(tasks, calls, times)
   for (pause, step, rhythm) in steps {
     day.advance(later_by(pause, day))
     take_step(edit day, step)

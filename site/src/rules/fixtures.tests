@@ -13,6 +13,8 @@ pub fn deep(title: Str, estimate: Estimate) -> Task {
   Task { title, estimate, needs_concentration: true }
 }
 
+pub fn not_before(minute: Minute, task: Task) -> Task { Task { ..task, not_before: minute } }
+
 pub fn call(start: Minute, end: Minute) -> Appointment {
   Appointment { title: "call", span: Span { start, end } }
 }

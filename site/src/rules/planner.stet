@@ -37,12 +37,13 @@ fn Progress.time_to_start(self, task: Task) -> Int {
 
 fn Progress.is_working_on(self, task: Task) -> Bool { @pace.last.task_id() == task.id }
 
-// The brief's two rules for a plan. Work never takes a minute of an appointment, and a task that
-// needs concentration is never in a gap that's shorter than her minimum.
+// The rules for a plan. Work never takes a minute of an appointment, no task comes before its time,
+// and one that needs concentration is never in a gap that's shorter than her minimum.
 pub spec fn Planner.allows(self, minute: Int, activity: Activity) -> Bool {
   id = activity.task_id() else return true
   @hours.has(minute) and is_free(@appointments, minute) and any task in @tasks {
     task.id == id
+      and minute >= (task.not_before else 0)
       and (not task.needs_concentration
         or gap_around(@appointments, @hours, minute).length() >= @rhythm.minimum_gap)
   }
@@ -74,7 +75,8 @@ pub spec fn Planner.is_mid_break(self, minute: Int, pace: Pace) -> Bool {
 // Whether the rules leave room to begin a task now. It can be finished in this gap, or else have
 // ten minutes after its warm-up, though concentration isn't owed the tail end of a gap.
 pub spec fn Planner.fits(self, task: Task, now: Int, left: Int, pace: Pace) -> Bool {
-  if left <= 0 or not (@hours.has(now) and is_free(@appointments, now)) { return false }
+  if left <= 0 or now < (task.not_before else 0) { return false }
+  if not (@hours.has(now) and is_free(@appointments, now)) { return false }
 
   (gap, warm_up) = (@gap_at(now, pace), pace.warm_up_left)
   minimum = if task.needs_concentration { @rhythm.minimum_gap } else { 0 }
@@ -248,7 +250,9 @@ fn Planner.has_room_for(self, task: Task, gap: Span) -> Bool {
 fn Planner.choose_task(self, now: Minute, progress: Progress) -> Task? {
   gap = @gap_at(now, progress.pace)
   room = gap.end - now
-  allowed = @tasks.filter(task => progress.left(task) > 0 and @has_room_for(task, gap))
+  allowed = @tasks.filter(
+    task => progress.left(task) > 0 and not task.is_waiting_at(now) and @has_room_for(task, gap)
+  )
   worthwhile =
     allowed.filter(task => progress.is_working_on(task) or progress.time_to_start(task) <= room)
 

@@ -69,6 +69,7 @@ pub fn tomorrow(day: Day) -> Day {
           rank: it.rank,
           estimate: if left > 0 { left } else { 10 },
           status: :open,
+          not_before: none,
         }
       }
     }
@@ -89,7 +90,7 @@ pub fn tomorrow(day: Day) -> Day {
     if task.status == :done { continue }
     focused = day.log.minutes_of(:focus(task.id))
     estimate = if focused < task.estimate { task.estimate - focused } else { extension }
-    agenda.apply(:add_task(Task { ..task, estimate, status: :open }))
+    agenda.apply(:add_task(Task { ..task, estimate, status: :open, not_before: none }))
   }
 
   for appointment in day.agenda.appointments {

@@ -1,6 +1,6 @@
 // The things that she means to do today.
 import json { Json }
-import ./minutes { minutes_in_day }
+import ./minutes { Minute, minutes_in_day }
 
 // A task that outlasts its estimate is given this many more minutes at a time.
 pub const extension = 10
@@ -20,9 +20,14 @@ pub data Task {
   rank: Int = 0,
   // What it was when she ticked it off, and goes back to if she unticks it.
   before_done: Status = :open,
+  not_before: Minute? = none,
 }
 
 pub Task is Json
+
+pub fn Task.is_waiting_at(self, minute: Int) -> Bool {
+  @not_before is some(first) and minute < first
+}
 
 // Only she can say that a task is done, so there's always some of an open one left to plan.
 pub fn Task.minutes_left(self, focused: Size) -> Size {
