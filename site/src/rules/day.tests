@@ -415,9 +415,13 @@ type Length = Int where 1 <= it <= 70
 type Start = Int where 0 <= it <= 200
 type FewIds = Int where 0 <= it <= 3
 
-type Times { not_before: Start? }
+type Leeway = Int where 1 <= it <= 300
+type Times { not_before: Start?, due_after: Leeway? }
 
-fn Times.set_on(self, task: Task) -> Change { :edit_task(Task { ..task, not_before: @not_before }) }
+fn Times.set_on(self, task: Task) -> Change {
+  due_by = @due_after.map(leeway => Minute((@not_before else 0) + leeway))
+  :edit_task(Task { ..task, not_before: @not_before, due_by })
+}
 
 // The times are for the first few tasks, so that some days have none.
 fn generated_day(tasks: [(Length, Bool)], calls: [(Start, Length)], times: [Times]) -> Day {
@@ -593,7 +597,7 @@ test "whatever she does, each minute of the plan goes to the task that README.md
   if rhythm is some(chosen) { day.apply(:change(:set_rhythm(chosen)), 0) }
   var wanted: TaskId? = none, ledger = Ledger()
   ledger.note_rhythm(day)
-  expect_plain_choices(day, ledger, wanted, none)
+  expect_plain_choices(day, ledger, wanted, none, 0)
   for (pause, step) in steps {
     since = day.now()
     day.advance(later_by(pause, day))
@@ -601,13 +605,13 @@ test "whatever she does, each minute of the plan goes to the task that README.md
     take_step(edit day, step)
     if step is :pick(id) and day.activity().task_id() == id { wanted = id }
     ledger.note_rhythm(day)
-    expect_plain_choices(day, ledger, wanted, day.picked)
+    expect_plain_choices(day, ledger, wanted, day.picked, day.no_break_before)
 
     // Few runs would have her leave in the very minute of a step by chance.
     for leaving in [Step.interrupt, :step_away] {
       var away = copy day
       take_step(edit away, leaving)
-      expect_plain_choices(away, ledger, wanted, none)
+      expect_plain_choices(away, ledger, wanted, none, 0)
     }
   }
 }

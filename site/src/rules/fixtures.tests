@@ -15,6 +15,8 @@ pub fn deep(title: Str, estimate: Estimate) -> Task {
 
 pub fn not_before(minute: Minute, task: Task) -> Task { Task { ..task, not_before: minute } }
 
+pub fn due_by(minute: Minute, task: Task) -> Task { Task { ..task, due_by: minute } }
+
 pub fn call(start: Minute, end: Minute) -> Appointment {
   Appointment { title: "call", span: Span { start, end } }
 }

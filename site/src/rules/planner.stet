@@ -4,12 +4,16 @@ import ./calendar { Appointment, appointment_at, gap_around, is_free }
 import ./minutes { Minute, Span }
 import ./pace { Pace, Rhythm }
 import ./timeline { Activity, Timeline, has_no_false_starts, is_opening_after, task_begun_at }
-import ./todo { Task, TaskId }
+import ./todo { Task, TaskId, earliest_due }
 
+part look_ahead
 part proofs/planner
 
 // It isn't worth starting on a task for fewer minutes than this, unless that finishes it.
 const shortest_period = 10
+
+// The two ways of choosing a period's task.
+pub type Order = usual | due_first
 
 // What stays the same while a plan is made.
 pub data Planner {
@@ -235,10 +239,21 @@ pub fn Planner.decide(self, now: Minute, progress: Progress) -> Activity {
     if time_left > 0 { result.task_id() == id } else { result == :rest }
   }
 
+  usual = @decide_by(:usual, now, progress)
+  if @next_due(progress) is none { return usual }
+
+  // These agree through a period or a break, which spares most minutes the look ahead.
+  urgent = @decide_by(:due_first, now, progress)
+  if usual == urgent or @can_due_tasks_wait(now, progress) { usual } else { urgent }
+}
+
+fn Planner.decide_by(self, order: Order, now: Minute, progress: Progress) -> Activity {
+  require @hours.has(now)
+
   if appointment_at(@appointments, now) is some(found) { return :appointment(found.id) }
 
   pace = progress.pace
-  task = @choose_task(now, progress) else return if pace.strain > 0 { :rest } else { :free }
+  task = @choose_task(order, now, progress) else return if pace.strain > 0 { :rest } else { :free }
   if @needs_break_before(task, now, progress) { return :rest }
   if pace.warm_up_left > 0 { :warm_up(task.id) } else { :focus(task.id) }
 }
@@ -247,7 +262,7 @@ fn Planner.has_room_for(self, task: Task, gap: Span) -> Bool {
   not task.needs_concentration or gap.length() >= @rhythm.minimum_gap
 }
 
-fn Planner.choose_task(self, now: Minute, progress: Progress) -> Task? {
+fn Planner.choose_task(self, order: Order, now: Minute, progress: Progress) -> Task? {
   gap = @gap_at(now, progress.pace)
   room = gap.end - now
   allowed = @tasks.filter(
@@ -255,6 +270,11 @@ fn Planner.choose_task(self, now: Minute, progress: Progress) -> Task? {
   )
   worthwhile =
     allowed.filter(task => progress.is_working_on(task) or progress.time_to_start(task) <= room)
+
+  // A due time never cuts a period short.
+  if order == :due_first and not worthwhile.any(task => progress.is_working_on(task)) {
+    if earliest_due(worthwhile) is some(task) { return task }
+  }
 
   // She stays with a task until it's done or its gap ends.
   thread = progress.pace.thread

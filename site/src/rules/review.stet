@@ -70,6 +70,7 @@ pub fn tomorrow(day: Day) -> Day {
           estimate: if left > 0 { left } else { 10 },
           status: :open,
           not_before: none,
+          due_by: none,
         }
       }
     }
@@ -90,7 +91,8 @@ pub fn tomorrow(day: Day) -> Day {
     if task.status == :done { continue }
     focused = day.log.minutes_of(:focus(task.id))
     estimate = if focused < task.estimate { task.estimate - focused } else { extension }
-    agenda.apply(:add_task(Task { ..task, estimate, status: :open, not_before: none }))
+    carried = Task { ..task, estimate, status: :open, not_before: none, due_by: none }
+    agenda.apply(:add_task(carried))
   }
 
   for appointment in day.agenda.appointments {

@@ -1,4 +1,4 @@
-import ./fixtures { call, not_before, small, started_day }
+import ./fixtures { call, due_by, not_before, small, started_day }
 
 // Mail takes 35 minutes with its warm-up, bills get 8, and notes are ticked off with no time.
 fn worked_day() -> Day {
@@ -55,7 +55,7 @@ test "a warm-up takes nothing off what carries over" {
 }
 
 test "a new day clears a task's times" {
-  var day = started_day(300, [not_before(100, small("mail", 30))], [])
+  var day = started_day(300, [due_by(200, not_before(100, small("mail", 30)))], [])
   day.apply(:finish, 10)
   expect tomorrow(day).agenda.tasks == [small("mail", 30)]
 }

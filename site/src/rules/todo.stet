@@ -10,6 +10,11 @@ pub type Estimate = Int where 1 <= it <= minutes_in_day, "Enter from 1 to 1440 m
 pub type Status = open | done | postponed | removed
 pub Status is Json
 
+pub fn are_in_order(not_before: Minute?, due_by: Minute?) -> Bool {
+  (some(first), some(due)) = (not_before, due_by) else return true
+  first < due
+}
+
 pub data Task {
   key id: TaskId = 0,
   title: Text,
@@ -21,7 +26,8 @@ pub data Task {
   // What it was when she ticked it off, and goes back to if she unticks it.
   before_done: Status = :open,
   not_before: Minute? = none,
-}
+  due_by: Minute? = none,
+} where are_in_order(not_before, due_by)
 
 pub Task is Json
 
@@ -35,6 +41,11 @@ pub fn Task.minutes_left(self, focused: Size) -> Size {
 
   if focused < @estimate { return @estimate - focused }
   extension - (focused - @estimate) % extension
+}
+
+// A tie goes to the first.
+pub fn earliest_due(tasks: [Task]) -> Task? {
+  tasks.filter(task => task.due_by is not none).min_by(task => task.due_by else 0)
 }
 
 test "a task that outlasts its estimate gets ten more minutes, and then ten more" {
