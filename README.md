@@ -117,8 +117,8 @@ is saved only in your browser. It's written in Stet, whose pages are experimenta
   saved. If you press anything before it catches up, those minutes go to whatever you do next.
   Further back than that, the timer waits for the clock.
 
-While a running day's time differs from your device's for either reason, the page and the
-appointment form say so, and give the day's time.
+While a running day's time differs from your device's for either reason, the page and the forms
+for an appointment and for a task's times say so, and give the day's time.
 
 ## The rules, and what's proved
 

@@ -21,6 +21,22 @@ test "she's told when the clock changes something, but not when she does" {
   ]
 }
 
+test "she's told when a task's wait ends, but only if it fits" {
+  set_time_limit(2m)
+  tab = open_tab("/")
+  tab.set_allowed(:notifications, true)
+  tab.click("Alerts")
+  tab.click("Show a notification")
+  tab.press("escape")
+  add_task(tab, "Essay", 60, needs_concentration: true, not_before: "09:01")
+  add_task(tab, "Mail", 15, not_before: "09:02")
+  add_appointment(tab, "Call", "09:30", "10:00")
+  tab.click("Start the day")
+  wait(3m)
+  expect tab.browser_messages()
+    == ["Ready when you are: You're rested. This counts as a break until you start."]
+}
+
 test "if the browser refuses notifications, the page says so and leaves them off" {
   tab = open_tab("/")
   tab.click("Alerts")

@@ -1,10 +1,23 @@
 // What the page tests share. Their clock starts just after 9:00 on Monday, March 1, 2027.
 import test_tabs { BrowserTab, css, open_tab, wait }
 
-pub fn add_task(tab: BrowserTab, title: Str, estimate: Int, needs_concentration: Bool = false) {
+pub fn add_task(
+  tab: BrowserTab,
+  title: Str,
+  estimate: Int,
+  needs_concentration: Bool = false,
+  not_before: Str = "",
+  due_by: Str = "",
+) {
   tab.type("New task", title)
   tab.type("Estimate in minutes", "{estimate}")
   if needs_concentration { tab.click("Needs concentration") }
+  if not_before != "" or due_by != "" {
+    tab.click("Give it a time")
+    tab.type("Not before", not_before)
+    tab.type("Due by", due_by)
+  }
+
   tab.click("Add task")
 }
 

@@ -39,7 +39,9 @@ test "after a change of zone, the page and the form give the day's time until th
   expect notices(tab) == [notice_at("9:10 AM")]
   tab.click("Add appointment")
   expect tab.texts(css("dialog .clock-notice")) == [notice_at("9:10 AM")]
-  for button in ["Cancel", "So far"] { tab.click(button) }
+  for button in ["Cancel", "Give it a time"] { tab.click(button) }
+  expect tab.texts(css(".adder .clock-notice")) == [notice_at("9:10 AM")]
+  for button in ["Leave out the times", "So far"] { tab.click(button) }
   expect logged(tab) == ["9:00 AM Essay 10m"]
   plan_new_day(tab)
   expect notices(tab).is_empty()

@@ -4,17 +4,26 @@ import unicode
 import widgets/dialog
 import ../rules/todo { Estimate, Task }
 import ../today
+import ./time_fields { TimeFields, TimesDraft }
 
-data Draft { title: Text = "", estimate: Estimate? = 30, needs_concentration: Bool = false }
+data Draft {
+  title: Text = "",
+  estimate: Estimate? = 30,
+  needs_concentration: Bool = false,
+  times: TimesDraft = TimesDraft {},
+}
 
 fn Draft.task(self) -> Task? {
   title = unicode.trim(@title)
   if title.is_empty() { return none }
-  Task { title, estimate: try @estimate, needs_concentration: @needs_concentration }
+  @times.set_on(Task { title, estimate: try @estimate, needs_concentration: @needs_concentration })
 }
 
 // This outlasts its form, which goes when the day ends or the sample opens.
 var new_task = Draft {}
+
+// Most tasks have no times, so those fields stay out of her way until she asks for them.
+var shows_times = false
 
 pub view AddTask() {
   // Each task gets a new form, or else the browser would mark the emptied title as a mistake.
@@ -22,10 +31,13 @@ pub view AddTask() {
 
   fn add() {
     today.change(:add_task(@new_task.task() else return))
-    @new_task = Draft {}
+    (@new_task, @shows_times) = (Draft {}, false)
     @added += 1
     Window.focus("new-task")
   }
+
+  // A time that's out of sight is never saved.
+  fn toggle_times() { (@shows_times, @new_task.times) = (not @shows_times, TimesDraft {}) }
 
   <form class="adder" key={@added} on.submit={add()}>
     <input
@@ -52,6 +64,16 @@ pub view AddTask() {
       </label>
       <button aria-label="Add task"><Icon name={icons.plus}/>"Add"</button>
     </div>
+    <button
+      type="button"
+      class="ghost small reveal"
+      aria-expanded={@shows_times}
+      on.click={toggle_times()}
+    >
+      <Icon name={icons.clock}/>
+      if @shows_times { "Leave out the times" } else { "Give it a time" }
+    </button>
+    if @shows_times { <TimeFields times={edit @new_task.times}/> }
   </form>
 }
 
@@ -60,6 +82,7 @@ pub view EditTask(task: Task, on.close) {
     title: task.title,
     estimate: task.estimate,
     needs_concentration: task.needs_concentration,
+    times: TimesDraft.of(task),
   }
 
   fn save() {
@@ -78,6 +101,7 @@ pub view EditTask(task: Task, on.close) {
       <label>
         <input type="checkbox" checked={edit @draft.needs_concentration}/>"It needs concentration"
       </label>
+      <TimeFields times={edit @draft.times}/>
       <footer>
         <button type="button" on.click={on.close()}>"Cancel"</button>
         <button class="primary">"Save"</button>

@@ -7,7 +7,7 @@ import ../today
 import ./forms
 import ./task_form { AddTask }
 import ./undo
-import ./wording { length_text, task_tone }
+import ./wording { length_text, task_tone, time_text }
 
 pub view TaskList() {
   live tasks = today.day.agenda.listed_tasks()
@@ -60,6 +60,7 @@ view TaskRow(task: Task) {
     <div class="entry-text">
       <span class="title">{task.title}</span>
       <small><span class="swatch"></span>"{tone.label} · {progress_text(task)}"</small>
+      if times_text(task) is some(times) { <small class="task-times">{times}</small> }
       if shortfall(task) is some(warning) { <small class="warning">{warning}</small> }
       if task.status == :postponed { <small>"Left for tomorrow"</small> }
     </div>
@@ -94,6 +95,15 @@ fn progress_text(task: Task) -> Text {
   "{length_text(spent)} of {length_text(task.estimate)}"
 }
 
+fn times_text(task: Task) -> Text? {
+  match (task.not_before, task.due_by) {
+    (some(first), some(due)) => "Not before {time_text(first)} · Due by {time_text(due)}"
+    (some(first), none) => "Not before {time_text(first)}"
+    (none, some(due)) => "Due by {time_text(due)}"
+    (none, none) => none
+  }
+}
+
 // Says so if the plan doesn't have room for all of a task.
 fn shortfall(task: Task) -> Text? {
   if task.status != :open or not today.day.has_time_left() { return none }
@@ -102,6 +112,7 @@ fn shortfall(task: Task) -> Text? {
   missing = today.day.minutes_left(task) - planned
   if missing == 0 { return none }
   if planned > 0 { return "{length_text(missing)} of it won't fit today" }
+  if task.is_waiting_at(today.plan.end() - 1) { return "Its wait lasts to the end of your day" }
   if task.needs_concentration {
     "No long enough gap is left for it"
   } else {

@@ -99,6 +99,9 @@ pub fn advice(cue: Cue, day: Day) -> Text {
     :on_break => "Get up, and look at something far away. Rest that you don't take stays owed."
     :ready => "You're rested. This counts as a break until you start."
     :free if day.agenda.open_tasks().is_empty() => "Add another task, or enjoy the time."
+    // This stays the same as a wait ends, or else she'd be alerted to a task that doesn't fit.
+    :free if day.agenda.open_tasks().any(task => task.not_before is not none) =>
+      "Each of your tasks is waiting for its time, or for a longer gap."
     :free => "The time that's left in this gap is too short for any of your tasks."
     :appointment => "The timer will wait for you afterward."
     :interrupted => "This doesn't count as work or as rest. You'll get {length_text(coming_warm_up(day))} to warm up afterward."
