@@ -87,6 +87,16 @@ pub fn plan_new_day(tab: BrowserTab) {
   for button in ["Finish the day", "Plan a new day", "Start afresh"] { tab.click(button) }
 }
 
+// It's 9:10. She's on a long report, and has just added an invoice that's due by 9:45.
+pub fn open_late_invoice() -> BrowserTab {
+  var tab = open_quiet_tab()
+  add_task(tab, "Report", 150, needs_concentration: true)
+  tab.click("Start the day")
+  come_back_after(edit tab, 10m)
+  add_task(tab, "Invoice", 20, due_by: "09:45")
+  tab
+}
+
 // It's 9:01, and the day ends at 9:02.
 pub fn open_last_minute() -> BrowserTab {
   var tab = open_started_day()

@@ -36,7 +36,8 @@ fn is_clear(day: Day, minute: Int) -> Bool {
 fn Situation.choice(self, day: Day, is_due_first: Bool) -> TaskId? {
   if not is_clear(day, @minute) { return none }
 
-  starts = day.agenda.appointments.filter_map(it => if it.is_canceled { none } else { it.span.start })
+  starts =
+    day.agenda.appointments.filter_map(it => if it.is_canceled { none } else { it.span.start })
   end = min(starts.filter(it => it > @minute).min() else day.agenda.ends_at, day.agenda.ends_at)
   room = end - @minute
   minimum = day.agenda.rhythm.minimum_gap
@@ -137,8 +138,8 @@ fn Situation.remember(edit self, activity: Activity) {
   if activity.is_work() or activity is :appointment(_) { @latest = activity.task_id() }
 }
 
-// Checks each minute of the plan. `wanted` is a task that she has picked by hand since her last work
-// or appointment, and `begun` is one that she has just gone to work on.
+// Checks each minute of the plan. `wanted` is a task that she has picked by hand since her last
+// work or appointment, and `begun` is one that she has just gone to work on.
 pub fn expect_plain_choices(
   day: Day,
   ledger: Ledger,

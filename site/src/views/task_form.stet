@@ -37,7 +37,9 @@ pub view AddTask() {
   }
 
   // A time that's out of sight is never saved.
-  fn toggle_times() { (@shows_times, @new_task.times) = (not @shows_times, TimesDraft {}) }
+  fn toggle_times() {
+    (@shows_times, @new_task.times) = (not @shows_times, TimesDraft {})
+  }
 
   <form class="adder" key={@added} on.submit={add()}>
     <input

@@ -4,6 +4,7 @@ import extra/sortable { Sortable }
 import widgets/menus
 import ../rules/todo { Status, Task, TaskId }
 import ../today
+import ./due_notes { FinishNote }
 import ./forms
 import ./task_form { AddTask }
 import ./undo
@@ -61,6 +62,7 @@ view TaskRow(task: Task) {
       <span class="title">{task.title}</span>
       <small><span class="swatch"></span>"{tone.label} · {progress_text(task)}"</small>
       if times_text(task) is some(times) { <small class="task-times">{times}</small> }
+      <FinishNote task={task}/>
       if shortfall(task) is some(warning) { <small class="warning">{warning}</small> }
       if task.status == :postponed { <small>"Left for tomorrow"</small> }
     </div>

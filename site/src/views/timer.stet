@@ -4,6 +4,7 @@ import ../rules/day { Day }
 import ../rules/todo { extension }
 import ../today
 import ./controls { Controls }
+import ./due_notes { DueWarning }
 import ./wording { length_text, time_text, title_of, tone_of }
 
 pub view Timer(cue: Cue) {
@@ -20,6 +21,7 @@ pub view Timer(cue: Cue) {
       <h2 aria-live="polite">{headline(cue, day)}</h2>
       <p class="advice">{advice(cue, day)}</p>
       <Controls/>
+      <DueWarning/>
       <dl class="facts">
         <div>
           <dt>"Rest owed"</dt>

@@ -1,0 +1,1 @@
+.due-warning { margin: 0; overflow-wrap: anywhere }
