@@ -2,10 +2,23 @@
 import ./agenda { Agenda }
 import ./calendar { Appointment }
 import ./day { Day }
+import ./timeline { Timeline }
 import ./todo { Task, extension }
 
 // `spent` includes `warm_up`.
-pub data Outcome { task: Task, spent: Size, warm_up: Size }
+pub data Outcome { task: Task, spent: Size, warm_up: Size, verdict: Verdict? }
+
+// How a task did by its due time.
+pub type Verdict = in_time | late(by: Int) | unfinished
+
+// A done task was finished when its last logged minute ended, and not when she ticked it.
+fn verdict_on(task: Task, log: Timeline) -> Verdict? {
+  due = try task.due_by
+  if task.status != :done { return :unfinished }
+
+  finish = log.start + (try log.minutes.find_last_where(it => it.task_id() == task.id)) + 1
+  if finish <= due { :in_time } else { :late(finish - due) }
+}
 
 // Returns how far a task ran over its estimate. An unfinished one can't be said to be under it.
 pub fn Outcome.difference(self) -> Int? {
@@ -30,6 +43,7 @@ fn outcome_of(task: Task, day: Day) -> Outcome {
     task,
     spent: day.log.minutes_on(task.id),
     warm_up: day.log.minutes_of(:warm_up(task.id)),
+    verdict: verdict_on(task, day.log),
   }
 }
 

@@ -1,4 +1,5 @@
 import ./fixtures { call, due_by, not_before, small, started_day }
+import ./minutes { Span }
 
 // Mail takes 35 minutes with its warm-up, bills get 8, and notes are ticked off with no time.
 fn worked_day() -> Day {
@@ -58,4 +59,23 @@ test "a new day clears a task's times" {
   var day = started_day(300, [due_by(200, not_before(100, small("mail", 30)))], [])
   day.apply(:finish, 10)
   expect tomorrow(day).agenda.tasks == [small("mail", 30)]
+}
+
+test "a done task was finished when its last logged minute ended, even one of warm-up" {
+  (due, expected) = each((14, Verdict.in_time), (13, :late(1)))
+  var day = started_day(300, [due_by(due, small("mail", 30))], [])
+  day.apply(:interrupt, 10)
+  day.apply(:resume, 12)
+  day.apply(:finish, 14)
+  day.apply(:change(:tick(0)), 40)
+  expect outcomes(day)[0].verdict == expected
+}
+
+test "a due task with no logged minutes is unfinished, or has no verdict once it's done" {
+  var day = started_day(300, [due_by(5, small("mail", 30))], [])
+  day.apply(:finish, 10)
+  day.apply(:correct(Span { start: 0, end: 10 }, :rest), 10)
+  expect outcomes(day)[0].verdict == Verdict.unfinished
+  day.apply(:change(:tick(0)), 10)
+  expect outcomes(day)[0].verdict is none
 }

@@ -4,7 +4,7 @@ import extra/data_table
 import ../rules/review { Outcome, outcomes }
 import ../rules/todo { Status, TaskId }
 import ../today
-import ./wording { Tone, length_text, task_tone }
+import ./wording { Tone, length_text, task_tone, time_text }
 
 data Row {
   id: TaskId,
@@ -15,6 +15,8 @@ data Row {
   spent: Int,
   warm_up: Int,
   difference: Int?,
+  due_note: Text?,
+  is_missed: Bool,
 }
 
 Row is fields.Fields
@@ -30,6 +32,18 @@ fn Row.of(outcome: Outcome) -> Row {
     spent: outcome.spent,
     warm_up: outcome.warm_up,
     difference: outcome.difference(),
+    due_note: due_note(outcome),
+    is_missed: outcome.verdict is some(:late(_) | :unfinished),
+  }
+}
+
+fn due_note(outcome: Outcome) -> Text? {
+  due = "due by {time_text(try outcome.task.due_by)}"
+  match outcome.verdict {
+    some(:in_time) => "{due}: in time"
+    some(:late(by)) => "{due}: {length_text(by)} late"
+    some(:unfinished) => "{due}: unfinished"
+    none => due
   }
 }
 
@@ -70,6 +84,7 @@ view TaskCell(row: Row) {
     <div class="entry-text">
       <span class="title">{row.title}</span>
       if row.warm_up > 0 { <small>"with {length_text(row.warm_up)} of warm-up"</small> }
+      if row.due_note is some(note) { <small class="due" class.warning={row.is_missed}>{note}</small> }
       if row.status == :removed { <small>"removed from the list"</small> }
     </div>
   </div>

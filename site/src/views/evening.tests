@@ -1,7 +1,7 @@
 import test_tabs { BrowserTab, css, open_tab }
 import ../steps {
   add_appointment, add_task, appointment_rows, choose_option, come_back_after, coming_up, logged,
-  open_quiet_tab, open_started_day, task_rows, timer,
+  open_late_invoice, open_quiet_tab, open_started_day, task_rows, timer,
 }
 
 with test_tabs
@@ -175,4 +175,32 @@ test "a ticked task that's removed and brought back by Undo is open once it's un
   choose_option(tab, "Essay", "Remove")
   for control in ["Undo", "Essay is done"] { tab.click(control) }
   expect task_rows(tab) == before and tab.is_visible("0 of 2 done")
+}
+
+test "the review says how late a due task was, and follows a correction" {
+  set_time_limit(2m)
+  var tab = open_late_invoice()
+  come_back_after(edit tab, 50m)
+  tab.click("Start focusing")
+  come_back_after(edit tab, 25m)
+  for button in ["Done", "Finish the day"] { tab.click(button) }
+  expect tab.texts(css(".due")) == ["due by 9:45 AM: 40m late"]
+  tab.click("Correct 10:00 AM")
+  tab.type("From", "10:15")
+  tab.type("It was really", "Break")
+  tab.click("Save")
+  expect tab.texts(css(".due.warning")) == ["due by 9:45 AM: 30m late"]
+}
+
+test "it says that one was in time or is unfinished, and nothing of one that wasn't timed" {
+  set_time_limit(2m)
+  var tab = open_quiet_tab()
+  add_task(tab, "Mail", 10, due_by: "09:10")
+  add_task(tab, "Invoice", 20, not_before: "14:00", due_by: "01:00")
+  tab.click("Start the day")
+  come_back_after(edit tab, 10m)
+  for button in ["Done", "Finish the day"] { tab.click(button) }
+  expect tab.texts(css(".due")) == ["due by 9:10 AM: in time", "due by 1:00 AM: unfinished"]
+  tab.click("Invoice is done")
+  expect tab.texts(css(".due")) == ["due by 9:10 AM: in time", "due by 1:00 AM"]
 }
