@@ -8,10 +8,10 @@ import ./todo { Task }
 
 const tasks: List<Task> = [
   Task { title: "Draft the grant proposal", estimate: 100, needs_concentration: true },
-  Task { title: "Review Sam's design", estimate: 50, needs_concentration: true },
+  Task { title: "Review Sam's design", estimate: 50, needs_concentration: true, not_before: at(14, 30) },
   Task { title: "Answer email", estimate: 20 },
   Task { title: "Update the slides", estimate: 25 },
-  Task { title: "File expenses", estimate: 15 },
+  Task { title: "File expenses", estimate: 15, due_by: at(11, 30) },
   Task { title: "Book the train", estimate: 10 },
 ]
 
@@ -71,4 +71,7 @@ test "the made-up worker gets through her list, in spite of two interruptions" {
   expect day.agenda.open_tasks().is_empty()
   expect day.log.totals().interruptions == 28
   expect day.log.totals().tasks == 242 + 2 * 5
+
+  // The expenses wait for one period of the proposal, and no longer.
+  expect day.log.minutes.find(:focus(4)) == at(10, 45) - at(9, 0)
 }

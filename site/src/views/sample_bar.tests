@@ -11,6 +11,7 @@ test "the sample plays by itself until it's paused" {
   wait(5s)
   expect tab.texts(css(".clock")) == ["9:35 AM"]
   expect timer(tab) == "Stand-up | until 9:45 AM | 0m"
+  expect tab.texts(css(".task-times")) == ["Not before 2:30 PM", "Due by 11:30 AM"]
 }
 
 test "nothing that's done in the sample reaches her own day, not even a late Undo" {
