@@ -42,8 +42,8 @@ pub live minute = minute_at(@clock, @dawn)
 // Only her commands are saved. The minutes since the last one follow from it, so a tab that was
 // closed or asleep catches up, and two tabs never race to save the same minute.
 pub live day = @sample_day else @store.value.day_at(@minute)
-pub live plan = @day.plan()
 pub live cue = Cue.of(@day)
+pub live plan = @cue?.plan else @day.plan()
 
 // The device's zone has changed since her day started, or its clock is behind her last press.
 pub live differs_from_device = not @is_sample

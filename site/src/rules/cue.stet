@@ -2,7 +2,7 @@
 import ./calendar { is_free }
 import ./day { Day }
 import ./minutes { Minute }
-import ./timeline { Activity, Stretch }
+import ./timeline { Activity, Stretch, Timeline }
 
 // She's `ready` once no rest is owed and there's work to start, and `free` if there's none.
 pub type Phase = focus | warm_up | on_break | ready | free | appointment | interrupted
@@ -14,6 +14,8 @@ pub data Cue {
   // This is none if it lasts until she says so.
   until: Minute?,
   next: Stretch?,
+  // The plan that it goes by, which takes too long with many due tasks to be made twice.
+  plan: Timeline,
 }
 
 pub fn Cue.of(day: Day) -> Cue? {
@@ -28,6 +30,8 @@ pub fn Cue.of(day: Day) -> Cue? {
     cue.activity == day.activity() and (cue.phase is :focus | :warm_up) == cue.activity.is_work()
   }
 
+  claim if result is some(cue) { cue.plan == day.plan() }
+
   // Once she's rested and a task fits, she's told so.
   claim if day.mode == :resting and day.has_work_to_do() { result?.phase == :ready }
 
@@ -41,7 +45,8 @@ pub fn Cue.of(day: Day) -> Cue? {
   if not day.is_running() { return none }
 
   activity = day.activity()
-  planned = day.plan().stretches()
+  plan = day.plan()
+  planned = plan.stretches()
   first = try planned.first()
   phase = phase_of(activity, first.activity)
   is_open_ended = phase is :ready | :interrupted
@@ -52,6 +57,7 @@ pub fn Cue.of(day: Day) -> Cue? {
     since: start_of(activity, day),
     until: if is_open_ended { none } else { first.span.end },
     next: ahead.first_where(it => it.activity != :free),
+    plan,
   }
 }
 

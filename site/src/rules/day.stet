@@ -630,13 +630,17 @@ pub fn Day.can_resume(self) -> Bool {
   trial.activity().is_work()
 }
 
-// She can overrule the planner's order, but not its rules.
+// She can overrule the planner's order, but not its rules. Each row of her list asks this, so it
+// mustn't look ahead.
 pub fn Day.can_pick(self, id: TaskId) -> Bool {
-  if not @is_running() { return false }
+  claim result == (@is_running() and @allows(@now(), :focus(id)))
 
-  var trial = copy self
-  trial.pick(id)
-  trial.activity().task_id() == id
+  task = @agenda.tasks.get(id) else return false
+  if not (@is_running() and @has_time_left() and task.status == :open) { return false }
+  if appointment_at(@agenda.appointments, @now()) is not none { return false }
+
+  gap = gap_around(@agenda.appointments, @hours(), @now())
+  task.is_allowed(@now(), gap, @agenda.rhythm.minimum_gap)
 }
 
 fn Day.pick(edit self, id: TaskId) {

@@ -607,6 +607,14 @@ test "whatever she does, each minute of the plan goes to the task that README.md
     ledger.note_rhythm(day)
     expect_plain_choices(day, ledger, wanted, day.picked, day.no_break_before)
 
+    // She's offered just the tasks that a pick would put her on.
+    for task in day.agenda.tasks {
+      if not day.is_running() { break }
+      var trial = copy day
+      trial.pick(task.id)
+      expect day.can_pick(task.id) == (trial.activity().task_id() == task.id)
+    }
+
     // Few runs would have her leave in the very minute of a step by chance.
     for leaving in [Step.interrupt, :step_away] {
       var away = copy day

@@ -24,15 +24,18 @@ fn Order.after(self, activity: Activity) -> Order {
 fn Planner.can_due_tasks_wait(self, start: Minute, take progress: Progress) -> Bool {
   require @hours.has(start)
 
-  var order = Order.usual
+  var order = Order.usual, next_due = @next_due(progress)
   for now in start..@hours.end {
-    due = @next_due(progress) else return true
+    due = next_due else return true
     if now >= due - margin { return false }
 
     activity = @decide_by(order, now, progress)
     @pass(edit progress, activity)
     order = order.after(activity)
+    if activity is :focus(id) and progress.minutes_left.get(id) == 0 {
+      next_due = @next_due(progress)
+    }
   }
 
-  @next_due(progress) is none
+  next_due is none
 }

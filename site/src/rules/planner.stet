@@ -252,29 +252,33 @@ fn Planner.decide_by(self, order: Order, now: Minute, progress: Progress) -> Act
 
   if appointment_at(@appointments, now) is some(found) { return :appointment(found.id) }
 
+  // No task is worth choosing in the middle of a break.
   pace = progress.pace
+  if pace.last == :rest and pace.strain > 0 and now >= @no_break_before { return :rest }
+
   task = @choose_task(order, now, progress) else return if pace.strain > 0 { :rest } else { :free }
   if @needs_break_before(task, now, progress) { return :rest }
   if pace.warm_up_left > 0 { :warm_up(task.id) } else { :focus(task.id) }
 }
 
-fn Planner.has_room_for(self, task: Task, gap: Span) -> Bool {
-  not task.needs_concentration or gap.length() >= @rhythm.minimum_gap
+fn Planner.is_candidate(self, task: Task, now: Minute, gap: Span, progress: Progress) -> Bool {
+  task.is_allowed(now, gap, @rhythm.minimum_gap) and progress.left(task) > 0
 }
 
 fn Planner.choose_task(self, order: Order, now: Minute, progress: Progress) -> Task? {
   gap = @gap_at(now, progress.pace)
   room = gap.end - now
-  allowed = @tasks.filter(
-    task => progress.left(task) > 0 and not task.is_waiting_at(now) and @has_room_for(task, gap)
-  )
-  worthwhile =
-    allowed.filter(task => progress.is_working_on(task) or progress.time_to_start(task) <= room)
 
-  // A due time never cuts a period short.
-  if order == :due_first and not worthwhile.any(task => progress.is_working_on(task)) {
-    if earliest_due(worthwhile) is some(task) { return task }
+  // Neither a due time nor the end of another task's wait cuts a period short.
+  if progress.pace.last.task_id() is some(id) {
+    current = @tasks.first_where(task => task.id == id and @is_candidate(task, now, gap, progress))
+    if current is some(task) { return task }
   }
+
+  worthwhile = @tasks.filter(
+    task => @is_candidate(task, now, gap, progress) and progress.time_to_start(task) <= room
+  )
+  if order == :due_first and earliest_due(worthwhile) is some(task) { return task }
 
   // She stays with a task until it's done or its gap ends.
   thread = progress.pace.thread

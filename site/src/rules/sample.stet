@@ -8,7 +8,12 @@ import ./todo { Task }
 
 const tasks: List<Task> = [
   Task { title: "Draft the grant proposal", estimate: 100, needs_concentration: true },
-  Task { title: "Review Sam's design", estimate: 50, needs_concentration: true, not_before: at(14, 30) },
+  Task {
+    title: "Review Sam's design",
+    estimate: 50,
+    needs_concentration: true,
+    not_before: at(14, 30),
+  },
   Task { title: "Answer email", estimate: 20 },
   Task { title: "Update the slides", estimate: 25 },
   Task { title: "File expenses", estimate: 15, due_by: at(11, 30) },

@@ -1,6 +1,6 @@
 // The things that she means to do today.
 import json { Json }
-import ./minutes { Minute, minutes_in_day }
+import ./minutes { Minute, Span, minutes_in_day }
 
 // A task that outlasts its estimate is given this many more minutes at a time.
 pub const extension = 10
@@ -33,6 +33,11 @@ pub Task is Json
 
 pub fn Task.is_waiting_at(self, minute: Int) -> Bool {
   @not_before is some(first) and minute < first
+}
+
+// Whether a task may have this minute of this gap.
+pub fn Task.is_allowed(self, minute: Int, gap: Span, minimum_gap: Int) -> Bool {
+  not @is_waiting_at(minute) and (not @needs_concentration or gap.length() >= minimum_gap)
 }
 
 // Only she can say that a task is done, so there's always some of an open one left to plan.

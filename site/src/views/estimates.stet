@@ -84,7 +84,9 @@ view TaskCell(row: Row) {
     <div class="entry-text">
       <span class="title">{row.title}</span>
       if row.warm_up > 0 { <small>"with {length_text(row.warm_up)} of warm-up"</small> }
-      if row.due_note is some(note) { <small class="due" class.warning={row.is_missed}>{note}</small> }
+      if row.due_note is some(note) {
+        <small class="due" class.warning={row.is_missed}>{note}</small>
+      }
       if row.status == :removed { <small>"removed from the list"</small> }
     </div>
   </div>

@@ -49,7 +49,7 @@ view TaskRow(task: Task) {
   fn mark(status: Status) { today.change(:set_status(task.id, status)) }
 
   tone = task_tone(task)
-  is_current = today.day.activity().task_id() == task.id
+  is_current = today.cue is some(cue) and cue.activity.task_id() == task.id
 
   <div class="entry tone-{tone.name} task-{task.status.name}">
     <input
