@@ -1,4 +1,9 @@
+import json
 import test_tabs { BrowserTab, css, open_tab }
+import ../rules/agenda { Agenda }
+import ../rules/day { Day }
+import ../rules/fixtures { due_by, not_before, small }
+import ../rules/minutes { at }
 import ../steps {
   add_appointment, add_task, choose_option, coming_up, open_late_invoice, open_quiet_tab, task_rows,
   timer,
@@ -69,4 +74,28 @@ test "she's warned of a task that won't be finished today, even with no time lef
     "Won't be finished today",
     "5m of it won't fit today",
   ]
+}
+
+test "50 due tasks each have their finish, and every screen fits a phone" {
+  set_time_limit(2m)
+  var agenda = Agenda()
+  for i in 0..50 {
+    task = small("{i} {"W".repeat(60)}", 10)
+    agenda.apply(:add_task(due_by(at(17, 0) - i, not_before(at(8, 0), task))))
+  }
+
+  tab = open_quiet_tab()
+  tab.store(:local, "day", "\{\"day\":{json.encode(Day(agenda))}}")
+  tab.resize(360, 740)
+  for button in ["Start the day", "Give it a time"] { tab.click(button) }
+
+  // Five are finished in each hour, beginning with the last on her list.
+  finishes = tab.texts(css(".finish"))
+  expect finishes.size == 50 and finishes[49] == "Finishes at 9:10 AM"
+  expect finishes[6..9]
+    == ["Won't be finished today", "Finishes at 5:30 PM, 37m late", "Finishes at 5:20 PM, 28m late"]
+  expect tab.has_text(css(".due-warning"), "is due by 4:51 PM, and will be 19m late.")
+  expect not tab.overflows_horizontally(css("html"))
+  tab.click("Finish the day")
+  expect tab.count(css(".due.warning")) == 50 and not tab.overflows_horizontally(css("html"))
 }
