@@ -61,7 +61,8 @@ view TaskRow(task: Task) {
     <div class="entry-text">
       <span class="title">{task.title}</span>
       <small><span class="swatch"></span>"{tone.label} · {progress_text(task)}"</small>
-      if times_text(task) is some(times) { <small class="task-times">{times}</small> }
+      if task.not_before is some(first) { <small class="task-times">"Not before {time_text(first)}"</small> }
+      if task.due_by is some(due) { <small class="task-times">"Due by {time_text(due)}"</small> }
       <FinishNote task={task}/>
       if shortfall(task) is some(warning) { <small class="warning">{warning}</small> }
       if task.status == :postponed { <small>"Left for tomorrow"</small> }
@@ -95,15 +96,6 @@ fn progress_text(task: Task) -> Text {
   spent = today.day.log.minutes_on(task.id)
   if spent == 0 { return length_text(task.estimate) }
   "{length_text(spent)} of {length_text(task.estimate)}"
-}
-
-fn times_text(task: Task) -> Text? {
-  match (task.not_before, task.due_by) {
-    (some(first), some(due)) => "Not before {time_text(first)} · Due by {time_text(due)}"
-    (some(first), none) => "Not before {time_text(first)}"
-    (none, some(due)) => "Due by {time_text(due)}"
-    (none, none) => none
-  }
 }
 
 // Says so if the plan doesn't have room for all of a task.

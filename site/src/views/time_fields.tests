@@ -20,7 +20,7 @@ test "times are refused unless Due by is later, survive a reload, and go with th
   tab.click("Add task")
   expect tab.count(css(".times")) == 0
   tab.reload()
-  expect times(tab) == ["Not before 2:00 PM · Due by 1:00 AM"]
+  expect times(tab) == ["Not before 2:00 PM", "Due by 1:00 AM"]
   tab.click("Start the day")
   plan_new_day(tab)
   expect task_rows(tab) == ["Invoice Small task · 20m"]
