@@ -48,6 +48,11 @@ pub fn Cue.of(day: Day) -> Cue? {
   plan = day.plan()
   planned = plan.stretches()
   first = try planned.first()
+  prove if activity.is_work() { first.activity.is_work() }
+  prove every minute in day.now()..first.span.end {
+    plan.minutes[minute - day.now()] == first.activity
+  }
+
   phase = phase_of(activity, first.activity)
   is_open_ended = phase is :ready | :interrupted
   ahead = if is_open_ended { planned[..] } else { planned[1..] }

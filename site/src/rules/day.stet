@@ -4,7 +4,7 @@ import ./agenda { Agenda, Change }
 import ./calendar { appointment_at, gap_around, is_free, latest_end }
 import ./minutes { Minute, Span, minutes_in_day }
 import ./pace { Pace, Rhythm, is_restful, most_rest_earned, most_strain }
-import ./planner { Planner, Progress, period_end_stays }
+import ./planner { Order, Planner, Progress, period_end_stays }
 import ./timeline { Activity, Timeline, has_no_false_starts }
 import ./todo { Task, TaskId }
 
@@ -103,6 +103,7 @@ fn Day.begin_minute(self, edit pace: Pace, minute: Minute, rhythm: Rhythm, opene
 fn Day.replay(self) -> Pace {
   claim never panics
   claim terminates
+  claim result.is_possible_at(@now())
   claim if result.idle >= 10 { result.undisturbed == 0 }
   claim if @was_interrupted_at(@now()) or @log.minutes.last() == :interruption {
     result.warm_up_left > 0
@@ -142,7 +143,7 @@ fn Day.replay(self) -> Pace {
 pub fn Day.pace(self) -> Pace {
   claim never panics
   claim terminates
-  claim result.undisturbed <= @log.minutes.size
+  claim result.undisturbed <= @log.minutes.size and result.is_possible_at(@now())
 
   // She only counts as being on a task if it had her latest minute, or she has just picked it.
   claim if result.last.task_id() is some(id) {
@@ -260,6 +261,15 @@ pub fn Day.plan(self) -> Timeline {
   claim has_no_false_starts(result.minutes, @pace().last.task_id(), @progress().minutes_left)
   claim if @has_time_left() {
     @planner().leaves_out_opening_breaks(@now(), result.minutes, @hours().start == @now())
+  }
+
+  // If going due first would finish every open due task in time, so does the plan.
+  claim if @has_time_left() and @planner().meets_due_times(:due_first, 0, @now(), @progress()) {
+    every task in @agenda.tasks {
+      if task.status == :open and task.due_by is some(due) {
+        result.focus_before(due, task.id) >= @minutes_left(task)
+      }
+    }
   }
 
   claim if @has_work_to_do() { result.minutes[0].is_work() }

@@ -2,7 +2,7 @@
 // It's worked out from the log, so a correction there changes everything that follows from it.
 import json { Json }
 import ./calendar { Appointment }
-import ./minutes { minutes_in_day }
+import ./minutes { Minute, minutes_in_day }
 import ./timeline { Activity }
 import ./todo { TaskId }
 
@@ -43,6 +43,11 @@ pub data Pace {
   // The minutes since the latest appointment, interruption or long absence, leaving out a break
   // that was owed then.
   undisturbed: Size = 0,
+}
+
+// Whether a day could have led to this pace by that minute. No count can overflow from there.
+pub fn Pace.is_possible_at(self, minute: Minute) -> Bool {
+  @strain <= most_rest_earned * 180 * minute and @idle <= minute and @undisturbed <= minute
 }
 
 pub fn Pace.rest_owed(self, rhythm: Rhythm) -> Int {

@@ -1,12 +1,15 @@
 // Decides what each minute is for. The plan is that decision made for one minute after another, and
 // the timer makes the same decision as each minute comes, so the two agree.
 import ./calendar { Appointment, appointment_at, gap_around, is_free }
-import ./minutes { Minute, Span }
+import ./minutes { Minute, Span, minutes_in_day }
 import ./pace { Pace, Rhythm }
-import ./timeline { Activity, Timeline, has_no_false_starts, is_opening_after, task_begun_at }
+import ./timeline {
+  Activity, Timeline, has_no_false_starts, focus_among_first, is_opening_after, task_begun_at,
+}
 import ./todo { Task, TaskId, earliest_due }
 
 part look_ahead
+part proofs/look_ahead
 part proofs/planner
 
 // It isn't worth starting on a task for fewer minutes than this, unless that finishes it.
@@ -62,10 +65,11 @@ fn Planner.gap_at(self, now: Int, pace: Pace) -> Span {
   Span { start: max(gap.start, now - pace.undisturbed), end: gap.end }
 }
 
-// If this task needs concentration, the gap that she's in has her minimum from `begun` on.
+// This task isn't waiting, and if it needs concentration, her gap has the minimum from `begun` on.
 pub spec fn Planner.has_minimum_from(self, begun: Int, id: TaskId, now: Int) -> Bool {
   @hours.has(now) and any task in @tasks {
     task.id == id
+      and now >= (task.not_before else 0)
       and (not task.needs_concentration
         or gap_around(@appointments, @hours, now).end - begun >= @rhythm.minimum_gap)
   }
@@ -123,11 +127,12 @@ pub spec fn Planner.leaves_out_opening_breaks(
 
 // Plans the rest of the day, supposing that each task takes just the time that it has left.
 pub fn Planner.plan(self, start: Minute, take progress: Progress) -> Timeline {
-  require @hours.has(start)
+  require @hours.has(start) and progress.pace.is_possible_at(start)
   claim result.start == start and result.end() == @hours.end
   claim every i, activity in result.minutes { @allows(start + i, activity) }
   claim every i, activity in result.minutes { activity.keeps(@appointments, start + i) }
   claim result.minutes[0] == @decide(start, old progress)
+  claim any order: Order { result.minutes[0] == @decide_by(order, start, old progress) }
   claim if @is_mid_break(start, old progress.pace) { not result.minutes[0].is_work() }
 
   claim has_no_false_starts(
@@ -142,15 +147,31 @@ pub fn Planner.plan(self, start: Minute, take progress: Progress) -> Timeline {
 
   // All that's claimed of `decide` holds for each minute of the plan.
   claim every i, activity in result.minutes {
-    activity == @decide(start + i, @progress_after(old progress, result.minutes[..i]))
+    by_then = @progress_after(old progress, result.minutes[..i])
+    by_then.pace.is_possible_at(start + i) and activity == @decide(start + i, by_then)
+  }
+
+  // If going due first would finish every due task in time, so does the plan.
+  claim if @meets_due_times(:due_first, 0, start, old progress) {
+    every task in @tasks {
+      if task.due_by is some(due) {
+        result.focus_before(due, task.id) >= (old progress).left_of(task.id)
+      }
+    }
   }
 
   var minutes = List<Activity>()
   for now in start..@hours.end {
+    invariant progress.pace.is_possible_at(now)
+    invariant @keeps_due_times(start, old progress, minutes, progress)
     invariant if now == start {
       identical(progress, old progress)
     } else {
       minutes[0] == @decide(start, old progress)
+    }
+
+    invariant if now > start {
+      any first: Order { minutes[0] == @decide_by(first, start, old progress) }
     }
 
     invariant if now > start and @is_mid_break(start, old progress.pace) {
@@ -168,10 +189,26 @@ pub fn Planner.plan(self, start: Minute, take progress: Progress) -> Timeline {
     }
 
     spec before = progress
+    spec order = @order_at(now, progress)
     activity = @decide(now, progress)
     @pass(edit progress, activity)
-    proof periods_stay_whole(self, start, old progress, minutes, now, before, activity, progress)
+    proof periods_stay_whole(
+      self,
+      order,
+      start,
+      old progress,
+      minutes,
+      now,
+      before,
+      activity,
+      progress,
+    )
+    proof due_times_stay_kept(self, start, old progress, minutes, now, before, activity, progress)
     minutes.push(activity)
+  }
+
+  prove if @meets_due_times(:due_first, 0, start, old progress) {
+    not @has_task_due_by(minutes_in_day, progress)
   }
 
   Timeline { start, minutes }
@@ -199,6 +236,18 @@ pub spec fn Planner.progress_after(self, progress: Progress, minutes: [Activity]
 }
 
 pub fn Planner.decide(self, now: Minute, progress: Progress) -> Activity {
+  require @hours.has(now) and progress.pace.is_possible_at(now)
+  claim never panics
+
+  // The usual choice stands just if every due task would still be 15 minutes early.
+  spec can_wait = @meets_due_times(:usual, 15, now, progress)
+  claim result == @decide_by(if can_wait { :usual } else { :due_first }, now, progress)
+
+  @decide_by(@order_at(now, progress), now, progress)
+}
+
+// What's claimed here holds in either order, and so of `decide`.
+pub fn Planner.decide_by(self, order: Order, now: Minute, progress: Progress) -> Activity {
   require @hours.has(now)
   claim never panics
   claim @allows(now, result)
@@ -239,17 +288,6 @@ pub fn Planner.decide(self, now: Minute, progress: Progress) -> Activity {
     if time_left > 0 { result.task_id() == id } else { result == :rest }
   }
 
-  usual = @decide_by(:usual, now, progress)
-  if @next_due(progress) is none { return usual }
-
-  // These agree through a period or a break, which spares most minutes the look ahead.
-  urgent = @decide_by(:due_first, now, progress)
-  if usual == urgent or @can_due_tasks_wait(now, progress) { usual } else { urgent }
-}
-
-fn Planner.decide_by(self, order: Order, now: Minute, progress: Progress) -> Activity {
-  require @hours.has(now)
-
   if appointment_at(@appointments, now) is some(found) { return :appointment(found.id) }
 
   // No task is worth choosing in the middle of a break.
@@ -265,7 +303,27 @@ fn Planner.is_candidate(self, task: Task, now: Minute, gap: Span, progress: Prog
   task.is_allowed(now, gap, @rhythm.minimum_gap) and progress.left(task) > 0
 }
 
+// She's on a task that's still allowed, or else the gap has room to begin it.
+spec fn Planner.may_take(self, task: Task, now: Minute, progress: Progress) -> Bool {
+  require @hours.has(now)
+
+  gap = @gap_at(now, progress.pace)
+  @is_candidate(task, now, gap, progress)
+    and (progress.is_working_on(task) or now + progress.time_to_start(task) <= gap.end)
+}
+
 fn Planner.choose_task(self, order: Order, now: Minute, progress: Progress) -> Task? {
+  require @hours.has(now)
+  claim never panics
+  claim if result is some(task) { @tasks.has(task) and @may_take(task, now, progress) }
+  claim every task in @tasks {
+    if @may_take(task, now, progress) and progress.is_working_on(task) { result?.id == task.id }
+  }
+
+  claim every task in @tasks {
+    if @fits(task, now, progress.left(task), progress.pace) { result is not none }
+  }
+
   gap = @gap_at(now, progress.pace)
   room = gap.end - now
 

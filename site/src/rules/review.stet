@@ -13,6 +13,23 @@ pub type Verdict = in_time | late(by: Int) | unfinished
 
 // A done task was finished when its last logged minute ended, and not when she ticked it.
 fn verdict_on(task: Task, log: Timeline) -> Verdict? {
+  claim (result is none)
+    == (task.due_by is none or (task.status == :done and log.minutes_on(task.id) == 0))
+  claim (result is some(:unfinished)) == (task.due_by is not none and task.status != :done)
+  claim if task.status == :done and task.due_by is some(due) {
+    every i, activity in log.minutes {
+      is_last = every later in i + 1..log.minutes.size { log.minutes[later].task_id() != task.id }
+      lateness = log.start + i + 1 - due
+      if activity.task_id() == task.id and is_last {
+        if lateness > 0 {
+          result is some(:late(by)) and by == lateness
+        } else {
+          result is some(:in_time)
+        }
+      }
+    }
+  }
+
   due = try task.due_by
   if task.status != :done { return :unfinished }
 
@@ -28,6 +45,7 @@ pub fn Outcome.difference(self) -> Int? {
 // A task that she removed is still listed if it took any time.
 pub fn outcomes(day: Day) -> List<Outcome> {
   claim every it in result { it.spent == day.log.minutes_on(it.task.id) }
+  claim every it in result { it.verdict == verdict_on(it.task, day.log) }
   claim every task in day.agenda.tasks {
     if day.log.minutes_on(task.id) > 0 {
       any it in result { it.task == task }
@@ -70,6 +88,8 @@ pub fn Accuracy.percent_off(self) -> Int {
 pub fn tomorrow(day: Day) -> Day {
   claim result.mode == :planning and result.log.minutes.is_empty()
   claim result.agenda.rhythm == day.agenda.rhythm and result.agenda.ends_at == day.usual_end
+
+  claim every task in result.agenda.tasks { task.not_before is none and task.due_by is none }
 
   // Nothing that she still has to do is lost, and a task that has used its estimate gets ten
   // minutes.

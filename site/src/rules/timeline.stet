@@ -49,6 +49,15 @@ pub fn Timeline.minutes_on(self, task: TaskId) -> Size {
   @minutes.count(it => it.task_id() == task)
 }
 
+// The minutes of focus that a task has had by this time.
+pub spec fn Timeline.focus_before(self, time: Int, task: TaskId) -> Int {
+  focus_among_first(time - @start, @minutes, task)
+}
+
+pub spec fn focus_among_first(count: Int, minutes: [Activity], task: TaskId) -> Int {
+  minutes[..max(0, min(count, minutes.size))].count(it => it == :focus(task))
+}
+
 // Whether the timeline has this minute, and gives it to some other activity.
 pub fn Timeline.differs_at(self, minute: Minute, activity: Activity) -> Bool {
   claim result == any i, it in @minutes { @start + i == minute and it != activity }

@@ -61,7 +61,9 @@ view TaskRow(task: Task) {
     <div class="entry-text">
       <span class="title">{task.title}</span>
       <small><span class="swatch"></span>"{tone.label} · {progress_text(task)}"</small>
-      if task.not_before is some(first) { <small class="task-times">"Not before {time_text(first)}"</small> }
+      if task.not_before is some(first) {
+        <small class="task-times">"Not before {time_text(first)}"</small>
+      }
       if task.due_by is some(due) { <small class="task-times">"Due by {time_text(due)}"</small> }
       <FinishNote task={task}/>
       if shortfall(task) is some(warning) { <small class="warning">{warning}</small> }

@@ -128,7 +128,11 @@ proof fn dues_stay(before: Day, after: Day) {
 }
 
 proof fn work_is_planned(day: Day) {
-  claim if day.has_work_to_do() { day.planner().decide(day.now(), day.progress()).is_work() }
+  claim if day.has_work_to_do() {
+    every order: Order {
+      day.planner().decide_by(order, day.now(), day.progress()).is_work()
+    }
+  }
 }
 
 // She's going on with `task` until `end`, or else has no work ahead until she asks for some.

@@ -12,6 +12,7 @@ spec fn Planner.is_assured(self, id: TaskId, until: Int, now: Int, progress: Pro
 // What these proofs need to know about one turn of the plan's loop.
 spec fn Planner.is_turn(
   self,
+  order: Order,
   now: Minute,
   before: Progress,
   activity: Activity,
@@ -22,7 +23,7 @@ spec fn Planner.is_turn(
   }
 
   @hours.has(now)
-    and activity == @decide(now, before)
+    and activity == @decide_by(order, now, before)
     and counts_down
     and (activity.task_id() is not some(id) or after.pace.follows_work_on(id, before.pace, @rhythm))
 }
@@ -49,6 +50,7 @@ pub proof fn period_end_stays(
 
 proof fn stays_assured(
   planner: Planner,
+  order: Order,
   id: TaskId,
   until: Int,
   now: Minute,
@@ -56,7 +58,7 @@ proof fn stays_assured(
   activity: Activity,
   after: Progress,
 ) {
-  require planner.is_turn(now, before, activity, after)
+  require planner.is_turn(order, now, before, activity, after)
   claim if planner.is_assured(id, until, now, before) {
     planner.is_assured(id, until, now + 1, after)
       and (now >= until or before.left_of(id) == 0 or activity.task_id() == id)
@@ -95,6 +97,7 @@ spec fn Planner.keeps_periods_whole(
 
 proof fn periods_stay_whole(
   planner: Planner,
+  order: Order,
   start: Minute,
   first: Progress,
   minutes: [Activity],
@@ -103,7 +106,7 @@ proof fn periods_stay_whole(
   activity: Activity,
   after: Progress,
 ) {
-  require now == start + minutes.size and planner.is_turn(now, before, activity, after)
+  require now == start + minutes.size and planner.is_turn(order, now, before, activity, after)
   require after.pace.last == activity
   require planner.keeps_periods_whole(start, first, minutes, before)
   claim planner.keeps_periods_whole(start, first, minutes + [activity], after)
@@ -114,7 +117,7 @@ proof fn periods_stay_whole(
     }
   } by {
     if task_begun_at(minutes + [activity], begin, first.pace.last.task_id()) is some(begun) {
-      stays_assured(planner, begun, start + begin + 10, now, before, activity, after)
+      stays_assured(planner, order, begun, start + begin + 10, now, before, activity, after)
     }
   }
 }
