@@ -1,5 +1,5 @@
 // What the timer tells her at this minute.
-import ./calendar { is_free }
+import ./calendar { Appointment, is_free }
 import ./day { Day }
 import ./minutes { Minute }
 import ./timeline { Activity, Stretch, Timeline }
@@ -48,11 +48,7 @@ pub fn Cue.of(day: Day) -> Cue? {
   plan = day.plan()
   planned = plan.stretches()
   first = try planned.first()
-  prove if activity.is_work() { first.activity.is_work() }
-  prove every minute in day.now()..first.span.end {
-    plan.minutes[minute - day.now()] == first.activity
-  }
-
+  proof work_is_clear(plan, first, day.agenda.appointments)
   phase = phase_of(activity, first.activity)
   is_open_ended = phase is :ready | :interrupted
   ahead = if is_open_ended { planned[..] } else { planned[1..] }
@@ -63,6 +59,22 @@ pub fn Cue.of(day: Day) -> Cue? {
     until: if is_open_ended { none } else { first.span.end },
     next: ahead.first_where(it => it.activity != :free),
     plan,
+  }
+}
+
+proof fn work_is_clear(plan: Timeline, stretch: Stretch, appointments: [Appointment]) {
+  require plan.start <= stretch.span.start and stretch.span.end <= plan.end()
+  require every i, activity in plan.minutes {
+    activity.keeps(appointments, plan.start + i)
+      and (activity == stretch.activity or not stretch.span.has(plan.start + i))
+  }
+
+  claim if stretch.activity.is_work() {
+    every minute in stretch.span.start..stretch.span.end { is_free(appointments, minute) }
+  }
+
+  prove every minute in stretch.span.start..stretch.span.end {
+    plan.minutes[minute - plan.start] == stretch.activity
   }
 }
 
