@@ -94,10 +94,11 @@ is saved only in your browser. It's written in Stet, whose pages are experimenta
   another task's wait cuts one short, and you can still pick a task by hand. Like any other, a
   period's first minute isn't settled until it ends. **Work instead,** in a break's first minute,
   goes on with the same period.
-- **Due first** gives each period to the open task with the earliest due time that may be begun then,
-  even in the tail end of a long gap. Ties go by your list, and a time that has passed still counts.
-  If a break is too near to begin that task, the break comes first. With no such task, the choice is
-  as usual. Breaks, warm-ups, appointments, the minimum gap and the ten-minute rule all still hold.
+- **Due first** gives each period to the open task with the earliest due time that may be begun
+  then, even in the tail end of a long gap. Ties go by your list, and a time that has passed still
+  counts. If a break is too near to begin that task, the break comes first. With no such task, the
+  choice is as usual. Breaks, warm-ups, appointments, the minimum gap and the ten-minute rule all
+  still hold.
 - **Between periods, Pacer looks ahead.** It makes the usual choice if, after that one period, going
   due first would finish every open due task at least 15 minutes early. Otherwise this period goes
   due first. So while one due task can't be finished that early, or today at all, every period does.
@@ -145,6 +146,17 @@ enter afterward doesn't change the log.
 
 These are proved too:
 
+- **No task is planned or timed before its Not before,** even when a closed page catches up, and you
+  can't pick it. A correction is the exception, as above.
+- **If going due first would finish every open due task in time, so does the plan,** by the
+  estimates. Each minute of the plan is the usual choice just if the look ahead leaves every due
+  task 15 minutes early, and otherwise goes due first. Which task either choice names is only
+  tested.
+- **Warnings.** A task gets one exactly when it's open and the plan doesn't give it all that it has
+  left by its due time. Its finish and its lateness are the plan's, and no task with a warning is
+  due sooner than the one that's found for the timer. Drawing them on the page is only tested.
+- **A due task's verdict** is by the end of its last logged minute if it's done, and is otherwise
+  "unfinished".
 - **Added minutes.** A minute that you add to the meeting that you're in goes to it, and not to the
   next appointment. That leaves out an ordinary overlap, where another began during the meeting's
   own time and is still on. Which one gets the minute then is only tested.
@@ -158,19 +170,21 @@ These are proved too:
 - **Gaps are filled.** If an open task fits, each minute of the plan goes to work or to a break, and
   so does the timer's while you're at work. It's a break only if rest is owed and you're on one
   already, have just left an appointment, or are within ten minutes and any warm-up of earning a
-  whole one. An allowed task fits if it can be finished in its gap, or can have ten minutes after
-  its warm-up. In the second case, concentration also needs your minimum to be left.
+  whole one. An allowed task that isn't waiting fits if it can be finished in its gap, or can have
+  ten minutes after its warm-up. In the second case, concentration also needs your minimum to be
+  left.
 - **No task is begun for under ten minutes,** warm-up included, unless by its estimate that finishes
   it, or you pick it. That covers the plan, the timer and **Work instead**. It supposes that you
   change nothing afterward, since a new appointment, say, can still cut a period short.
-- **Breaks come.** Left alone, the timer stays on one task until its gap ends, or until you've earned
-  a whole break and any putting off has run out. It logs no work after that. Only asking to work or
-  picking a task puts a break off, and for ten minutes at most.
+- **Breaks come.** Left alone, the timer stays on one task until its gap ends, or until you've
+  earned a whole break and any putting off has run out, whatever is due or stops waiting meanwhile.
+  It logs no work after that. Only asking to work or picking a task puts a break off, and for ten
+  minutes at most.
 - **Your list** and your appointments hold what a change says, and neither lose nor gain anything
   else. Unticking gives a task the status that it had when it was ticked. An edit that leaves an
   appointment's times alone keeps its usual time and its added minutes.
 - **A new day** has your rhythm, your usual end, each unfinished task with what's left of it or else
-  ten minutes, and each daily appointment at its usual time.
+  ten minutes, and each daily appointment at its usual time. No task in it has either time.
 
 ### Where the proofs stop
 
@@ -182,17 +196,21 @@ task or an appointment that isn't there.
 
 Everything else is only tested.
 
-- **On generated days:** which task is chosen, and so that long gaps go to concentration and that
-  you go back to a task that you picked, against a plain model; that a break that has come is put
-  off for the whole ten minutes; that following the morning's plan gives a log that's the same as
-  that plan; and that overtime has room for each of your tasks. The first two take every kind of
-  step that you can. So do plain models of the rest that's owed and of where each gap begins, and
-  second checks of the minimum gap and the ten-minute rule.
+- **On generated days:** which task is chosen and where the breaks fall, and so that long gaps go to
+  concentration, that the earliest due goes first and that you go back to a task that you picked,
+  against a plain model; that a break that has come is put off for the whole ten minutes; that
+  following the morning's plan gives a log that's the same as that plan; and that overtime has room
+  for each of your tasks that isn't waiting. The first two take every kind of step that you can. So
+  do plain models of the rest that's owed and of where each gap begins, and second checks of the
+  minimum gap, Not before, the ten-minute rule and which tasks you can pick.
 - **On examples:** which changes end a putting off, reordering your list, the length of overtime,
   the comparison with your estimates, which total each minute goes to, what a new day leaves behind,
   which rhythm a warm-up goes by, saving, an earlier version's log, Undo, the forms and buttons, all
   that the page draws, and turning the device's clock into minutes. The notice about the clock is
   tested on a page that opens after the clock or the zone has changed, and not one that's open then.
+
+No test times the page. Measured by hand in Chromium, a press with 50 due tasks takes about 45 ms on
+a usual day, and about 200 ms on one of 24 hours with ten-minute periods.
 
 No test listens to the chime, and the page has only been tried in Chromium. A browser may delay an
 alert while the tab is hidden, and after a reload it plays no chime until you click or press a key.
@@ -200,7 +218,8 @@ alert while the tab is hidden, and after a reload it plays no chime until you cl
 ## The code
 
 - site/src/rules/ has plain functions and their claims. Begin with planner.stet and day.stet.
-  Their lemmas are in its proofs/ folder.
+  Their lemmas are in its proofs/ folder. look_ahead.stet decides when to go due first, and
+  forecast.stet when to warn.
 - site/src/today.stet has the clock and the saved day, and alerts.stet the chime and notifications.
 - site/src/views/ draws the page.
 
