@@ -14,7 +14,8 @@ is saved only in your browser. It's written in Stet, whose pages are experimenta
 
 1. List your tasks with rough estimates, and mark those that need concentration. A task can also
    have a **Due by** time, a **Not before** time or both. Add your appointments. **Rhythm** sets the
-   lengths of focus, breaks, warm-ups and the shortest gap.
+   lengths of focus, breaks, warm-ups and the shortest gap, and the time to **Get ready** for an
+   appointment.
 2. Press **Start the day**, and do what the timer says. Tell it when you're **Done** (D), when
    you're **Interrupted** (I), when you **Step away** (A), and when you start again (S).
 3. If you forgot to say, correct those minutes under **So far**.
@@ -108,6 +109,26 @@ is saved only in your browser. It's written in Stet, whose pages are experimenta
   earliest due of those with a warning, and a tie goes by your list. A warning doesn't chime.
 - **The comparison** says that a due task was in time, how late it was, or that it's unfinished. A
   done task was finished when its last logged minute ended, and gets no verdict if it has none.
+
+### Get ready
+
+- **Work stops that many minutes before each appointment,** from 0 to 15. It's 0 at first and in a
+  day that an earlier version saved, and at 0 it changes no plan and no log. An appointment that
+  counts as rest needs no getting ready, and nor does the end of your day. One that begins as your
+  day ends, or just after, still has whichever of its minutes fall in your day.
+- **The timer says "Get ready for" and the title,** and counts down to the appointment's start. It
+  alerts you when those minutes begin, and again when the appointment does. You can't pick a task,
+  and **It's over** and **5 more minutes** wait until it has really begun. **Coming up** gives those
+  minutes their own row, and your list of appointments keeps the times that you entered.
+- **They count as that appointment's time,** in the log, in the totals and in every rule above. So
+  they neither earn nor pay rest, and they end an interruption, a break and a putting off. They end
+  the gap too, so your minimum, the ten-minute rule and the due times all go by when work stops. If
+  you mark the appointment as rest afterward, all of its logged minutes count as rest.
+- **An appointment that's on keeps its minutes,** even lunch or one that you've added minutes to. So
+  you only get ready in the time that's free, and between back-to-back appointments there's none. If
+  two are near, you get ready for the one that begins first, or the shorter if they begin together.
+- **A new value applies from when you save it,** and changes no minute that's already logged. Nor
+  does it reach back into the time that **Keep working** adds to the log.
 
 ### Limits of the clock
 
