@@ -117,7 +117,7 @@ pub fn Agenda.can_log(self, activity: Activity) -> Bool {
     :focus(id) | :warm_up(id) => id < @tasks.size
     :appointment(id) => id < @appointments.size
     :rest | :interruption => true
-    :free => false
+    :free | :get_ready(_) => false
   }
 }
 

@@ -4,6 +4,9 @@ import ./minutes { Minute, Span, minutes_in_day }
 
 pub type AppointmentId = Size
 
+// How many minutes she stops work before an appointment.
+pub type GetReadyLength = Int where 0 <= it <= 15, "Enter from 0 to 15 minutes."
+
 pub data Appointment {
   key id: AppointmentId = 0,
   title: Text,
@@ -20,6 +23,15 @@ pub data Appointment {
 pub Appointment is Json
 
 pub fn Appointment.occupies(self, minute: Int) -> Bool { not @is_canceled and @span.has(minute) }
+
+fn Appointment.stops_work_at(self, get_ready: GetReadyLength) -> Int {
+  if @is_restful { @span.start } else { @span.start - get_ready }
+}
+
+// This is one of the minutes just before it, and it needs getting ready for.
+pub spec fn Appointment.is_near(self, get_ready: GetReadyLength, minute: Int) -> Bool {
+  not @is_canceled and not @is_restful and 1 <= @span.start - minute <= get_ready
+}
 
 // One that's over in its first minute never happened.
 pub fn Appointment.ended_at(self, end: Minute) -> Appointment {
@@ -113,23 +125,51 @@ pub spec fn is_free(appointments: [Appointment], minute: Int) -> Bool {
   }
 }
 
-// Returns the gap that a free minute is in: all the time around it, within `hours`, that no
-// appointment breaks.
-pub fn gap_around(appointments: [Appointment], hours: Span, minute: Int) -> Span {
+// She's neither in an appointment nor getting ready for one.
+pub spec fn is_clear(appointments: [Appointment], get_ready: GetReadyLength, minute: Int) -> Bool {
+  is_free(appointments, minute) and every it in appointments { not it.is_near(get_ready, minute) }
+}
+
+// Returns the next appointment that it's time to get ready for. Of two that begin together, it's
+// the one that will have their first minute.
+pub fn appointment_near(
+  appointments: [Appointment],
+  get_ready: GetReadyLength,
+  minute: Minute,
+) -> Appointment? {
+  claim if result is some(found) { appointments.has(found) and found.is_near(get_ready, minute) }
+  claim every it in appointments {
+    if it.is_near(get_ready, minute) { result is some(found) and found.span.start <= it.span.start }
+  }
+
+  appointments
+    .filter(it => not it.is_canceled and it.stops_work_at(get_ready) <= minute < it.span.start)
+    .min_by(it => (it.span.start, it.span.end))
+}
+
+// Returns the gap that a clear minute is in: all the time around it, within `hours`, that isn't
+// broken by an appointment or by getting ready for one.
+pub fn gap_around(
+  appointments: [Appointment],
+  get_ready: GetReadyLength,
+  hours: Span,
+  minute: Int,
+) -> Span {
   require hours.has(minute)
   claim hours.start <= result.start <= minute < result.end <= hours.end
-  claim if is_free(appointments, minute) {
-    every other in result.start..result.end { is_free(appointments, other) }
+  claim if is_clear(appointments, get_ready, minute) {
+    every other in result.start..result.end { is_clear(appointments, get_ready, other) }
   }
 
   claim result.start == hours.start or not is_free(appointments, result.start - 1)
-  claim result.end == hours.end or not is_free(appointments, result.end)
+  claim result.end == hours.end or not is_clear(appointments, get_ready, result.end)
 
   var start = hours.start, end = hours.end
   for appointment in appointments {
     if appointment.is_canceled { continue }
     if appointment.span.end <= minute { start = max(start, appointment.span.end) }
-    if appointment.span.start > minute { end = min(end, appointment.span.start) }
+    stop = appointment.stops_work_at(get_ready)
+    if stop > minute { end = min(end, stop) }
   }
 
   Span { start, end }

@@ -23,13 +23,13 @@ test "a short appointment inside a long one has its own minutes" {
 
 test "a gap runs through a canceled appointment" {
   expect appointment_at(booked, at(11, 30)) is none
-  expect gap_around(booked, hours(8, 17), at(10, 0)) == hours(10, 13)
+  expect gap_around(booked, 0, hours(8, 17), at(10, 0)) == hours(10, 13)
 }
 
 test "the first and last gaps stop at the working hours" {
-  expect gap_around(booked, hours(8, 17), at(8, 59)) == hours(8, 9)
-  expect gap_around(booked, hours(8, 17), at(16, 0)) == hours(16, 17)
-  expect gap_around([], hours(8, 17), at(12, 0)) == hours(8, 17)
+  expect gap_around(booked, 0, hours(8, 17), at(8, 59)) == hours(8, 9)
+  expect gap_around(booked, 0, hours(8, 17), at(16, 0)) == hours(16, 17)
+  expect gap_around([], 0, hours(8, 17), at(12, 0)) == hours(8, 17)
 }
 
 // These ranges are small so that generated appointments run into each other.

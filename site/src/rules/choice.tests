@@ -26,8 +26,16 @@ type Situation {
   waited: Int = 0,
 }
 
+// Returns when she begins to get ready for each appointment that needs it, and when that one
+// begins.
+fn times_to_get_ready(day: Day) -> List<(Int, Int)> {
+  meetings = day.agenda.appointments.filter(it => not it.is_canceled and not it.is_restful)
+  meetings.map(it => (it.span.start - day.agenda.rhythm.get_ready, Int(it.span.start)))
+}
+
 fn is_clear(day: Day, minute: Int) -> Bool {
   minute < day.agenda.ends_at
+    and times_to_get_ready(day).all(((from, to)) => minute < from or minute >= to)
     and day.agenda.appointments.all(
       it => it.is_canceled or minute < it.span.start or minute >= it.span.end
     )
@@ -38,7 +46,8 @@ fn Situation.choice(self, day: Day, is_due_first: Bool) -> TaskId? {
 
   starts =
     day.agenda.appointments.filter_map(it => if it.is_canceled { none } else { it.span.start })
-  end = min(starts.filter(it => it > @minute).min() else day.agenda.ends_at, day.agenda.ends_at)
+  stops = starts.map(it => Int(it)) + times_to_get_ready(day).map(it => it.0)
+  end = min(stops.filter(it => it > @minute).min() else day.agenda.ends_at, day.agenda.ends_at)
   room = end - @minute
   minimum = day.agenda.rhythm.minimum_gap
   is_long = @latest is none or room >= minimum
@@ -105,12 +114,13 @@ fn Situation.planned_task(self, day: Day) -> TaskId? {
 fn Situation.spend(edit self, day: Day, task: TaskId?) {
   rhythm = day.agenda.rhythm
   booked = appointment_at(day.agenda.appointments, Minute(@minute))
-  is_off = task is none and booked is none
+  is_taken = not is_clear(day, @minute)
+  is_off = task is none and not is_taken
   @waited = if is_off and @owed == 0 { @waited + 1 } else { 0 }
   is_opening = is_off and @owed > 0 and @gap_start == @minute
-  @is_away = task is none and (booked is not none or @owed > 0)
+  @is_away = task is none and (is_taken or @owed > 0)
   @minute += 1
-  if is_opening or @waited >= 10 or booked is not none { @gap_start = @minute }
+  if is_opening or @waited >= 10 or is_taken { @gap_start = @minute }
   if is_off or booked?.is_restful == true { @owed = max(0, @owed - rhythm.focus) }
 
   @is_at_work = task is not none

@@ -1,5 +1,5 @@
 // What the timer tells her at this minute.
-import ./calendar { Appointment, is_free }
+import ./calendar { Appointment, GetReadyLength, is_clear }
 import ./day { Day }
 import ./minutes { Minute }
 import ./timeline { Activity, Stretch, Timeline }
@@ -35,11 +35,14 @@ pub fn Cue.of(day: Day) -> Cue? {
   // Once she's rested and a task fits, she's told so.
   claim if day.mode == :resting and day.has_work_to_do() { result?.phase == :ready }
 
-  // The countdown of a focus period stops short of every appointment, and of the day's end.
+  // The countdown of a focus period stops short of every appointment, of getting ready for one,
+  // and of the day's end.
   claim if result is some(cue) and cue.activity.is_work() {
     cue.until is some(end)
       and day.now() < end <= day.agenda.ends_at
-      and every minute in day.now()..end { is_free(day.agenda.appointments, minute) }
+      and every minute in day.now()..end {
+        is_clear(day.agenda.appointments, day.agenda.rhythm.get_ready, minute)
+      }
   }
 
   if not day.is_running() { return none }
@@ -48,7 +51,7 @@ pub fn Cue.of(day: Day) -> Cue? {
   plan = day.plan()
   planned = plan.stretches()
   first = try planned.first()
-  proof work_is_clear(plan, first, day.agenda.appointments)
+  proof work_is_clear(plan, first, day.agenda.appointments, day.agenda.rhythm.get_ready)
   phase = phase_of(activity, first.activity)
   is_open_ended = phase is :ready | :interrupted
   ahead = if is_open_ended { planned[..] } else { planned[1..] }
@@ -62,15 +65,22 @@ pub fn Cue.of(day: Day) -> Cue? {
   }
 }
 
-proof fn work_is_clear(plan: Timeline, stretch: Stretch, appointments: [Appointment]) {
+proof fn work_is_clear(
+  plan: Timeline,
+  stretch: Stretch,
+  appointments: [Appointment],
+  get_ready: GetReadyLength,
+) {
   require plan.start <= stretch.span.start and stretch.span.end <= plan.end()
   require every i, activity in plan.minutes {
-    activity.keeps(appointments, plan.start + i)
+    activity.keeps(appointments, get_ready, plan.start + i)
       and (activity == stretch.activity or not stretch.span.has(plan.start + i))
   }
 
   claim if stretch.activity.is_work() {
-    every minute in stretch.span.start..stretch.span.end { is_free(appointments, minute) }
+    every minute in stretch.span.start..stretch.span.end {
+      is_clear(appointments, get_ready, minute)
+    }
   }
 
   prove every minute in stretch.span.start..stretch.span.end {
@@ -82,7 +92,7 @@ fn phase_of(activity: Activity, planned: Activity) -> Phase {
   match activity {
     :focus(_) => :focus
     :warm_up(_) => :warm_up
-    :appointment(_) => :appointment
+    :appointment(_) | :get_ready(_) => :appointment
     :interruption => :interrupted
     :rest if planned == :rest => :on_break
     :rest if planned.is_work() => :ready

@@ -1,7 +1,9 @@
 // One working day: what she means to do, what has happened so far, and what she's doing now.
 import json { Json }
 import ./agenda { Agenda, Change }
-import ./calendar { appointment_at, gap_around, is_free, latest_end }
+import ./calendar {
+  Appointment, appointment_at, appointment_near, gap_around, is_clear, is_free, latest_end,
+}
 import ./minutes { Minute, Span, minutes_in_day }
 import ./pace { Pace, Rhythm, is_restful, most_rest_earned, most_strain }
 import ./planner { Order, Planner, Progress, period_end_stays }
@@ -87,6 +89,26 @@ fn Day.rhythm_when_interrupted(self, minute: Int) -> Rhythm {
     it => minute < it.until or (minute == it.until and not it.was_interrupted_after)
   )
   past?.rhythm else @agenda.rhythm
+}
+
+// These go by the rhythm of the minute's own time, since a day that she reopens logs minutes from
+// before any rhythm that she saved while it was finished.
+pub spec fn Day.is_clear_at(self, minute: Int) -> Bool {
+  is_clear(@agenda.appointments, @rhythm_at(minute).get_ready, minute)
+}
+
+// An appointment is logged for the minutes when it's on and when she's getting ready for it, and
+// for no others.
+pub spec fn Day.keeps_appointments(self, minute: Int, logged: Activity) -> Bool {
+  is_early = is_free(@agenda.appointments, minute)
+  planned = if is_early and logged is :appointment(id) { Activity.get_ready(id) } else { logged }
+  planned.keeps(@agenda.appointments, @rhythm_at(minute).get_ready, minute)
+}
+
+// Returns the appointment that she's in, or else getting ready for.
+fn Day.current_appointment(self) -> Appointment? {
+  appointment_at(@agenda.appointments, @now())
+    else appointment_near(@agenda.appointments, @rhythm_at(@now()).get_ready, @now())
 }
 
 // Takes in what the log may not show: a new rhythm, an interruption of a few seconds, or a new gap.
@@ -230,14 +252,15 @@ pub spec fn Day.allows(self, minute: Int, activity: Activity) -> Bool {
   if not (@has_time_left() and @hours().has(minute)) { return false }
   if minute < (task.not_before else 0) { return false }
 
-  gap = gap_around(@agenda.appointments, @hours(), minute)
+  (appointments, get_ready) = (@agenda.appointments, @agenda.rhythm.get_ready)
+  gap = gap_around(appointments, get_ready, @hours(), minute)
   is_long_enough = not task.needs_concentration or gap.end - gap.start >= @agenda.rhythm.minimum_gap
-  task.status == :open and is_free(@agenda.appointments, minute) and is_long_enough
+  task.status == :open and is_clear(appointments, get_ready, minute) and is_long_enough
 }
 
 // One of her open tasks fits in this gap, and no break is due.
 pub spec fn Day.has_work_to_do(self) -> Bool {
-  if not is_free(@agenda.appointments, @now()) { return false }
+  if not @is_clear_at(@now()) { return false }
   @has_time_left() and not @pace().may_break(@agenda.rhythm) and any task in @agenda.tasks {
     task.status == :open and @planner().fits(task, @now(), @minutes_left(task), @pace())
   }
@@ -250,7 +273,7 @@ pub fn Day.plan(self) -> Timeline {
   claim result.end() == if @has_time_left() { @agenda.ends_at } else { @now() }
   claim every i, activity in result.minutes { @allows(result.start + i, activity) }
   claim every i, activity in result.minutes {
-    activity.keeps(@agenda.appointments, result.start + i)
+    activity.keeps(@agenda.appointments, @agenda.rhythm.get_ready, result.start + i)
   }
 
   // Once she's resting, the plan doesn't go back to work until nothing is owed.
@@ -295,9 +318,8 @@ pub spec fn Day.is_worth_beginning(self, id: TaskId) -> Bool {
 pub fn Day.activity(self) -> Activity {
   claim @allows(@now(), result) and @agenda.can_log(result)
   claim if result.is_work() { @mode == :working }
-  claim result.keeps(@agenda.appointments, @now())
-  claim (result == :interruption)
-    == (@mode == :interrupted and is_free(@agenda.appointments, @now()))
+  claim @keeps_appointments(@now(), result)
+  claim (result == :interruption) == (@mode == :interrupted and @is_clear_at(@now()))
 
   // The timer is never idle while she's at work and one of her tasks fits, unless a break is due.
   claim if @mode == :working and @has_work_to_do() { result.is_work() }
@@ -310,7 +332,7 @@ pub fn Day.activity(self) -> Activity {
   // It doesn't begin a task for too short a time.
   claim if result.task_id() is some(id) { @pace().is_on(id) or @is_worth_beginning(id) }
 
-  if appointment_at(@agenda.appointments, @now()) is some(found) { return :appointment(found.id) }
+  if @current_appointment() is some(found) { return :appointment(found.id) }
   if @mode == :interrupted { return :interruption }
   if @mode != :working or not @has_time_left() { return :rest }
 
@@ -319,17 +341,18 @@ pub fn Day.activity(self) -> Activity {
   if decided.is_work() { decided } else { :rest }
 }
 
-// If she says no more, an interruption lasts until an appointment begins or her day ends.
+// If she says no more, an interruption lasts until an appointment or getting ready for one begins,
+// or her day ends.
 pub spec fn Day.is_interrupted_through(self, minute: Int) -> Bool {
   @mode == :interrupted
     and minute < @agenda.ends_at
-    and every other in @now()..=minute { is_free(@agenda.appointments, other) }
+    and every other in @now()..=minute { @is_clear_at(other) }
 }
 
 // What a minute that's still to come may be logged as, if she says no more before it ends.
 pub spec fn Day.may_log(self, minute: Int, activity: Activity) -> Bool {
   @allows(minute, activity)
-    and activity.keeps(@agenda.appointments, minute)
+    and @keeps_appointments(minute, activity)
     and (activity == :interruption) == @is_interrupted_through(minute)
     and (not activity.is_work() or @mode == :working)
 }
@@ -393,7 +416,7 @@ pub fn Day.advance(edit self, now: Minute) {
     invariant if @mode == :working { old @mode == :working }
     invariant (@mode == :interrupted)
       == (old @mode == :interrupted
-        and every minute in old @now()..@now() { is_free(@agenda.appointments, minute) })
+        and every minute in old @now()..@now() { (old self).is_clear_at(minute) })
 
     // A gap's start only moves later, so what it allows now was allowed when she last pressed.
     invariant if @has_time_left() { @hours().start >= old @hours().start }
@@ -647,9 +670,12 @@ pub fn Day.can_pick(self, id: TaskId) -> Bool {
 
   task = @agenda.tasks.get(id) else return false
   if not (@is_running() and @has_time_left() and task.status == :open) { return false }
-  if appointment_at(@agenda.appointments, @now()) is not none { return false }
 
-  gap = gap_around(@agenda.appointments, @hours(), @now())
+  (appointments, get_ready) = (@agenda.appointments, @agenda.rhythm.get_ready)
+  if appointment_at(appointments, @now()) is not none { return false }
+  if appointment_near(appointments, get_ready, @now()) is not none { return false }
+
+  gap = gap_around(appointments, get_ready, @hours(), @now())
   task.is_allowed(@now(), gap, @agenda.rhythm.minimum_gap)
 }
 

@@ -1,7 +1,7 @@
-import ./calendar { Appointment }
+import ./calendar { Appointment, GetReadyLength }
 import ./choice { expect_plain_choices }
 import ./cue { Cue }
-import ./fixtures { call, deep, describe, not_before, small, started_day }
+import ./fixtures { call, deep, describe, getting_ready, not_before, small, started_day }
 import ./ledger { Ledger }
 import ./pace { Rhythm }
 import ./todo { Status }
@@ -459,7 +459,11 @@ test "if she does just what the morning's plan says, the log comes out the same 
     }
   }
 
-  expect day.log.minutes == plan.minutes.map(it => if it == :free { Activity.rest } else { it })
+  expect day.log.minutes == plan.minutes.map(it => match it {
+    :free => Activity.rest
+    :get_ready(id) => :appointment(id)
+    else => it
+  })
 }
 
 type Pause = Int where 0 <= it <= 11
@@ -551,10 +555,11 @@ fn take_step(edit day: Day, step: Step) {
 fn clear_minutes(day: Day) -> Int {
   var clear = 0
   for minute in 0..day.agenda.ends_at {
-    is_blocked = day.log.minutes.get(minute) == :interruption
-      or day.agenda.appointments.any(
-        it => not it.is_canceled and it.span.start <= minute and minute < it.span.end
-      )
+    is_blocked = day.log.minutes.get(minute) == :interruption or day.agenda.appointments.any(it => {
+      early = if it.is_restful { 0 } else { day.agenda.rhythm.get_ready }
+      not it.is_canceled and it.span.start <= minute + early and minute < it.span.end
+    })
+
     if is_blocked and minute > day.now() { break }
     if is_blocked and minute == day.now() { return 0 }
     clear = if is_blocked { 0 } else { clear + 1 }
@@ -568,8 +573,9 @@ test "whatever she does, each minute of work has the clear time that it needs" (
   calls: [(Start, Length)],
   times: [Times],
   steps: [(Length, Step)],
+  get_ready: GetReadyLength,
 ) {
-  var day = generated_day(tasks, calls, times)
+  var day = getting_ready(get_ready, generated_day(tasks, calls, times))
   for (delay, step) in steps {
     for _ in 1..delay {
       if day.activity().task_id() is some(id) {

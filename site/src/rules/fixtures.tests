@@ -1,9 +1,10 @@
 // What the tests of the rules share. Their days start at minute 0 and have the usual rhythm, which
 // is 50 minutes of focus to 10 of rest, with a minimum gap of 45 and a warm-up of 5.
 import ./agenda { Agenda }
-import ./calendar { Appointment }
+import ./calendar { Appointment, GetReadyLength }
 import ./day { Day }
 import ./minutes { Minute, Span }
+import ./pace { Rhythm }
 import ./timeline { Timeline }
 import ./todo { Estimate, Task }
 
@@ -40,6 +41,7 @@ pub fn describe(timeline: Timeline, tasks: [Task]) -> Text {
       :warm_up(_) => "warm-up"
       :rest => "break"
       :appointment(_) => "call"
+      :get_ready(_) => "get ready"
       :interruption => "interruption"
       :free => "free"
     }
@@ -48,4 +50,10 @@ pub fn describe(timeline: Timeline, tasks: [Task]) -> Text {
   }
 
   parts.join(", ")
+}
+
+// It's a started day, on which she stops work this many minutes before each appointment.
+pub fn getting_ready(minutes: GetReadyLength, take day: Day) -> Day {
+  day.apply(:change(:set_rhythm(Rhythm { get_ready: minutes })), 0)
+  day
 }

@@ -53,7 +53,7 @@ pub fn Ledger.gap_starts(self, day: Day, planned: [Activity]) -> List<Int> {
     is_waiting = activity is :rest | :free and owed[i] == 0
     waited = if is_waiting { waited + 1 } else { 0 }
     if begun is none and (is_waiting or activity.is_work()) { begun = minute }
-    if waited >= 10 or activity is :appointment(_) | :interruption { begun = none }
+    if waited >= 10 or activity is :appointment(_) | :get_ready(_) | :interruption { begun = none }
   }
 
   starts

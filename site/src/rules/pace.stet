@@ -1,7 +1,7 @@
 // How she's doing: the rest that she's owed, and whether she has to warm up. A pace is never saved.
 // It's worked out from the log, so a correction there changes everything that follows from it.
 import json { Json }
-import ./calendar { Appointment }
+import ./calendar { Appointment, GetReadyLength }
 import ./minutes { Minute, minutes_in_day }
 import ./timeline { Activity }
 import ./todo { TaskId }
@@ -27,6 +27,7 @@ pub data Rhythm {
   rest: BreakLength = 10,
   minimum_gap: GapLength = 45,
   warm_up: WarmUpLength = 5,
+  get_ready: GetReadyLength = 0,
 }
 
 pub Rhythm is Json
@@ -66,7 +67,7 @@ pub fn Pace.minutes_until_break(self, rhythm: Rhythm) -> Int {
 // has just left an appointment, or is within ten minutes and a warm-up of earning a whole one.
 pub spec fn Pace.may_break(self, rhythm: Rhythm) -> Bool {
   is_nearly_due = @strain + (@warm_up_left + 10) * rhythm.rest > rhythm.focus * rhythm.rest
-  @strain > 0 and (@last is :rest | :appointment(_) or is_nearly_due)
+  @strain > 0 and (@last is :rest | :appointment(_) | :get_ready(_) or is_nearly_due)
 }
 
 pub spec fn Pace.is_on(self, id: TaskId) -> Bool { @last.task_id() == id and @thread == id }
@@ -116,7 +117,8 @@ pub fn Pace.pass(edit self, activity: Activity, rhythm: Rhythm, appointments: [A
   claim if activity.is_work() or activity is :interruption { @strain >= old @strain }
   claim if activity is :interruption { @warm_up_left == rhythm.warm_up }
 
-  // Work earns rest, and time away pays it off. A meeting or an interruption does neither.
+  // Work earns rest, and time away pays it off. A meeting, getting ready for one or an interruption
+  // does neither.
   spec is_away = is_time_away(activity, appointments)
   claim if activity.is_work() { @strain == old @strain + rhythm.rest }
   claim @rest_owed(rhythm) <= old @rest_owed(rhythm) + most_rest_earned
@@ -125,13 +127,15 @@ pub fn Pace.pass(edit self, activity: Activity, rhythm: Rhythm, appointments: [A
 
   // Only work gets her through a warm-up, a minute at a time.
   claim if activity.is_work() { @warm_up_left == max(0, old @warm_up_left - 1) }
-  claim if activity is :rest | :free | :appointment(_) { @warm_up_left == old @warm_up_left }
+  claim if activity is :rest | :free | :appointment(_) | :get_ready(_) {
+    @warm_up_left == old @warm_up_left
+  }
 
   // A gap ends at an appointment, an interruption, or the tenth minute of a wait with no rest owed.
   // The next doesn't begin until she has had the rest that she's owed, or starts work.
   spec is_break = activity is :rest | :free
   claim @idle == if is_break and old @strain == 0 { old @idle + 1 } else { 0 }
-  spec is_disturbed = activity is :appointment(_) | :interruption
+  spec is_disturbed = activity is :appointment(_) | :get_ready(_) | :interruption
   spec is_opening = is_break and old @undisturbed == 0 and old @rest_owed(rhythm) > 0
   claim @undisturbed
     == if is_disturbed or is_opening or @idle >= 10 { 0 } else { old @undisturbed + 1 }
@@ -140,7 +144,7 @@ pub fn Pace.pass(edit self, activity: Activity, rhythm: Rhythm, appointments: [A
   claim @last == activity
   claim @thread == match activity {
     :focus(id) | :warm_up(id) => some(id)
-    :appointment(_) => none
+    :appointment(_) | :get_ready(_) => none
     :rest | :free | :interruption => old @thread
   }
 
@@ -157,7 +161,7 @@ pub fn Pace.pass(edit self, activity: Activity, rhythm: Rhythm, appointments: [A
       @warm_up_left = max(0, @warm_up_left - 1)
       @thread = id
     }
-    :appointment(_) => (@thread, @undisturbed) = (none, 0)
+    :appointment(_) | :get_ready(_) => (@thread, @undisturbed) = (none, 0)
     :interruption => @interrupt(rhythm)
     :rest | :free => {}
   }
@@ -178,6 +182,6 @@ pub fn is_restful(activity: Activity, appointments: [Appointment]) -> Bool {
   match activity {
     :rest | :free => true
     :appointment(id) => appointments.any(it => it.id == id and it.is_restful)
-    :focus(_) | :warm_up(_) | :interruption => false
+    :focus(_) | :warm_up(_) | :get_ready(_) | :interruption => false
   }
 }

@@ -1,6 +1,6 @@
 // Decides what each minute is for. The plan is that decision made for one minute after another, and
 // the timer makes the same decision as each minute comes, so the two agree.
-import ./calendar { Appointment, appointment_at, gap_around, is_free }
+import ./calendar { Appointment, appointment_at, appointment_near, gap_around, is_clear, is_free }
 import ./minutes { Minute, Span, minutes_in_day }
 import ./pace { Pace, Rhythm }
 import ./timeline {
@@ -44,15 +44,17 @@ fn Progress.time_to_start(self, task: Task) -> Int {
 
 fn Progress.is_working_on(self, task: Task) -> Bool { @pace.last.task_id() == task.id }
 
-// The rules for a plan. Work never takes a minute of an appointment, no task comes before its time,
-// and one that needs concentration is never in a gap that's shorter than her minimum.
+// The rules for a plan. Work never takes a minute of an appointment or of getting ready for one, no
+// task comes before its time, and one that needs concentration is never in a gap that's shorter
+// than her minimum.
 pub spec fn Planner.allows(self, minute: Int, activity: Activity) -> Bool {
   id = activity.task_id() else return true
-  @hours.has(minute) and is_free(@appointments, minute) and any task in @tasks {
+  @hours.has(minute) and is_clear(@appointments, @rhythm.get_ready, minute) and any task in @tasks {
     task.id == id
       and minute >= (task.not_before else 0)
       and (not task.needs_concentration
-        or gap_around(@appointments, @hours, minute).length() >= @rhythm.minimum_gap)
+        or gap_around(@appointments, @rhythm.get_ready, @hours, minute).length()
+          >= @rhythm.minimum_gap)
   }
 }
 
@@ -61,7 +63,7 @@ pub spec fn Planner.allows(self, minute: Int, activity: Activity) -> Bool {
 fn Planner.gap_at(self, now: Int, pace: Pace) -> Span {
   require @hours.has(now)
 
-  gap = gap_around(@appointments, @hours, now)
+  gap = gap_around(@appointments, @rhythm.get_ready, @hours, now)
   Span { start: max(gap.start, now - pace.undisturbed), end: gap.end }
 }
 
@@ -71,7 +73,8 @@ pub spec fn Planner.has_minimum_from(self, begun: Int, id: TaskId, now: Int) -> 
     task.id == id
       and now >= (task.not_before else 0)
       and (not task.needs_concentration
-        or gap_around(@appointments, @hours, now).end - begun >= @rhythm.minimum_gap)
+        or gap_around(@appointments, @rhythm.get_ready, @hours, now).end - begun
+          >= @rhythm.minimum_gap)
   }
 }
 
@@ -84,7 +87,7 @@ pub spec fn Planner.is_mid_break(self, minute: Int, pace: Pace) -> Bool {
 // ten minutes after its warm-up, though concentration isn't owed the tail end of a gap.
 pub spec fn Planner.fits(self, task: Task, now: Int, left: Int, pace: Pace) -> Bool {
   if left <= 0 or now < (task.not_before else 0) { return false }
-  if not (@hours.has(now) and is_free(@appointments, now)) { return false }
+  if not (@hours.has(now) and is_clear(@appointments, @rhythm.get_ready, now)) { return false }
 
   (gap, warm_up) = (@gap_at(now, pace), pace.warm_up_left)
   minimum = if task.needs_concentration { @rhythm.minimum_gap } else { 0 }
@@ -98,7 +101,10 @@ pub spec fn Planner.period_end(self, now: Int, pace: Pace) -> Int {
   require @hours.has(now)
 
   earned_at = now + @rhythm.focus - pace.strain.ceil_div(@rhythm.rest)
-  min(gap_around(@appointments, @hours, now).end, max(earned_at, @no_break_before))
+  min(
+    gap_around(@appointments, @rhythm.get_ready, @hours, now).end,
+    max(earned_at, @no_break_before),
+  )
 }
 
 // She's on a task that isn't finished, and is still allowed.
@@ -130,7 +136,10 @@ pub fn Planner.plan(self, start: Minute, take progress: Progress) -> Timeline {
   require @hours.has(start) and progress.pace.is_possible_at(start)
   claim result.start == start and result.end() == @hours.end
   claim every i, activity in result.minutes { @allows(start + i, activity) }
-  claim every i, activity in result.minutes { activity.keeps(@appointments, start + i) }
+  claim every i, activity in result.minutes {
+    activity.keeps(@appointments, @rhythm.get_ready, start + i)
+  }
+
   claim result.minutes[0] == @decide(start, old progress)
   claim any order: Order { result.minutes[0] == @decide_by(order, start, old progress) }
   claim if @is_mid_break(start, old progress.pace) { not result.minutes[0].is_work() }
@@ -256,7 +265,7 @@ pub fn Planner.decide_by(self, order: Order, now: Minute, progress: Progress) ->
   }
 
   claim (result is :appointment(_)) == not is_free(@appointments, now)
-  claim result.keeps(@appointments, now)
+  claim result.keeps(@appointments, @rhythm.get_ready, now)
 
   // She's never sent straight back to full focus while a warm-up is due.
   claim if result is :focus(_) { progress.pace.warm_up_left <= 0 }
@@ -289,6 +298,9 @@ pub fn Planner.decide_by(self, order: Order, now: Minute, progress: Progress) ->
   }
 
   if appointment_at(@appointments, now) is some(found) { return :appointment(found.id) }
+  if appointment_near(@appointments, @rhythm.get_ready, now) is some(found) {
+    return :get_ready(found.id)
+  }
 
   // No task is worth choosing in the middle of a break.
   pace = progress.pace
@@ -359,7 +371,7 @@ fn Planner.needs_break_before(self, task: Task, now: Minute, progress: Progress)
   if pace.strain == 0 or @is_break_put_off(task, now, progress) { return false }
 
   // A break lasts until nothing is owed, and any that an appointment held up is taken after it.
-  if pace.last is :rest | :appointment(_) { return true }
+  if pace.last is :rest | :appointment(_) | :get_ready(_) { return true }
 
   needed = if progress.is_working_on(task) { 1 } else { progress.time_to_start(task) }
   pace.minutes_until_break(@rhythm) < needed

@@ -1,11 +1,12 @@
 // A run of minutes, each of which has one activity. The log of what has happened is a timeline, and
 // so is the plan for the rest of the day. There's no way to write a hole or an overlap in one.
 import json { Json }
-import ./calendar { Appointment, AppointmentId, is_free }
+import ./calendar { Appointment, AppointmentId, GetReadyLength, is_clear, is_free }
 import ./minutes { Minute, Span, minutes_in_day }
 import ./todo { TaskId }
 
-// Only a plan has free time. Once such a minute has passed, it's logged as rest.
+// Only a plan has free time or getting ready. Once such a minute has passed, it's logged as rest or
+// as its appointment.
 pub type Activity =
   | focus(TaskId)
   | warm_up(TaskId)
@@ -13,6 +14,7 @@ pub type Activity =
   | appointment(AppointmentId)
   | interruption
   | free
+  | get_ready(AppointmentId)
 
 pub Activity is Json
 
@@ -20,17 +22,27 @@ pub Activity is Json
 pub fn Activity.task_id(self) -> TaskId? {
   match self {
     :focus(id) | :warm_up(id) => id
-    :rest | :appointment(_) | :interruption | :free => none
+    :rest | :appointment(_) | :get_ready(_) | :interruption | :free => none
   }
 }
 
 pub fn Activity.is_work(self) -> Bool { @task_id() is not none }
 
-// A booked minute goes to an appointment that's on just then, and no other minute goes to one.
-pub spec fn Activity.keeps(self, appointments: [Appointment], minute: Int) -> Bool {
-  :appointment(id) = self else return is_free(appointments, minute)
-  any it in appointments {
-    it.id == id and not it.is_canceled and it.span.start <= minute < it.span.end
+// A booked minute goes to an appointment that's on just then, and a free one just before an
+// appointment to getting ready for it. No other minute goes to either.
+pub spec fn Activity.keeps(
+  self,
+  appointments: [Appointment],
+  get_ready: GetReadyLength,
+  minute: Int,
+) -> Bool {
+  match self {
+    :appointment(id) => any it in appointments {
+      it.id == id and not it.is_canceled and it.span.start <= minute < it.span.end
+    }
+    :get_ready(id) => is_free(appointments, minute)
+      and any it in appointments { it.id == id and it.is_near(get_ready, minute) }
+    else => is_clear(appointments, get_ready, minute)
   }
 }
 
@@ -103,7 +115,7 @@ pub spec fn task_begun_at(minutes: [Activity], i: Int, current: TaskId?) -> Task
 // that she's owed. `was_opening` says whether that was so before the first of them.
 pub spec fn is_opening_after(minutes: [Activity], was_opening: Bool) -> Bool {
   last = minutes.last() else return was_opening
-  last is :appointment(_)
+  last is :appointment(_) | :get_ready(_)
     or (last == :rest and is_opening_after(minutes[..minutes.size - 1], was_opening))
 }
 
@@ -147,7 +159,7 @@ pub fn Timeline.totals(self) -> Totals {
   Totals {
     tasks: @minutes.count(it => it.is_work()),
     breaks: @minutes.count(it => it is :rest | :free),
-    appointments: @minutes.count(it => it is :appointment(_)),
+    appointments: @minutes.count(it => it is :appointment(_) | :get_ready(_)),
     interruptions: @minutes.count(it => it is :interruption),
   }
 }

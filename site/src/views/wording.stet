@@ -24,7 +24,7 @@ pub fn tone_of(activity: Activity, agenda: Agenda) -> Tone {
   match activity {
     :focus(id) | :warm_up(id) => task_tone(agenda.tasks[id])
     :rest => :rest
-    :appointment(_) => :appointment
+    :appointment(_) | :get_ready(_) => :appointment
     :interruption => :interruption
     :free => :free
   }
@@ -35,6 +35,7 @@ pub fn title_of(activity: Activity, agenda: Agenda) -> Text {
     :focus(id) => agenda.tasks[id].title
     :warm_up(id) => "Warm-up: {agenda.tasks[id].title}"
     :appointment(id) => agenda.appointments[id].title
+    :get_ready(id) => "Get ready for {agenda.appointments[id].title}"
     :rest | :interruption | :free => tone_of(activity, agenda).label
   }
 }

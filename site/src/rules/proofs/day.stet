@@ -138,7 +138,7 @@ proof fn work_is_planned(day: Day) {
 // She's going on with `task` until `end`, or else has no work ahead until she asks for some.
 spec fn Day.is_in_period(self, task: TaskId?, end: Int) -> Bool {
   id = task else return @mode != :working
-  can_work = @mode == :working and @has_time_left() and is_free(@agenda.appointments, @now())
+  can_work = @mode == :working and @has_time_left() and @is_clear_at(@now())
   if not can_work { return @now() >= end }
   @pace().is_on(id) and @planner().allows(@now(), :focus(id)) and @period_end() == end
 }
