@@ -1,6 +1,7 @@
 // The dialog in which she chooses her rhythm and when her day ends.
 import time { TimeOfDay }
 import widgets/dialog
+import ../rules/calendar { GetReadyLength }
 import ../rules/pace { BreakLength, FocusLength, GapLength, Rhythm, WarmUpLength }
 import ../today
 import ./wording { end_minute, time_of_day }
@@ -10,6 +11,7 @@ pub view Settings(on.close) {
   var rest: BreakLength? = today.day.agenda.rhythm.rest
   var minimum_gap: GapLength? = today.day.agenda.rhythm.minimum_gap
   var warm_up: WarmUpLength? = today.day.agenda.rhythm.warm_up
+  var get_ready: GetReadyLength? = today.day.agenda.rhythm.get_ready
   var finish: TimeOfDay? = time_of_day(today.day.agenda.ends_at)
 
   // A slip between AM and PM would otherwise end the day on the spot.
@@ -17,8 +19,8 @@ pub view Settings(on.close) {
     today.day.is_running() and @finish is some(end) and end_minute(end) <= today.day.now()
 
   fn save() {
-    (some(period), some(pause), some(gap), some(cost), some(end)) =
-      (@focus, @rest, @minimum_gap, @warm_up, @finish) else return
+    (some(period), some(pause), some(gap), some(cost), some(early), some(end)) =
+      (@focus, @rest, @minimum_gap, @warm_up, @get_ready, @finish) else return
 
     // A later end is saved first and an earlier one last, so that her task isn't stopped in between
     // for lack of room.
@@ -29,6 +31,7 @@ pub view Settings(on.close) {
       rest: pause,
       minimum_gap: gap,
       warm_up: cost,
+      get_ready: early,
     }))
 
     if not is_later { today.change(:set_end(end_minute(end))) }
@@ -61,6 +64,11 @@ pub view Settings(on.close) {
           value={edit @warm_up}
         />
         <small>"The minutes that it takes you to get back into your work."</small>
+      </label>
+      <label>
+        "Get ready"
+        <input aria-label="Get ready" inputmode="numeric" required value={edit @get_ready}/>
+        <small>"Work stops this many minutes before each appointment that isn't rest."</small>
       </label>
       <label>
         "The day ends at"

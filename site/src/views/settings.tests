@@ -1,5 +1,8 @@
 import test_tabs { BrowserTab, css, wait }
-import ../steps { add_task, come_back_after, coming_up, open_quiet_tab, open_started_day, timer }
+import ../steps {
+  add_appointment, add_task, come_back_after, coming_up, logged, open_quiet_tab, open_started_day,
+  plan_new_day, timer,
+}
 
 with test_tabs
 
@@ -127,4 +130,52 @@ test "once the day has started, the dialog says that its end is for today alone,
   expect tab.is_visible(hint)
   for button in ["Cancel", "Plan a new day", "Start afresh"] { tab.click(button) }
   expect tab.value("and finish by") == "17:30"
+}
+
+fn saved_get_ready(tab: BrowserTab) -> Text {
+  tab.click("Rhythm")
+  value = tab.value("Get ready")
+  tab.click("Cancel")
+  value
+}
+
+test "Get ready refuses anything but whole minutes from 0 to 15, and then nothing is saved" {
+  set_time_limit(2m)
+  tab = open_day_of_mail()
+  before = tab.stored(:local, "day")
+  tab.click("Rhythm")
+  tab.type("Minutes of focus", "25")
+  for refused in ["16", "-1", "2.5", "", "five"] {
+    tab.type("Get ready", refused)
+    tab.click("Save")
+    expect tab.is_visible("Your rhythm") and tab.stored(:local, "day") == before
+  }
+
+  tab.click("Cancel")
+  expect saved_get_ready(tab) == "0"
+}
+
+test "Get ready survives another setting, a reload and a new day, and can go back to 0" {
+  set_time_limit(2m)
+  tab = open_day_of_mail()
+  save_setting(tab, "Get ready", "15")
+  save_setting(tab, "Minutes of break", "8")
+  tab.reload()
+  expect saved_get_ready(tab) == "15"
+  plan_new_day(tab)
+  expect saved_get_ready(tab) == "15"
+  save_setting(tab, "Get ready", "0")
+  expect saved_get_ready(tab) == "0"
+}
+
+test "a day that was saved before Get ready opens with 0, and with the same log" {
+  set_time_limit(2m)
+  var tab = open_day_of_mail()
+  add_appointment(tab, "Call", "09:30", "10:00")
+  saved = tab.stored(:local, "day") else panic("nothing was saved")
+  expect saved.contains(`,"get_ready":0`)
+  tab.store(:local, "day", saved.replace(`,"get_ready":0`, ""))
+  come_back_after(edit tab, 1h)
+  tab.click("So far")
+  expect logged(tab) == ["9:00 AM Mail 30m", "9:30 AM Call 30m"] and saved_get_ready(tab) == "0"
 }
