@@ -1,5 +1,5 @@
 import test_tabs { open_tab, wait }
-import ./steps { add_appointment, add_task }
+import ./steps { add_appointment, add_task, save_setting }
 
 with test_tabs
 
@@ -17,6 +17,24 @@ test "she's told when the clock changes something, but not when she does" {
   tab.click("It's over")
   expect tab.browser_messages() == [
     "Mail: Its estimate is used up, so it gets 10 minutes at a time until you press Done.",
+    "Call: The timer will wait for you afterward.",
+  ]
+}
+
+test "she's told when it's time to get ready, and again when the appointment begins" {
+  set_time_limit(2m)
+  tab = open_tab("/")
+  tab.set_allowed(:notifications, true)
+  tab.click("Alerts")
+  tab.click("Show a notification")
+  tab.press("escape")
+  add_task(tab, "Mail", 30)
+  add_appointment(tab, "Call", "09:03", "09:30")
+  save_setting(tab, "Get ready", "2")
+  tab.click("Start the day")
+  wait(4m)
+  expect tab.browser_messages() == [
+    "Get ready for Call: Put your work down, and open your notes.",
     "Call: The timer will wait for you afterward.",
   ]
 }

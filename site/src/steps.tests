@@ -41,6 +41,12 @@ pub fn appointment_rows(tab: BrowserTab) -> List<Text> {
   tab.texts(css(".appointments .entry-text"))
 }
 
+pub fn save_setting(tab: BrowserTab, field: Str, value: Str) {
+  tab.click("Rhythm")
+  tab.type(field, value)
+  tab.click("Save")
+}
+
 // Enters a day that has a scrap of 20 minutes, then a gap of 90, and then the whole afternoon.
 pub fn open_planned_day() -> BrowserTab {
   tab = open_tab("/")

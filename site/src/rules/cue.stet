@@ -1,11 +1,11 @@
 // What the timer tells her at this minute.
-import ./calendar { Appointment, GetReadyLength, is_clear }
+import ./calendar { Appointment, GetReadyLength, is_clear, is_free }
 import ./day { Day }
 import ./minutes { Minute }
 import ./timeline { Activity, Stretch, Timeline }
 
 // She's `ready` once no rest is owed and there's work to start, and `free` if there's none.
-pub type Phase = focus | warm_up | on_break | ready | free | appointment | interrupted
+pub type Phase = focus | warm_up | on_break | ready | free | get_ready | appointment | interrupted
 
 pub data Cue {
   phase: Phase,
@@ -45,6 +45,18 @@ pub fn Cue.of(day: Day) -> Cue? {
       }
   }
 
+  // An appointment isn't said to be on until it has really begun. While she's getting ready for
+  // one, the countdown is to its start.
+  claim if result is some(cue) {
+    is_booked = not is_free(day.agenda.appointments, day.now())
+    (cue.phase == :appointment) == is_booked
+      and (cue.phase == :get_ready) == (not is_booked and not day.is_clear_at(day.now()))
+  }
+
+  claim if result is some(cue) and cue.phase == :get_ready {
+    cue.activity is :appointment(id) and cue.until == day.agenda.appointments[id].span.start
+  }
+
   if not day.is_running() { return none }
 
   activity = day.activity()
@@ -52,14 +64,18 @@ pub fn Cue.of(day: Day) -> Cue? {
   planned = plan.stretches()
   first = try planned.first()
   proof work_is_clear(plan, first, day.agenda.appointments, day.agenda.rhythm.get_ready)
-  phase = phase_of(activity, first.activity)
+
+  // Getting ready is logged as its appointment, but each has its own countdown.
+  begins_at = if activity is :appointment(id) { day.agenda.appointments[id].span.start } else { 0 }
+  is_early = day.now() < begins_at
+  phase = if is_early { Phase.get_ready } else { phase_of(activity, first.activity) }
   is_open_ended = phase is :ready | :interrupted
   ahead = if is_open_ended { planned[..] } else { planned[1..] }
   Cue {
     phase,
     activity,
-    since: start_of(activity, day),
-    until: if is_open_ended { none } else { first.span.end },
+    since: max(start_of(activity, day), if is_early { 0 } else { begins_at }),
+    until: if is_open_ended { none } else if is_early { begins_at } else { first.span.end },
     next: ahead.first_where(it => it.activity != :free),
     plan,
   }
@@ -92,7 +108,8 @@ fn phase_of(activity: Activity, planned: Activity) -> Phase {
   match activity {
     :focus(_) => :focus
     :warm_up(_) => :warm_up
-    :appointment(_) | :get_ready(_) => :appointment
+    :get_ready(_) => :get_ready
+    :appointment(_) => :appointment
     :interruption => :interrupted
     :rest if planned == :rest => :on_break
     :rest if planned.is_work() => :ready

@@ -39,6 +39,7 @@ fn controls_for(cue: Cue, day: Day) -> List<Control> {
     :on_break if day.can_resume() => [:put_off_break, :interrupt]
     :on_break | :free => [:interrupt]
     :ready => [:begin, :interrupt]
+    :get_ready => []
     :appointment => [:end_appointment, :extend_appointment]
     :interrupted => [:come_back, :step_away]
   }

@@ -1,7 +1,7 @@
 import test_tabs { BrowserTab, css, wait }
 import ../steps {
   add_appointment, add_task, come_back_after, coming_up, logged, open_quiet_tab, open_started_day,
-  plan_new_day, timer,
+  plan_new_day, save_setting, timer,
 }
 
 with test_tabs
@@ -59,12 +59,6 @@ test "a length that's out of range isn't saved, and nor is an end that has passe
   expect tab.is_disabled("Save") and tab.is_visible("That time has passed.")
   tab.click("Cancel")
   expect timer(tab) == "Essay | until 9:50 AM | 0m"
-}
-
-fn save_setting(tab: BrowserTab, field: Str, value: Str) {
-  tab.click("Rhythm")
-  tab.type(field, value)
-  tab.click("Save")
 }
 
 fn open_day_of_mail() -> BrowserTab {

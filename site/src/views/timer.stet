@@ -88,6 +88,7 @@ pub fn headline(cue: Cue, day: Day) -> Text {
     :free if day.agenda.open_tasks().is_empty() => "Your list is clear"
     :free => "Nothing fits just now"
     :interrupted => "Deal with it, then come back"
+    :get_ready => "Get ready for {title_of(cue.activity, day.agenda)}"
     :focus | :warm_up | :appointment => title_of(cue.activity, day.agenda)
   }
 }
@@ -105,6 +106,7 @@ pub fn advice(cue: Cue, day: Day) -> Text {
     :free if day.agenda.open_tasks().any(task => task.not_before is not none) =>
       "Each of your tasks is waiting for its time, or for a longer gap."
     :free => "The time that's left in this gap is too short for any of your tasks."
+    :get_ready => "Put your work down, and open your notes."
     :appointment => "The timer will wait for you afterward."
     :interrupted => "This doesn't count as work or as rest. You'll get {length_text(coming_warm_up(day))} to warm up afterward."
   }

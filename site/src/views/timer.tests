@@ -1,5 +1,8 @@
-import test_tabs { css, open_tab, role, wait }
-import ../steps { add_task, appointment_rows, coming_up, open_started_day, task_rows, timer }
+import test_tabs { BrowserTab, css, open_tab, role, wait }
+import ../steps {
+  add_appointment, add_task, appointment_rows, come_back_after, coming_up, logged, open_quiet_tab,
+  open_started_day, save_setting, task_rows, timer,
+}
 
 with test_tabs
 
@@ -87,4 +90,61 @@ test "with her list clear, the timer counts down the hours to her next appointme
   wait(65s)
   expect timer(tab) == "Your list is clear | until 11:00 AM | 0m"
   expect tab.texts(role(:timer)) == ["1:58:55"]
+}
+
+fn open_day_with_call(get_ready: Str) -> BrowserTab {
+  tab = open_quiet_tab()
+  add_task(tab, "Mail", 60)
+  add_appointment(tab, "Call", "09:30", "10:00")
+  save_setting(tab, "Get ready", get_ready)
+  tab.click("Start the day")
+  tab
+}
+
+fn buttons(tab: BrowserTab) -> List<Text> { tab.texts(css(".controls button")) }
+
+test "she gets ready for a call, which keeps its own time and its buttons" {
+  set_time_limit(2m)
+  var tab = open_day_with_call("5")
+  expect coming_up(tab)[..5] == [
+    "9:00 AM Mail 25m",
+    "9:25 AM Get ready for Call 5m",
+    "9:30 AM Call 30m",
+    "10:00 AM Break 5m",
+    "10:05 AM Mail 35m",
+  ]
+  expect timer(tab) == "Mail | until 9:25 AM | 0m"
+  expect tab.texts(css(".next")) == ["Get ready for Call at 9:25 AM"]
+
+  come_back_after(edit tab, 25m)
+  for key in ["o", "m", "s", "i"] { tab.press(key) }
+  expect timer(tab) == "Get ready for Call | until 9:30 AM | 5m"
+  expect tab.title() == "5:00 · Get ready for Call"
+  expect tab.texts(css(".next")) == ["Call at 9:30 AM"]
+  expect buttons(tab).is_empty() and not tab.is_visible("Work on Mail now")
+
+  come_back_after(edit tab, 5m)
+  expect timer(tab) == "Call | until 10:00 AM | 5m"
+  expect buttons(tab) == ["It's over", "5 more minutes"]
+  expect tab.attribute(css("circle.left"), "stroke-dasharray") == "100 100"
+
+  come_back_after(edit tab, 30m)
+  tab.click("So far")
+  expect logged(tab) == ["9:00 AM Mail 25m", "9:25 AM Call 35m"]
+  expect timer(tab) == "Take a break | until 10:05 AM | 5m"
+  expect appointment_rows(tab) == ["Call 9:30 AM to 10:00 AM"]
+  tab.click("Finish the day")
+  expect tab.texts(css(".totals dd")) == ["25m", "0m", "35m", "0m"]
+}
+
+test "if she saves Get ready just before a call, she gets ready for the minutes that are left" {
+  set_time_limit(2m)
+  var tab = open_day_with_call("0")
+  come_back_after(edit tab, 27m)
+  save_setting(tab, "Get ready", "5")
+  expect timer(tab) == "Get ready for Call | until 9:30 AM | 6m"
+  expect coming_up(tab)[..3]
+    == ["9:27 AM Get ready for Call 3m", "9:30 AM Call 30m", "10:00 AM Break 6m"]
+  tab.click("So far")
+  expect logged(tab) == ["9:00 AM Mail 27m"]
 }
