@@ -175,6 +175,16 @@ pub fn gap_around(
   Span { start, end }
 }
 
+// With Get ready at 0, no minute is for getting ready, and a gap runs right up to an appointment.
+pub proof fn zero_takes_no_time(appointments: [Appointment], hours: Span, minute: Minute) {
+  claim appointment_near(appointments, 0, minute) is none
+  claim is_clear(appointments, 0, minute) == is_free(appointments, minute)
+  claim if hours.has(minute) {
+    end = gap_around(appointments, 0, hours, minute).end
+    end == hours.end or not is_free(appointments, end)
+  }
+}
+
 // Returns when an appointment last ended, up to this minute, or 0 if none has.
 pub fn latest_end(appointments: [Appointment], minute: Minute) -> Minute {
   claim result <= minute

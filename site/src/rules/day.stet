@@ -5,7 +5,7 @@ import ./calendar {
   Appointment, appointment_at, appointment_near, gap_around, is_clear, is_free, latest_end,
 }
 import ./minutes { Minute, Span, minutes_in_day }
-import ./pace { Pace, Rhythm, is_restful, most_rest_earned, most_strain }
+import ./pace { Pace, Rhythm, is_restful, is_time_away, most_rest_earned, most_strain }
 import ./planner { Order, Planner, Progress, period_end_stays }
 import ./timeline { Activity, Timeline, has_no_false_starts }
 import ./todo { Task, TaskId }
@@ -258,6 +258,14 @@ pub spec fn Day.allows(self, minute: Int, activity: Activity) -> Bool {
   task.status == :open and is_clear(appointments, get_ready, minute) and is_long_enough
 }
 
+// If she worked through this minute, she'd have too little time to get ready for a meeting.
+spec fn Day.would_be_rushed(self, minute: Int) -> Bool {
+  any it in @agenda.appointments {
+    time_between = it.span.start - (minute + 1)
+    not (it.is_canceled or it.is_restful) and 0 <= time_between < @agenda.rhythm.get_ready
+  }
+}
+
 // One of her open tasks fits in this gap, and no break is due.
 pub spec fn Day.has_work_to_do(self) -> Bool {
   if not @is_clear_at(@now()) { return false }
@@ -274,6 +282,10 @@ pub fn Day.plan(self) -> Timeline {
   claim every i, activity in result.minutes { @allows(result.start + i, activity) }
   claim every i, activity in result.minutes {
     activity.keeps(@agenda.appointments, @agenda.rhythm.get_ready, result.start + i)
+  }
+
+  claim every i, activity in result.minutes {
+    not (activity.is_work() and @would_be_rushed(result.start + i))
   }
 
   // Once she's resting, the plan doesn't go back to work until nothing is owed.
@@ -320,6 +332,12 @@ pub fn Day.activity(self) -> Activity {
   claim if result.is_work() { @mode == :working }
   claim @keeps_appointments(@now(), result)
   claim (result == :interruption) == (@mode == :interrupted and @is_clear_at(@now()))
+
+  // Getting ready is neither work nor rest.
+  claim not (result.is_work() and @would_be_rushed(@now()))
+  claim if is_free(@agenda.appointments, @now()) and not @is_clear_at(@now()) {
+    not is_time_away(result, @agenda.appointments)
+  }
 
   // The timer is never idle while she's at work and one of her tasks fits, unless a break is due.
   claim if @mode == :working and @has_work_to_do() { result.is_work() }
@@ -394,6 +412,11 @@ pub fn Day.advance(edit self, now: Minute) {
     }
   }
 
+  // Nor is the time that she has to get ready.
+  claim every i in old @log.minutes.size..@log.minutes.size {
+    not (@log.minutes[i].is_work() and @would_be_rushed(@log.start + i))
+  }
+
   // Each new minute keeps the rules for a plan, however many are logged at once.
   claim every i in old @log.minutes.size..@log.minutes.size {
     (old self).may_log(@log.start + i, @log.minutes[i])
@@ -427,6 +450,8 @@ pub fn Day.advance(edit self, now: Minute) {
 
     spec before = self
     prove before.hours().start >= old @hours().start
+    prove before.rhythm_at(before.now()) == (old self).rhythm_at(before.now())
+    prove before.is_clear_at(before.now()) == (old self).is_clear_at(before.now())
     @log_minute()
     proof replay_goes_on(before, self)
     proof period_goes_on(before, self, task, end)
@@ -719,6 +744,7 @@ fn Day.reopen(edit self, now: Minute) {
   claim identical(@agenda.appointments, old @agenda.appointments)
   claim @agenda.ends_at >= min(now + 1, minutes_in_day)
   claim every it in @past_rhythms { it.until <= now }
+  claim every minute in 0..now { @rhythm_at(minute) == (old self).rhythm_at(minute) }
 
   // Her latest rhythm holds from here on, even if the clock has gone back since she saved it.
   for edit past in @past_rhythms { past.until = min(past.until, now) }

@@ -83,6 +83,12 @@ proof fn replays_agree(before: Day, after: Day) {
     Day.replay.given(before).reaches(n) and Day.replay.given(after).reaches(n)
   }
 
+  prove every n in 0..count {
+    if Day.replay.given(after).after(n).pace == Day.replay.given(before).after(n).pace {
+      Day.replay.given(after).after(n + 1).pace == Day.replay.given(before).after(n + 1).pace
+    }
+  }
+
   prove every n in 0..count + 1 {
     Day.replay.given(after).after(n).pace == Day.replay.given(before).after(n).pace
   }
