@@ -25,7 +25,8 @@ is saved only in your browser. It's written in Stet, whose pages are experimenta
 ## How it decides
 
 - **A gap** is the time between two appointments, or the start or end of your day. A new one opens
-  after an interruption, or once you've waited ten minutes with no rest owed.
+  after an interruption, or once you've waited ten minutes with no rest owed. It leaves out any time
+  to get ready.
 - **A break that's owed as a gap opens is no part of it.** The gap begins once that rest is paid or
   you start work, whichever is first. Later breaks do count, and so does a wait of under ten minutes
   once you're rested, even after a long lunch.
@@ -156,10 +157,10 @@ for an appointment and for a task's times say so, and give the day's time.
 3. **Every elapsed minute belongs to exactly one task, break, appointment or interruption.** It's
    proved that whatever you press, a running day's log has one such entry for each minute up to the
    present. A minute is logged as an interruption exactly when you're interrupted, which lasts until
-   you say otherwise, an appointment begins or the day ends. Until the next day is planned, nothing
-   changes an entry but a correction, which changes just the minutes that it names. The log's rows
-   cover each minute once, and the four totals add up to it. Those proofs take the time as given, so
-   they don't cover a clock that's set back between presses.
+   you say otherwise, an appointment or getting ready for one begins, or the day ends. Until the
+   next day is planned, nothing changes an entry but a correction, which changes just the minutes
+   that it names. The log's rows cover each minute once, and the four totals add up to it. Those
+   proofs take the time as given, so they don't cover a clock that's set back between presses.
 
 The first two rules are about what's scheduled, by what the page knew at the time. A correction
 records what you say happened, even if you worked through a meeting, and an appointment that you
@@ -169,6 +170,15 @@ These are proved too:
 
 - **No task is planned or timed before its Not before,** even when a closed page catches up, and you
   can't pick it. A correction is the exception, as above.
+- **No work is planned or timed while you're getting ready,** even when a closed page catches up,
+  and you can't pick a task. Here too a correction is the exception. Just the free minutes that are
+  that near an appointment go to getting ready, and none for one that counts as rest. Each is logged
+  to such an appointment, by the value of its time, and neither earns nor pays rest as it passes.
+  The timer counts down to that appointment's start, and doesn't take it to be on before then. Its
+  words, buttons and alerts are only tested.
+- **With Get ready at 0,** no minute goes to getting ready, and a gap runs right up to its
+  appointment. That the whole plan and log are then as they used to be isn't proved. The earlier
+  tests still pass, and 3,000 generated days were compared once with the earlier code.
 - **If going due first would finish every open due task in time, so does the plan,** by the
   estimates. Each minute of the plan is the usual choice just if the look ahead leaves every due
   task 15 minutes early, and otherwise goes due first. Which task either choice names is only
@@ -223,15 +233,18 @@ Everything else is only tested.
   following the morning's plan gives a log that's the same as that plan; and that overtime has room
   for each of your tasks that isn't waiting. The first two take every kind of step that you can. So
   do plain models of the rest that's owed and of where each gap begins, and second checks of the
-  minimum gap, Not before, the ten-minute rule and which tasks you can pick.
+  minimum gap, Not before, getting ready, the ten-minute rule and which tasks you can pick.
 - **On examples:** which changes end a putting off, reordering your list, the length of overtime,
   the comparison with your estimates, which total each minute goes to, what a new day leaves behind,
-  which rhythm a warm-up goes by, saving, an earlier version's log, Undo, the forms and buttons, all
-  that the page draws, and turning the device's clock into minutes. The notice about the clock is
-  tested on a page that opens after the clock or the zone has changed, and not one that's open then.
+  which rhythm a warm-up goes by, which of two appointments that begin together you get ready for,
+  when a new Get ready takes effect, saving, an earlier version's log, Undo, the forms and buttons,
+  all that the page draws, and turning the device's clock into minutes. The notice about the clock
+  is tested on a page that opens after the clock or the zone has changed, and not one that's open
+  then.
 
 No test times the page. Measured by hand in Chromium, a press with 50 due tasks takes about 45 ms on
-a usual day, and about 200 ms on one of 24 hours with ten-minute periods.
+a usual day, and about 200 ms on one of 24 hours with ten-minute periods. With 18 appointments to get
+ready for, that's about 300 ms.
 
 No test listens to the chime, and the page has only been tried in Chromium. A browser may delay an
 alert while the tab is hidden, and after a reload it plays no chime until you click or press a key.
