@@ -243,8 +243,8 @@ Everything else is only tested.
   then.
 
 No test times the page. Measured by hand in Chromium, a press with 50 due tasks takes about 45 ms on
-a usual day, and about 200 ms on one of 24 hours with ten-minute periods. With 18 appointments to get
-ready for, that's about 300 ms.
+a usual day, and about 200 ms on one of 24 hours with ten-minute periods. With 18 appointments to
+get ready for, that's about 300 ms.
 
 No test listens to the chime, and the page has only been tried in Chromium. A browser may delay an
 alert while the tab is hidden, and after a reload it plays no chime until you click or press a key.
