@@ -147,50 +147,48 @@ for an appointment and for a task's times say so, and give the day's time.
 
 1. **No focus period is scheduled across an appointment.** It's proved that the plan and the timer
    give each booked minute to an appointment that's on just then, and so never to a task, even one
-   that you pick by hand. Nor does a period's countdown run past one's start.
+   that you pick by hand. A period's countdown never runs past an appointment's start.
 2. **A concentration task never goes into a gap shorter than your minimum.** That's proved for the
-   plan and for each minute that's logged, even when a closed page catches up. So is that a gap
-   holds no appointment and no interruption, however short, that a long absence ends it, and that
-   once you've worked in it, nothing shorter than ten minutes without work counts as one. That a gap
-   leaves out its opening break is proved for the whole plan, and a minute at a time for the timer.
-   None of this covers the minutes that an earlier version's day has gained since your last press.
+   plan and for each minute that's logged, even when a closed page catches up. It's also proved that
+   a gap holds no appointment and no interruption, however short, and leaves out a break that's owed
+   as it opens. A long absence ends a gap, but once you've worked in it, a break of under ten
+   minutes doesn't.
 3. **Every elapsed minute belongs to exactly one task, break, appointment or interruption.** It's
    proved that whatever you press, a running day's log has one such entry for each minute up to the
-   present. A minute is logged as an interruption exactly when you're interrupted, which lasts until
-   you say otherwise, an appointment or getting ready for one begins, or the day ends. Until the
-   next day is planned, nothing changes an entry but a correction, which changes just the minutes
-   that it names. The log's rows cover each minute once, and the four totals add up to it. Those
-   proofs take the time as given, so they don't cover a clock that's set back between presses.
+   present. Until the next day is planned, only a correction changes an entry, and it changes just
+   the minutes that it names. The log's rows cover each minute once, and the four totals add up to
+   it. A minute is logged as an interruption exactly when you're interrupted. If you press nothing,
+   that lasts until you have an appointment or get ready for one, or the day ends. It also lasts
+   through an edit or a correction, but that isn't proved.
 
-The first two rules are about what's scheduled, by what the page knew at the time. A correction
-records what you say happened, even if you worked through a meeting, and an appointment that you
-enter afterward doesn't change the log.
+Each rule on when you work is about what's scheduled, by what the page knew at the time. A
+correction records what you say happened, even if you worked through a meeting or before a task's
+time. An appointment that you enter afterward doesn't change the log.
 
 These are proved too:
 
 - **No task is planned or timed before its Not before,** even when a closed page catches up, and you
-  can't pick it. A correction is the exception, as above.
+  can't pick it.
 - **No work is planned or timed while you're getting ready,** even when a closed page catches up,
-  and you can't pick a task. Here too a correction is the exception. Just the free minutes that are
-  that near an appointment go to getting ready, and none for one that counts as rest. Each is logged
-  to such an appointment, by the value of its time, and neither earns nor pays rest as it passes.
-  The timer counts down to that appointment's start, and doesn't take it to be on before then. Its
-  words, buttons and alerts are only tested.
+  and you can't pick a task. With Get ready at 5, say, that's whichever of the five minutes before
+  an appointment are free, and none if it counts as rest. They're logged to that appointment, and
+  neither earn nor pay rest as they pass. The timer counts down to its start, and doesn't treat it
+  as begun until then. That a new value applies from when you save it is only tested.
 - **With Get ready at 0,** no minute goes to getting ready, and a gap runs right up to its
-  appointment. That the whole plan and log are then as they used to be isn't proved. The earlier
-  tests still pass, and 3,000 generated days were compared once with the earlier code.
+  appointment. That the whole plan and log are then as they used to be is only tested, by the
+  earlier tests and by comparing 3,000 generated days once with the earlier code.
 - **If going due first would finish every open due task in time, so does the plan,** by the
-  estimates. Each minute of the plan is the usual choice just if the look ahead leaves every due
-  task 15 minutes early, and otherwise goes due first. Which task either choice names is only
-  tested.
-- **Warnings.** A task gets one exactly when it's open and the plan doesn't give it all that it has
-  left by its due time. Its finish and its lateness are the plan's, and no task with a warning is
-  due sooner than the one that's found for the timer. Drawing them on the page is only tested.
+  estimates. The plan makes the usual choice when looking ahead leaves every due task 15 minutes
+  early, and otherwise goes due first. That going due first takes the earliest due task is only
+  tested, and so is which task the usual choice takes.
+- **Warnings.** A task gets one exactly when it's open and the plan doesn't finish it by its due
+  time. Its finish and its lateness come from the plan, and the one that's chosen for the timer is
+  the earliest due of those with a warning.
 - **A due task's verdict** is by the end of its last logged minute if it's done, and is otherwise
   "unfinished".
-- **Added minutes.** A minute that you add to the meeting that you're in goes to it, and not to the
-  next appointment. That leaves out an ordinary overlap, where another began during the meeting's
-  own time and is still on. Which one gets the minute then is only tested.
+- **Added minutes.** The rule for overlaps gives a minute that you add to your meeting to that
+  meeting, and not to the next appointment. That the timer, the plan and the log follow this rule is
+  only tested. So is what happens if another began during the meeting's own time and is still on.
 - **Rest.** A minute of work earns its share. A minute of break or of lunch pays off one minute, and
   none is saved up. Meetings and interruptions neither earn nor pay. The timer only says "Ready when
   you are" if no rest is owed, and does say so once you've rested and a task fits.
@@ -198,12 +196,11 @@ These are proved too:
   the warm-up that's due.
 - **Warm-ups.** A minute of interruption costs a whole one, and only work shortens it. A minute of
   work is a warm-up exactly when one is due, as it is straight after even the shortest interruption.
-- **Gaps are filled.** If an open task fits, each minute of the plan goes to work or to a break, and
-  so does the timer's while you're at work. It's a break only if rest is owed and you're on one
+- **Gaps are filled.** If an open task fits, the plan has you work or take a break, and so does the
+  timer while you're at work. It's a break only if rest is owed, and then only if you're on one
   already, have just left an appointment, or are within ten minutes and any warm-up of earning a
-  whole one. An allowed task that isn't waiting fits if it can be finished in its gap, or can have
-  ten minutes after its warm-up. In the second case, concentration also needs your minimum to be
-  left.
+  whole one. A task fits if it's allowed then and can be finished in its gap. It also fits if it can
+  have ten minutes after its warm-up, though concentration then needs your whole minimum to be left.
 - **No task is begun for under ten minutes,** warm-up included, unless by its estimate that finishes
   it, or you pick it. That covers the plan, the timer and **Work instead**. It supposes that you
   change nothing afterward, since a new appointment, say, can still cut a period short.
@@ -215,32 +212,38 @@ These are proved too:
   else. Unticking gives a task the status that it had when it was ticked. An edit that leaves an
   appointment's times alone keeps its usual time and its added minutes.
 - **A new day** has your rhythm, your usual end, each unfinished task with what's left of it or else
-  ten minutes, and each daily appointment at its usual time. No task in it has either time.
+  ten minutes, and each daily appointment at its usual time. No task keeps its Due by or Not before.
+  That an end which you set for today leaves your usual end alone is only tested.
 
 ### Where the proofs stop
 
-They cover site/src/rules/, and calls that return, so they don't rule out a panic. Those about
-breaks and saving a rhythm suppose that nobody has edited the saved day by hand. Rest, warm-ups and
-long absences are proved a minute at a time. Adding them up over the whole log, each by the rhythm
-of its time, is only tested. A saved day is checked as it's read, and refused if its log names a
-task or an appointment that isn't there.
+- They cover the rules in site/src/rules/, and not the page's words, buttons, forms or alerts. They
+  don't rule out a panic.
+- They take the time as given, so they don't cover a clock that's set back between presses.
+- Rest, warm-ups, long absences and the timer's opening breaks are proved a minute at a time. Adding
+  them up over the whole log, each by the rhythm of its time, is only tested.
+- If an earlier version saved your day in the middle of a period, the minutes that the period has
+  gained since then are only proved to keep off appointments and to be logged once.
+- The proofs about breaks and saving a rhythm suppose that nobody has edited the saved day by hand.
+  A saved day is checked as it's read, and refused if its log names a task or an appointment that
+  isn't there.
 
 Everything else is only tested.
 
-- **On generated days:** which task is chosen and where the breaks fall, and so that long gaps go to
-  concentration, that the earliest due goes first and that you go back to a task that you picked,
-  against a plain model; that a break that has come is put off for the whole ten minutes; that
-  following the morning's plan gives a log that's the same as that plan; and that overtime has room
-  for each of your tasks that isn't waiting. The first two take every kind of step that you can. So
-  do plain models of the rest that's owed and of where each gap begins, and second checks of the
-  minimum gap, Not before, getting ready, the ten-minute rule and which tasks you can pick.
+- **On generated days,** plain models check which task is chosen, where the breaks fall, the rest
+  that's owed and where each gap begins. So they check that long gaps go to concentration, that the
+  earliest due goes first and that you go back to a task that you picked. There are second checks of
+  the minimum gap, Not before, getting ready, the ten-minute rule and which tasks you can pick.
+  Those days have random presses, edits and corrections, but no **5 more minutes** or **It's over**.
+- **On other generated days:** a break that has come is put off for the whole ten minutes, following
+  the morning's plan gives a log that matches it, and overtime has room for each task that isn't
+  waiting.
 - **On examples:** which changes end a putting off, reordering your list, the length of overtime,
   the comparison with your estimates, which total each minute goes to, what a new day leaves behind,
-  which rhythm a warm-up goes by, which of two appointments that begin together you get ready for,
-  when a new Get ready takes effect, saving, an earlier version's log, Undo, the forms and buttons,
-  all that the page draws, and turning the device's clock into minutes. The notice about the clock
-  is tested on a page that opens after the clock or the zone has changed, and not one that's open
-  then.
+  which rhythm a warm-up goes by, which of two near appointments you get ready for, saving, an
+  earlier version's log, Undo, the forms, buttons and alerts, all that the page draws, and turning
+  the device's clock into minutes. The notice about the clock is tested on a page that opens after
+  the clock or the zone has changed, and not one that's open then.
 
 No test times the page. Measured by hand in Chromium, a press with 50 due tasks takes about 45 ms on
 a usual day, and about 200 ms on one of 24 hours with ten-minute periods. With 18 appointments to
