@@ -204,3 +204,72 @@ test "it says that one was in time or is unfinished, and nothing of one that was
   tab.click("Invoice is done")
   expect tab.texts(css(".due")) == ["due by 9:10 AM: in time", "due by 1:00 AM"]
 }
+
+// The invoice took 10 minutes of its 20, and the mail 20 of its 10.
+fn open_evening_without_invoice() -> BrowserTab {
+  var tab = open_quiet_tab()
+  add_task(tab, "Invoice", 20, due_by: "10:00")
+  add_task(tab, "Mail", 10)
+  tab.click("Start the day")
+  for minutes in [10, 20] {
+    come_back_after(edit tab, 1m * minutes)
+    tab.click("Done")
+  }
+
+  choose_option(tab, "Invoice", "Remove")
+  expect tab.texts(css(".tasks .title")) == ["Mail"]
+  tab.click("Finish the day")
+  tab.reload()
+  tab
+}
+
+fn compared(tab: BrowserTab) -> List<Text> {
+  tab.texts(css(".verdict")) + tab.texts(css(".entry-text:has(.title)")) + tab.texts(css(".badge"))
+}
+
+test "a done task that she removes keeps its tick, its verdict and its share of the headline" {
+  set_time_limit(2m)
+  tab = open_evening_without_invoice()
+  for _ in 0..each(0, 2) { tab.click("Invoice is done") }
+  expect tab.is_checked("Invoice is done")
+  expect compared(tab) == [
+    "You finished 2 timed tasks in 30m, just as you estimated.",
+    "Invoice due by 10:00 AM: in time removed from the list",
+    "Mail",
+    "10m under",
+    "10m over",
+  ]
+  tab.click("Keep working")
+  expect tab.texts(css(".tasks .title")) == ["Mail"]
+  steps.plan_new_day(tab)
+  expect task_rows(tab).is_empty()
+}
+
+test "unticked in the comparison, it's unfinished and stays removed" {
+  set_time_limit(2m)
+  tab = open_evening_without_invoice()
+  tab.click("Invoice is done")
+  expect compared(tab) == [
+    "You finished 1 timed task in 20m, 100% more than you estimated.",
+    "Invoice due by 10:00 AM: unfinished removed from the list",
+    "Mail",
+    "10m over",
+  ]
+  tab.click("Keep working")
+  expect tab.texts(css(".tasks .title")) == ["Mail"]
+  steps.plan_new_day(tab)
+  expect task_rows(tab).is_empty()
+}
+
+test "a done task that she removes stays in the comparison even if it wasn't timed" {
+  set_time_limit(2m)
+  tab = open_started_day()
+  tab.click("Mail is done")
+  choose_option(tab, "Mail", "Remove")
+  tab.click("Finish the day")
+  for is_done in [true, false] {
+    expect tab.is_visible("removed from the list") and tab.is_checked("Mail is done") == is_done
+    expect tab.is_visible("not timed") == is_done
+    tab.click("Mail is done")
+  }
+}
