@@ -3,7 +3,7 @@ import ./agenda { Agenda }
 import ./calendar { Appointment }
 import ./day { Day }
 import ./timeline { Timeline }
-import ./todo { Task, extension }
+import ./todo { Task, TaskId, extension }
 
 // `spent` includes `warm_up`.
 pub data Outcome { task: Task, spent: Size, warm_up: Size, verdict: Verdict? }
@@ -47,7 +47,7 @@ pub fn outcomes(day: Day) -> List<Outcome> {
   claim every it in result { it.spent == day.log.minutes_on(it.task.id) }
   claim every it in result { it.verdict == verdict_on(it.task, day.log) }
   claim every task in day.agenda.tasks {
-    if day.log.minutes_on(task.id) > 0 {
+    if task.status == :done or day.log.minutes_on(task.id) > 0 {
       any it in result { it.task == task }
     }
   }
@@ -63,6 +63,19 @@ fn outcome_of(task: Task, day: Day) -> Outcome {
     warm_up: day.log.minutes_of(:warm_up(task.id)),
     verdict: verdict_on(task, day.log),
   }
+}
+
+// Removing a task never changes whether she finished it or any other, or how that did against its
+// estimate and its due time.
+pub proof fn removing_keeps_outcomes(before: Day, after: Day, removed: TaskId, id: TaskId) {
+  require after.agenda.follows_from(before.agenda, :set_status(removed, :removed))
+  require after.log == before.log and id < before.agenda.tasks.size
+
+  spec was = outcome_of(before.agenda.tasks[id], before)
+  spec now = outcome_of(after.agenda.tasks[id], after)
+  claim (now.task.status == :done) == (was.task.status == :done)
+  claim now.task.estimate == was.task.estimate and now.spent == was.spent
+  claim now.difference() == was.difference() and now.verdict == was.verdict
 }
 
 // The totals for the tasks that she finished.

@@ -1,5 +1,5 @@
 import ./fixtures { call, due_by, not_before, small, started_day }
-import ./minutes { Span }
+import ./minutes { Minute, Span }
 
 // Mail takes 35 minutes with its warm-up, bills get 8, and notes are ticked off with no time.
 fn worked_day() -> Day {
@@ -78,4 +78,40 @@ test "a due task with no logged minutes is unfinished, or has no verdict once it
   expect outcomes(day)[0].verdict == Verdict.unfinished
   day.apply(:change(:tick(0)), 10)
   expect outcomes(day)[0].verdict is none
+}
+
+type Length = Int where 1 <= it <= 40
+
+// Each task has an estimate and perhaps a due time. She spends some minutes on it, or none, and may
+// tick it off.
+test "whichever tasks she removes, the finished ones are compared as before, and none carries over" (
+  entries: [(Length, Length?, Length?, Bool)],
+) {
+  var day = started_day(1000, [], []), now: Minute = 0
+  for id, (estimate, due, spent, is_done) in entries[..min(entries.size, 20)] {
+    day.apply(:change(:add_task(Task { title: "", estimate, due_by: due })), now)
+    day.apply(:pick(id), now)
+    now += spent else 0
+    day.apply(:change(if is_done { :tick(id) } else { :set_status(id, :postponed) }), now)
+  }
+
+  before = day
+  for task in before.agenda.tasks {
+    day.apply(:change(:set_status(task.id, :removed)), now)
+    expect Accuracy.of(day) == Accuracy.of(before) and finished(day) == finished(before)
+    expect day.agenda.listed_tasks() == before.agenda.tasks[task.id + 1..]
+  }
+
+  for task in before.agenda.tasks {
+    expect tomorrow(day).agenda.tasks.is_empty()
+    day.apply(:change(:untick(task.id)), now)
+  }
+
+  expect finished(day).is_empty() and day.agenda.listed_tasks().is_empty()
+  expect tomorrow(day).agenda.tasks.is_empty()
+}
+
+fn finished(day: Day) -> List<(Int, Int?, Verdict?)> {
+  done = outcomes(day).filter(it => it.task.status == :done)
+  done.map(it => (it.task.id, it.difference(), it.verdict))
 }
