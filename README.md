@@ -63,6 +63,9 @@ is saved only in your browser. It's written in Stet, whose pages are experimenta
   Once its focus has reached the estimate, it carries over to a new day with ten minutes. Any other
   unfinished task carries what's left.
 - **Unticking a task** puts it back as it was when you ticked it: open, left for tomorrow or removed.
+- **Removing a done task** only takes it off your list. The comparison keeps it as it was, even if
+  it wasn't timed, and notes that it was removed. Unticked there, it's unfinished and stays removed.
+  It never reaches a new day. An unfinished task that you remove is only compared if it took time.
 - **Keep working,** pressed at or after the day's end, moves the end to 30 minutes from then, plus
   your minimum gap and any rest owed beyond 30 minutes if an open task needs concentration, and
   never past 4:00. It counts from the day's time if your device is behind that. Appointments and

@@ -50,8 +50,13 @@ pub spec fn Agenda.follows_from(self, before: Agenda, change: Change) -> Bool {
           status: was.status,
           rank: was.rank,
           before_done: was.before_done,
+          is_cleared: was.is_cleared,
         }
-        :set_status(changed, status) if changed == id => Task { ..was, status }
+        :set_status(changed, :removed) if changed == id and was.status == :done => Task {
+          ..was,
+          is_cleared: true,
+        }
+        :set_status(changed, status) if changed == id => Task { ..was, status, is_cleared: false }
         :tick(changed) if changed == id and was.status != :done => Task {
           ..was,
           status: :done,
@@ -59,7 +64,7 @@ pub spec fn Agenda.follows_from(self, before: Agenda, change: Change) -> Bool {
         }
         :untick(changed) if changed == id and was.status == :done => Task {
           ..was,
-          status: was.before_done,
+          status: if was.is_cleared { :removed } else { was.before_done },
         }
         :reorder(_) => Task { ..was, rank: task.rank }
         else => was
@@ -85,14 +90,17 @@ pub fn Agenda.apply(edit self, change: Change) {
   match change {
     :add_task(task) => @tasks.push(Task { ..task, id: @tasks.size, rank: @tasks.size })
     :edit_task(edited) => if edit @tasks.get(edited.id) is some(task) {
-      task = Task { ..edited, status: task.status, rank: task.rank, before_done: task.before_done }
+      task = Task { ..edited, status: task.status, rank: task.rank, before_done: task.before_done, is_cleared: task.is_cleared }
     }
-    :set_status(id, status) => if edit @tasks.get(id) is some(task) { task.status = status }
+    :set_status(id, status) => if edit @tasks.get(id) is some(task) {
+      task.is_cleared = status == :removed and task.status == :done
+      if not task.is_cleared { task.status = status }
+    }
     :tick(id) => if edit @tasks.get(id) is some(task) and task.status != :done {
       task.before_done = replace(edit task.status, :done)
     }
     :untick(id) => if edit @tasks.get(id) is some(task) and task.status == :done {
-      task.status = task.before_done
+      task.status = if task.is_cleared { :removed } else { task.before_done }
     }
     :reorder(ids) => for rank, id in ids {
       if edit @tasks.get(id) is some(task) { task.rank = rank }
@@ -122,7 +130,7 @@ pub fn Agenda.can_log(self, activity: Activity) -> Bool {
 }
 
 pub fn Agenda.listed_tasks(self) -> List<Task> {
-  @tasks.filter(task => task.status != :removed).sorted_by(task => task.rank)
+  @tasks.filter(task => not task.is_removed()).sorted_by(task => task.rank)
 }
 
 pub fn Agenda.open_tasks(self) -> List<Task> {

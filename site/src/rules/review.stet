@@ -42,7 +42,7 @@ pub fn Outcome.difference(self) -> Int? {
   if @task.status == :done or @spent > @task.estimate { @spent - @task.estimate } else { none }
 }
 
-// A task that she removed is still listed if it took any time.
+// A task that she removed is still listed if it took any time, or was done by then.
 pub fn outcomes(day: Day) -> List<Outcome> {
   claim every it in result { it.spent == day.log.minutes_on(it.task.id) }
   claim every it in result { it.verdict == verdict_on(it.task, day.log) }
@@ -53,7 +53,8 @@ pub fn outcomes(day: Day) -> List<Outcome> {
   }
 
   all = day.agenda.tasks.map(task => outcome_of(task, day))
-  all.filter(it => it.task.status != :removed or it.spent > 0).sorted_by(it => it.task.rank)
+  shown = all.filter(it => it.task.status != :removed or it.task.is_cleared or it.spent > 0)
+  shown.sorted_by(it => it.task.rank)
 }
 
 fn outcome_of(task: Task, day: Day) -> Outcome {

@@ -23,8 +23,9 @@ test "only finished tasks that were timed count toward her accuracy" {
   expect Accuracy.of(worked_day())?.percent_off() == 67
 }
 
-test "a removed task is listed only if it took time" {
+test "an unfinished task that's removed is listed only if it took time" {
   var day = worked_day()
+  day.apply(:change(:untick(2)), 45)
   for id in 1..=2 { day.apply(:change(:set_status(id, :removed)), 45) }
   expect outcomes(day).map(it => it.task.title) == ["mail", "bills"]
 }

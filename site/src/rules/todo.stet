@@ -27,9 +27,13 @@ pub data Task {
   before_done: Status = :open,
   not_before: Minute? = none,
   due_by: Minute? = none,
+  // She removed it once it was done, so it stays off her list whether or not it stays ticked.
+  is_cleared: Bool = false,
 } where are_in_order(not_before, due_by)
 
 pub Task is Json
+
+pub fn Task.is_removed(self) -> Bool { @status == :removed or (@status == :done and @is_cleared) }
 
 pub fn Task.is_waiting_at(self, minute: Int) -> Bool {
   @not_before is some(first) and minute < first

@@ -2,14 +2,15 @@
 import fields
 import extra/data_table
 import ../rules/review { Outcome, outcomes }
-import ../rules/todo { Status, TaskId }
+import ../rules/todo { TaskId }
 import ../today
 import ./wording { Tone, length_text, task_tone, time_text }
 
 data Row {
   id: TaskId,
   title: Text,
-  status: Status,
+  is_done: Bool,
+  is_removed: Bool,
   tone: Tone,
   estimate: Int,
   spent: Int,
@@ -26,7 +27,8 @@ fn Row.of(outcome: Outcome) -> Row {
   Row {
     id: task.id,
     title: task.title,
-    status: task.status,
+    is_done: task.status == :done,
+    is_removed: task.is_removed(),
     tone: task_tone(task),
     estimate: task.estimate,
     spent: outcome.spent,
@@ -78,7 +80,7 @@ view TaskCell(row: Row) {
     <input
       type="checkbox"
       aria-label="{row.title} is done"
-      checked={row.status == :done}
+      checked={row.is_done}
       on.change={today.change(if checked { :tick(row.id) } else { :untick(row.id) })}
     />
     <div class="entry-text">
@@ -87,7 +89,7 @@ view TaskCell(row: Row) {
       if row.due_note is some(note) {
         <small class="due" class.warning={row.is_missed}>{note}</small>
       }
-      if row.status == :removed { <small>"removed from the list"</small> }
+      if row.is_removed { <small>"removed from the list"</small> }
     </div>
   </div>
 }
