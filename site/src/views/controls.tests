@@ -155,3 +155,59 @@ test "editing the meeting's times makes it an ordinary overlap, and renaming it 
   tab.click("Save")
   expect coming_up(tab)[..2] == ["11:59 AM Board 1m", "12:00 PM Lunch 30m"]
 }
+
+// It's 9:28, and she has been booked for Client and for Team since 9:00.
+fn open_double_booking(team_end: Str) -> BrowserTab {
+  var tab = open_quiet_tab()
+  add_task(tab, "Mail", 60)
+  add_appointment(tab, "Client", "09:00", "09:30")
+  add_appointment(tab, "Team", "09:00", team_end)
+  tab.click("Start the day")
+  come_back_after(edit tab, 28m)
+  tab
+}
+
+test "when she's double-booked, each press extends the meeting that she's in" {
+  set_time_limit(2m)
+  var tab = open_double_booking("09:30")
+  for end in ["9:35", "9:40"] {
+    tab.click("5 more minutes")
+    expect timer(tab) == "Client | until {end} AM | 0m"
+  }
+
+  expect appointment_rows(tab) == ["Client 9:00 AM to 9:40 AM", "Team 9:00 AM to 9:30 AM"]
+  come_back_after(edit tab, 12m)
+  tab.click("So far")
+  expect logged(tab) == ["9:00 AM Client 40m"]
+}
+
+test "the other meeting takes over when she says that hers is over" {
+  set_time_limit(2m)
+  var tab = open_double_booking("09:33")
+  tab.click("5 more minutes")
+  come_back_after(edit tab, 3m)
+  for button in ["It's over", "So far"] { tab.click(button) }
+  expect timer(tab) == "Team | until 9:33 AM | 0m" and logged(tab) == ["9:00 AM Client 31m"]
+}
+
+test "a call that began with lunch keeps its added minutes, and lunch has any that are left" {
+  set_time_limit(2m)
+  (presses, delay, owed, expected) = each(
+    (4, 22m, "10m", "9:00 AM Mail 50m, 9:50 AM Call 50m"),
+    (1, 17m, "0m", "9:00 AM Mail 50m, 9:50 AM Call 35m, 10:25 AM Lunch 10m"),
+  )
+  var tab = open_quiet_tab()
+  add_task(tab, "Mail", 200)
+  add_appointment(tab, "Call", "09:50", "10:20")
+  add_appointment(tab, "Lunch", "09:50", "10:35", ticks: ["It counts as rest, as lunch does"])
+  tab.click("Start the day")
+  come_back_after(edit tab, 78m)
+  for _ in 0..presses {
+    tab.click("5 more minutes")
+    expect tab.texts(css(".timer h2")) == ["Call"]
+  }
+
+  come_back_after(edit tab, delay)
+  tab.click("So far")
+  expect logged(tab).join(", ") == expected and tab.texts(css(".owed")) == [owed]
+}
