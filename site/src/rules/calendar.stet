@@ -95,6 +95,22 @@ pub fn appointment_at(appointments: [Appointment], minute: Minute) -> Appointmen
   current.max_by(it => (not it.is_waiting(appointments, minute), it.span.start, -it.span.end))
 }
 
+// Adding minutes to the appointment that she's in never changes which one that is.
+pub proof fn adding_minutes_keeps_her_there(
+  before: [Appointment],
+  after: [Appointment],
+  meeting: Appointment,
+  added: Minute,
+  now: Minute,
+) {
+  require appointment_at(before, now) == meeting and after.size == before.size
+  require every i, it in before {
+    it.id == i and after[i] == if i == meeting.id { it.extended(added) } else { it }
+  }
+
+  claim appointment_at(after, now) == meeting.extended(added)
+}
+
 // A minute that she adds to the meeting that she's in goes to it, unless another appointment began
 // during the meeting itself and is still on.
 pub proof fn added_minutes_go_to_the_meeting(

@@ -51,9 +51,14 @@ test "what begins during added minutes waits for them, and otherwise the latest 
   for _ in 0..presses { meeting = meeting.extended(5) }
   added = Span { start: start + length, end: start + length + 5 * presses }
   all = others.map(it => lasting(it.0, it.1)) + [meeting]
+
+  // Of those that begin together, the first is the one that was booked for the shortest time.
+  booked_lengths = others.map(it => it.1) + [length]
+  in_order =
+    List.filled_by(all.size, i => i).sorted_by(i => (-all[i].span.start, booked_lengths[i]))
   for minute in 0..80 {
-    var spans = all.map(it => it.span).filter(it => it.has(minute))
+    var spans = in_order.map(i => all[i].span).filter(it => it.has(minute))
     if added.has(minute) { spans.retain(it => not added.has(it.start)) }
-    expect appointment_at(all, minute)?.span == spans.sorted_by(it => (-it.start, it.end)).first()
+    expect appointment_at(all, minute)?.span == spans.first()
   }
 }

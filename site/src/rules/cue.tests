@@ -33,3 +33,31 @@ test "getting ready counts down to its appointment, even past lunch or the day's
   )
   expect Cue.of(getting_ready(5, day).advanced(26))?.until == 30
 }
+
+// These ranges are small so that generated appointments often begin together.
+type Start = Int where 0 <= it <= 3
+type Length = Int where 1 <= it <= 12
+type Pause = Int where 0 <= it <= 4
+type Press = more_minutes | over
+
+test "however she's booked, 5 more minutes leaves the timer on its appointment, for no less time" (
+  booked: [(Start, Length)],
+  presses: [(Pause, Press)],
+) {
+  var day =
+    started_day(200, [], booked.map(((start, length)) => call(start * 3, start * 3 + length)))
+  for (pause, press) in presses {
+    day.advance(day.now() + pause)
+    before = Cue.of(day) else return
+    :appointment(id) = before.activity else continue
+    meeting = day.agenda.appointments[id]
+    changed = if press == :over { meeting.ended_at(day.now()) } else { meeting.extended(5) }
+    day.apply(:change(:edit_appointment(changed)), day.now())
+    if press == :over { continue }
+
+    // It gets all five minutes if it had its last one.
+    end = before.until else panic("an appointment has an end")
+    expected = if end == meeting.span.end { min(end + 5, 200) } else { end }
+    expect Cue.of(day)?.activity == before.activity and Cue.of(day)?.until == expected
+  }
+}
