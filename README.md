@@ -77,6 +77,9 @@ is saved only in your browser. It's written in Stet, whose pages are experimenta
   **5 more minutes** goes to the meeting, over any appointment that begins during those minutes.
   That one keeps its end, and takes over when they run out or you say **It's over**. Editing the
   meeting's times makes it an ordinary overlap.
+- **Of two that begin together,** the one that was booked to end first comes first, or else the one
+  that you entered first. Added minutes never change that. The other keeps its end, and takes over
+  if it's still on when yours runs out or you say **It's over**.
 - **A daily appointment** keeps its usual time when today's runs short or long. Only editing its
   times changes that.
 - **Undo** is offered for ten seconds when you remove something or say **It's over**. It can't reach
@@ -84,7 +87,8 @@ is saved only in your browser. It's written in Stet, whose pages are experimenta
 - **What you've typed** stays when the day ends or you watch the sample, but not after a reload. If
   two tabs have the same dialog open, the later save wins.
 - **A day that an earlier version saved** keeps its log, up to when this one first opens it, even if
-  a period was running in a gap that would now be too short. Today's rules apply from then on.
+  a period was running in a gap that would now be too short. Today's rules apply from then on. But
+  if you were double-booked and had added minutes, those since your last press go by today's rule.
 - **A minute** belongs to whatever you were doing as it ended.
 - **A day runs from 4:00 to 4:00,** so you can work past midnight, but not through 4:00.
 

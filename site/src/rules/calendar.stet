@@ -79,7 +79,8 @@ pub fn Appointment.edited_to(self, entered: Appointment) -> Appointment {
 }
 
 // Where appointments overlap, the one that began last has the minute, so that a short one inside a
-// long one still shows. But one that begins during another's added minutes waits for them.
+// long one still shows. But one that begins during another's added minutes waits for them. Of two
+// that begin together, the one that was booked to end first has it.
 pub fn appointment_at(appointments: [Appointment], minute: Minute) -> Appointment? {
   claim (result is none) == is_free(appointments, minute)
   claim if result is some(found) { appointments.has(found) and found.occupies(minute) }
@@ -92,7 +93,7 @@ pub fn appointment_at(appointments: [Appointment], minute: Minute) -> Appointmen
     not first.is_waiting(appointments, minute)
   }
 
-  current.max_by(it => (not it.is_waiting(appointments, minute), it.span.start, -it.span.end))
+  current.max_by(it => (not it.is_waiting(appointments, minute), it.span.start, -it.booked_end()))
 }
 
 // Adding minutes to the appointment that she's in never changes which one that is.
@@ -112,7 +113,7 @@ pub proof fn adding_minutes_keeps_her_there(
 }
 
 // A minute that she adds to the meeting that she's in goes to it, unless another appointment began
-// during the meeting itself and is still on.
+// later, during the meeting itself, and is still on.
 pub proof fn added_minutes_go_to_the_meeting(
   appointments: [Appointment],
   meeting: Appointment,
@@ -127,7 +128,7 @@ pub proof fn added_minutes_go_to_the_meeting(
     and meeting.booked_end() <= minute < min(meeting.span.end + added, minutes_in_day)
   require every it in appointments {
     it == longer
-      or not (it.occupies(minute) and meeting.span.start <= it.span.start < meeting.booked_end())
+      or not (it.occupies(minute) and meeting.span.start < it.span.start < meeting.booked_end())
   }
 
   claim appointment_at(appointments, minute) == longer
@@ -160,7 +161,7 @@ pub fn appointment_near(
 
   appointments
     .filter(it => not it.is_canceled and it.stops_work_at(get_ready) <= minute < it.span.start)
-    .min_by(it => (it.span.start, it.span.end))
+    .min_by(it => (it.span.start, it.booked_end()))
 }
 
 // Returns the gap that a clear minute is in: all the time around it, within `hours`, that isn't
