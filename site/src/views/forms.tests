@@ -1,4 +1,4 @@
-import test_tabs { BrowserTab, open_tab, wait }
+import test_tabs { BrowserTab, css, open_tab, wait }
 import ../steps {
   add_appointment, add_task, appointment_rows, choose_option, come_back_after, logged,
   open_last_minute, open_quiet_tab, open_started_day, plan_new_day, save_setting, task_rows,
@@ -14,12 +14,10 @@ const dialogs = [
   Entry { buttons: ["Add appointment"], field: "What is it?", text: "Dentist" },
   Entry { buttons: ["Options for Review", "Edit"], field: "What is it?", text: "Demo" },
   Entry { buttons: ["So far", "Correct 9:00 AM"], field: "To", text: "09:02" },
+  Entry { buttons: ["Rhythm"], field: "Minutes of focus", text: "25" },
 ]
 
-const other_forms = [
-  Entry { buttons: ["Rhythm"], field: "Minutes of focus", text: "25" },
-  Entry { buttons: [], field: "New task", text: "Ring the" },
-]
+const other_forms = [Entry { buttons: [], field: "New task", text: "Ring the" }]
 
 test "what she has entered in any form outlasts the end of the day, and its reopening" {
   set_time_limit(5m)
@@ -136,4 +134,87 @@ test "a correction that changes nothing leaves alone one that another tab has sa
   other.type("It was really", "Break")
   for it in [other, tab] { it.click("Save") }
   expect logged(tab) == ["9:00 AM Break 10m"]
+}
+
+// An input, with what it holds at first and what each of two tabs would change it to. A checkbox
+// holds "on" or "off".
+data Input { label: Text, first: Text, here: Text, there: Text }
+
+fn input(label: Str, first: Str, here: Str, there: Str) -> Input {
+  Input { label, first, here, there }
+}
+
+fn Input.is_checkbox(self) -> Bool { @first is "on" | "off" }
+
+fn Input.read(self, tab: BrowserTab) -> Text {
+  if not @is_checkbox() { return tab.value(@label) }
+  if tab.is_checked(@label) { "on" } else { "off" }
+}
+
+fn Input.enter(self, tab: BrowserTab, text: Str) {
+  if @is_checkbox() { tab.click(@label) } else { tab.type(@label, text) }
+}
+
+type Editor = of_task | of_appointment | of_rhythm
+
+// A field with two inputs has one of them changed in each tab.
+fn Editor.fields(self) -> List<List<Input>> {
+  match self {
+    :of_task => [
+      [input("Task", "Mail", "Post", "Bills")],
+      [input("Estimated minutes", "60", "20", "45")],
+      [input("It needs concentration", "off", "on", "on")],
+      [input("Not before", "10:00", "10:30", "10:00"), input("Due by", "12:00", "12:00", "10:15")],
+    ]
+    :of_appointment => [
+      [input("What is it?", "Call", "Demo", "Walk")],
+      [input("From", "13:00", "13:30", "13:00"), input("To", "14:00", "14:00", "13:15")],
+      [input("It counts as rest, as lunch does", "off", "on", "on")],
+      [input("It happens every day", "on", "off", "off")],
+    ]
+    :of_rhythm => [
+      [input("Minutes of focus", "50", "25", "90")],
+      [input("Minutes of break", "10", "4", "20")],
+      [input("Shortest gap for concentration", "45", "30", "60")],
+      [input("Warm-up after an interruption", "5", "2", "8")],
+      [input("Get ready", "0", "3", "15")],
+      [input("The day ends at", "17:30", "16:00", "19:00")],
+    ]
+  }
+}
+
+fn Editor.open_in(self, tab: BrowserTab) {
+  match self {
+    :of_task => tab.click(css(".tasks [aria-label^=Options]"))
+    :of_appointment => tab.click(css(".appointments [aria-label^=Options]"))
+    :of_rhythm => return tab.click("Rhythm")
+  }
+
+  tab.click("Edit")
+}
+
+test "whichever fields two tabs change in one dialog, the later save wins only those that it changed" (
+  editor: Editor,
+  changes_here: [Bool; 6],
+  changes_there: [Bool; 6],
+) {
+  set_time_limit(5m)
+  (here, there) = (open_tab("/"), open_tab("/"))
+  add_task(here, "Mail", 60, not_before: "10:00", due_by: "12:00")
+  add_appointment(here, "Call", "13:00", "14:00", ticks: ["It happens every day"])
+  for tab in [here, there] { editor.open_in(tab) }
+  var expected = List<Text>()
+  for i, field in editor.fields() {
+    for it in field {
+      if changes_here[i] { it.enter(here, it.here) }
+      if changes_there[i] { it.enter(there, it.there) }
+      expected.push(
+        if changes_here[i] { it.here } else if changes_there[i] { it.there } else { it.first }
+      )
+    }
+  }
+
+  for tab in [there, here] { tab.click("Save") }
+  editor.open_in(there)
+  expect editor.fields().flat_map(field => field.map(it => it.read(there))) == expected
 }
