@@ -84,8 +84,11 @@ is saved only in your browser. It's written in Stet, whose pages are experimenta
   times changes that.
 - **Undo** is offered for ten seconds when you remove something or say **It's over**. It can't reach
   back once you've planned a new day.
-- **What you've typed** stays when the day ends or you watch the sample, but not after a reload. If
-  two tabs have the same dialog open, the later save wins.
+- **What you've typed** stays when the day ends or you watch the sample, but not after a reload.
+- **Save changes only the fields that you changed,** in Rhythm and both Edit dialogs. From and To
+  count as one field, and so do Not before and Due by. The later save wins only where two tabs
+  changed the same field, and what another tab removed stays removed. A correction that you save
+  unchanged does nothing. These dialogs all close unsaved when another tab plans a new day.
 - **A day that an earlier version saved** keeps its log, up to when this one first opens it, even if
   a period was running in a gap that would now be too short. Today's rules apply from then on. But
   if you were double-booked and had added minutes, those since your last press go by today's rule.

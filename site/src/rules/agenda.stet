@@ -90,7 +90,13 @@ pub fn Agenda.apply(edit self, change: Change) {
   match change {
     :add_task(task) => @tasks.push(Task { ..task, id: @tasks.size, rank: @tasks.size })
     :edit_task(edited) => if edit @tasks.get(edited.id) is some(task) {
-      task = Task { ..edited, status: task.status, rank: task.rank, before_done: task.before_done, is_cleared: task.is_cleared }
+      task = Task {
+        ..edited,
+        status: task.status,
+        rank: task.rank,
+        before_done: task.before_done,
+        is_cleared: task.is_cleared,
+      }
     }
     :set_status(id, status) => if edit @tasks.get(id) is some(task) {
       task.is_cleared = status == :removed and task.status == :done

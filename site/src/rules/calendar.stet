@@ -1,5 +1,6 @@
 // Appointments, and the gaps between them.
 import json { Json }
+import ./edits { merged }
 import ./minutes { Minute, Span, minutes_in_day }
 
 pub type AppointmentId = Size
@@ -61,21 +62,47 @@ fn Appointment.is_waiting(self, appointments: [Appointment], minute: Minute) -> 
   appointments.any(it => it.occupies(minute) and it.booked_end() <= @span.start)
 }
 
-// Returns the appointment as she has left it in its form, which only shows today's time.
-pub fn Appointment.edited_to(self, entered: Appointment) -> Appointment {
-  claim result
-    == Appointment { ..entered, id: @id, daily: result.daily, added_from: result.added_from }
+fn Appointment.is_daily(self) -> Bool { @daily is not none }
+
+// A daily one that was over in its first minute is canceled too, but only for today.
+fn Appointment.is_removed(self) -> Bool { @is_canceled and not @is_daily() }
+
+// Returns the appointment with the changes that she has made in its dialog, which only shows
+// today's time.
+pub fn Appointment.edited(self, opened: Appointment, entered: Appointment) -> Appointment {
+  claim result.id == @id and result.is_canceled == @is_canceled
+  claim result.is_removed() or not @is_removed()
+  claim result.title == if entered.title == opened.title { @title } else { entered.title }
+  claim result.is_restful
+    == if entered.is_restful == opened.is_restful { @is_restful } else { entered.is_restful }
 
   // Once she changes its times, none of its minutes count as added.
-  claim result.added_from == if entered.span == @span { @added_from } else { none }
+  claim result.span == if entered.span == opened.span { @span } else { entered.span }
+  claim result.added_from == if entered.span == opened.span { @added_from } else { none }
 
   // Its usual time only changes if she changes the time, or whether it's daily.
-  spec is_left_alone = entered.span == @span and (entered.daily is none) == (@daily is none)
-  claim result.daily == if is_left_alone { @daily } else { entered.daily }
+  claim if entered.is_daily() == opened.is_daily() {
+    result.is_daily() == @is_daily()
+  } else {
+    @is_removed() or result.is_daily() == entered.is_daily()
+  }
 
-  keeps_time = entered.span == @span
-  daily = entered.daily.map(span => if keeps_time { @daily else span } else { span })
-  Appointment { ..entered, id: @id, daily, added_from: if keeps_time { @added_from } else { none } }
+  claim if result.daily is some(usual) {
+    if entered.span == opened.span and @is_daily() { usual == @daily } else { usual == result.span }
+  }
+
+  keeps_time = entered.span == opened.span
+  span = merged(@span, opened.span, entered.span)
+  usual = if keeps_time { @daily else span } else { span }
+  is_daily = merged(@is_daily(), opened.is_daily(), entered.is_daily()) and not @is_removed()
+  Appointment {
+    ..self,
+    title: merged(@title, opened.title, entered.title),
+    span,
+    is_restful: merged(@is_restful, opened.is_restful, entered.is_restful),
+    daily: if is_daily { usual } else { none },
+    added_from: if keeps_time { @added_from } else { none },
+  }
 }
 
 // Where appointments overlap, the one that began last has the minute, so that a short one inside a

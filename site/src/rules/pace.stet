@@ -2,6 +2,7 @@
 // It's worked out from the log, so a correction there changes everything that follows from it.
 import json { Json }
 import ./calendar { Appointment, GetReadyLength }
+import ./edits { merged }
 import ./minutes { Minute, minutes_in_day }
 import ./timeline { Activity }
 import ./todo { TaskId }
@@ -31,6 +32,25 @@ pub data Rhythm {
 }
 
 pub Rhythm is Json
+
+// Returns the rhythm with the changes that she has made in its dialog.
+pub fn Rhythm.edited(self, opened: Rhythm, entered: Rhythm) -> Rhythm {
+  claim result.focus == if entered.focus == opened.focus { @focus } else { entered.focus }
+  claim result.rest == if entered.rest == opened.rest { @rest } else { entered.rest }
+  claim result.minimum_gap
+    == if entered.minimum_gap == opened.minimum_gap { @minimum_gap } else { entered.minimum_gap }
+  claim result.warm_up == if entered.warm_up == opened.warm_up { @warm_up } else { entered.warm_up }
+  claim result.get_ready
+    == if entered.get_ready == opened.get_ready { @get_ready } else { entered.get_ready }
+
+  Rhythm {
+    focus: merged(@focus, opened.focus, entered.focus),
+    rest: merged(@rest, opened.rest, entered.rest),
+    minimum_gap: merged(@minimum_gap, opened.minimum_gap, entered.minimum_gap),
+    warm_up: merged(@warm_up, opened.warm_up, entered.warm_up),
+    get_ready: merged(@get_ready, opened.get_ready, entered.get_ready),
+  }
+}
 
 pub data Pace {
   // The rest that's owed, times `Rhythm.focus`, so that no fraction of a minute is rounded away.

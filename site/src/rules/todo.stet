@@ -1,5 +1,6 @@
 // The things that she means to do today.
 import json { Json }
+import ./edits { merged }
 import ./minutes { Minute, Span, minutes_in_day }
 
 // A task that outlasts its estimate is given this many more minutes at a time.
@@ -34,6 +35,34 @@ pub data Task {
 pub Task is Json
 
 pub fn Task.is_removed(self) -> Bool { @status == :removed or (@status == :done and @is_cleared) }
+
+// Not before and Due by count as one field, so that two saves can't put them out of order.
+fn Task.times(self) -> (Minute?, Minute?) { (@not_before, @due_by) }
+
+// Returns the task with the changes that she has made in its dialog.
+pub fn Task.edited(self, opened: Task, entered: Task) -> Task {
+  claim result.title == if entered.title == opened.title { @title } else { entered.title }
+  claim result.estimate
+    == if entered.estimate == opened.estimate { @estimate } else { entered.estimate }
+  claim result.times() == if entered.times() == opened.times() { @times() } else { entered.times() }
+  claim if entered.needs_concentration == opened.needs_concentration {
+    result.needs_concentration == @needs_concentration
+  } else {
+    result.needs_concentration == entered.needs_concentration
+  }
+
+  (not_before, due_by) = merged(@times(), opened.times(), entered.times())
+  Task {
+    ..self,
+    title: merged(@title, opened.title, entered.title),
+    estimate: merged(@estimate, opened.estimate, entered.estimate),
+    needs_concentration: merged(
+      @needs_concentration, opened.needs_concentration, entered.needs_concentration,
+    ),
+    not_before,
+    due_by,
+  }
+}
 
 pub fn Task.is_waiting_at(self, minute: Int) -> Bool {
   @not_before is some(first) and minute < first

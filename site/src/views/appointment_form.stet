@@ -23,7 +23,9 @@ pub view AppointmentForm(original: Appointment?, on.close) {
     }
 
     match original {
-      some(before) => today.change(:edit_appointment(before.edited_to(entered)))
+      some(opened) => if today.day.agenda.appointments.get(opened.id) is some(current) {
+        today.change(:edit_appointment(current.edited(opened, entered)))
+      }
       none => today.change(:add_appointment(entered))
     }
 

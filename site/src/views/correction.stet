@@ -15,7 +15,8 @@ pub view Correction(stretch: Stretch, on.close) {
     @times.span() is some(span) and (span.start < @log.start or span.end > @log.end())
 
   fn save() {
-    today.run(:correct(@times.span() else return, @choices[@chosen]))
+    entered = Stretch { span: @times.span() else return, activity: @choices[@chosen] }
+    if entered != stretch { today.run(:correct(entered.span, entered.activity)) }
     on.close()
   }
 

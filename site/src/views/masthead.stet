@@ -4,10 +4,12 @@ import locale
 import widgets/menus
 import ../alerts
 import ../today
-import ./settings { Settings }
+import ./forms
 
 pub view Masthead() {
-  var shows_settings = false
+  fn open_settings() {
+    forms.open(:settings(today.day.agenda.rhythm, today.day.agenda.ends_at))
+  }
 
   <header class="masthead">
     <img src="/icon.svg" alt="" width="26" height="26"/>
@@ -15,7 +17,7 @@ pub view Masthead() {
     <p class="muted wide-only">{locale.moment_date(today.dawn, :full)}</p>
     <div class="tools">
       <AlertsMenu/>
-      <button class="ghost" aria-label="Rhythm" on.click={@shows_settings = true}>
+      <button class="ghost" aria-label="Rhythm" on.click={open_settings()}>
         <Icon name={icons.sliders_horizontal}/><span class="wide-only">"Rhythm"</span>
       </button>
       if today.day.is_running() {
@@ -25,7 +27,6 @@ pub view Masthead() {
       }
     </div>
   </header>
-  if @shows_settings { <Settings on.close={@shows_settings = false}/> }
 }
 
 view AlertsMenu() {

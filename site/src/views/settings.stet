@@ -2,39 +2,43 @@
 import time { TimeOfDay }
 import widgets/dialog
 import ../rules/calendar { GetReadyLength }
+import ../rules/edits { merged }
+import ../rules/minutes { Minute }
 import ../rules/pace { BreakLength, FocusLength, GapLength, Rhythm, WarmUpLength }
 import ../today
 import ./wording { end_minute, time_of_day }
 
-pub view Settings(on.close) {
-  var focus: FocusLength? = today.day.agenda.rhythm.focus
-  var rest: BreakLength? = today.day.agenda.rhythm.rest
-  var minimum_gap: GapLength? = today.day.agenda.rhythm.minimum_gap
-  var warm_up: WarmUpLength? = today.day.agenda.rhythm.warm_up
-  var get_ready: GetReadyLength? = today.day.agenda.rhythm.get_ready
-  var finish: TimeOfDay? = time_of_day(today.day.agenda.ends_at)
+// `rhythm` and `ends_at` are as they were when it opened.
+pub view Settings(rhythm: Rhythm, ends_at: Minute, on.close) {
+  var focus: FocusLength? = rhythm.focus
+  var rest: BreakLength? = rhythm.rest
+  var minimum_gap: GapLength? = rhythm.minimum_gap
+  var warm_up: WarmUpLength? = rhythm.warm_up
+  var get_ready: GetReadyLength? = rhythm.get_ready
+  var finish: TimeOfDay? = time_of_day(ends_at)
+
+  live new_end = @finish.map(it => merged(today.day.agenda.ends_at, ends_at, end_minute(it)))
 
   // A slip between AM and PM would otherwise end the day on the spot.
-  live has_passed =
-    today.day.is_running() and @finish is some(end) and end_minute(end) <= today.day.now()
+  live has_passed = today.day.is_running() and @new_end is some(end) and end <= today.day.now()
 
   fn save() {
     (some(period), some(pause), some(gap), some(cost), some(early), some(end)) =
-      (@focus, @rest, @minimum_gap, @warm_up, @get_ready, @finish) else return
-
-    // A later end is saved first and an earlier one last, so that her task isn't stopped in between
-    // for lack of room.
-    is_later = end_minute(end) > today.day.agenda.ends_at
-    if is_later { today.change(:set_end(end_minute(end))) }
-    today.change(:set_rhythm(Rhythm {
+      (@focus, @rest, @minimum_gap, @warm_up, @get_ready, @new_end) else return
+    entered = Rhythm {
       focus: period,
       rest: pause,
       minimum_gap: gap,
       warm_up: cost,
       get_ready: early,
-    }))
+    }
 
-    if not is_later { today.change(:set_end(end_minute(end))) }
+    // A later end is saved first and an earlier one last, so that her task isn't stopped in between
+    // for lack of room.
+    is_later = end > today.day.agenda.ends_at
+    if is_later { today.change(:set_end(end)) }
+    today.change(:set_rhythm(today.day.agenda.rhythm.edited(rhythm, entered)))
+    if not is_later { today.change(:set_end(end)) }
     on.close()
   }
 

@@ -88,8 +88,11 @@ pub view EditTask(task: Task, on.close) {
   }
 
   fn save() {
-    edited = @draft.task() else return
-    today.change(:edit_task(Task { ..edited, id: task.id }))
+    entered = @draft.task() else return
+    if today.day.agenda.tasks.get(task.id) is some(current) {
+      today.change(:edit_task(current.edited(task, entered)))
+    }
+
     on.close()
   }
 
