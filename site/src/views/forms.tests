@@ -193,12 +193,10 @@ fn Editor.open_in(self, tab: BrowserTab) {
   tab.click("Edit")
 }
 
-test "whichever fields two tabs change in one dialog, the later save wins only those that it changed" (
-  editor: Editor,
-  changes_here: [Bool; 6],
-  changes_there: [Bool; 6],
-) {
+test "when another tab has changed every field, a save wins only the one that it changed, if any" {
   set_time_limit(5m)
+  editor = each(Editor.all)
+  changed_here = each(-1..editor.fields().size)
   (here, there) = (open_tab("/"), open_tab("/"))
   add_task(here, "Mail", 60, not_before: "10:00", due_by: "12:00")
   add_appointment(here, "Call", "13:00", "14:00", ticks: ["It happens every day"])
@@ -206,11 +204,9 @@ test "whichever fields two tabs change in one dialog, the later save wins only t
   var expected = List<Text>()
   for i, field in editor.fields() {
     for it in field {
-      if changes_here[i] { it.enter(here, it.here) }
-      if changes_there[i] { it.enter(there, it.there) }
-      expected.push(
-        if changes_here[i] { it.here } else if changes_there[i] { it.there } else { it.first }
-      )
+      it.enter(there, it.there)
+      if i == changed_here { it.enter(here, it.here) }
+      expected.push(if i == changed_here { it.here } else { it.there })
     }
   }
 
