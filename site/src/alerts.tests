@@ -1,15 +1,20 @@
-import test_tabs { open_tab, wait }
+import test_tabs { BrowserTab, open_tab, wait }
 import ./steps { add_appointment, add_task, save_setting }
 
 with test_tabs
 
-test "she's told when the clock changes something, but not when she does" {
-  set_time_limit(2m)
+fn open_notifying_tab() -> BrowserTab {
   tab = open_tab("/")
   tab.set_allowed(:notifications, true)
   tab.click("Alerts")
   tab.click("Show a notification")
   tab.press("escape")
+  tab
+}
+
+test "she's told when the clock changes something, but not when she does" {
+  set_time_limit(2m)
+  tab = open_notifying_tab()
   add_task(tab, "Mail", 1)
   add_appointment(tab, "Call", "09:02", "09:30")
   tab.click("Start the day")
@@ -23,11 +28,7 @@ test "she's told when the clock changes something, but not when she does" {
 
 test "she's told when it's time to get ready, and again when the appointment begins" {
   set_time_limit(2m)
-  tab = open_tab("/")
-  tab.set_allowed(:notifications, true)
-  tab.click("Alerts")
-  tab.click("Show a notification")
-  tab.press("escape")
+  tab = open_notifying_tab()
   add_task(tab, "Mail", 30)
   add_appointment(tab, "Call", "09:03", "09:30")
   save_setting(tab, "Get ready", "2")
@@ -39,13 +40,31 @@ test "she's told when it's time to get ready, and again when the appointment beg
   ]
 }
 
+test "she's told when one appointment runs into another with the same title" {
+  set_time_limit(4m)
+  tab = open_notifying_tab()
+  add_task(tab, "Mail", 30)
+  add_appointment(tab, "Interview", "09:02", "09:04")
+  add_appointment(tab, "Interview", "09:04", "09:06")
+  save_setting(tab, "Get ready", "1")
+  tab.click("Start the day")
+  var alerts = List<Text>()
+  for minute in 1..=7 {
+    wait(1m)
+    for it in tab.browser_messages()[alerts.size..] { alerts.push("9:0{minute} {it}") }
+  }
+
+  expect alerts == [
+    "9:01 Get ready for Interview: Put your work down, and open your notes.",
+    "9:02 Interview: The timer will wait for you afterward.",
+    "9:04 Interview: The timer will wait for you afterward.",
+    "9:06 Ready when you are: You're rested. This counts as a break until you start.",
+  ]
+}
+
 test "she's told when a task's wait ends, but only if it fits" {
   set_time_limit(2m)
-  tab = open_tab("/")
-  tab.set_allowed(:notifications, true)
-  tab.click("Alerts")
-  tab.click("Show a notification")
-  tab.press("escape")
+  tab = open_notifying_tab()
   add_task(tab, "Essay", 60, needs_concentration: true, not_before: "09:01")
   add_task(tab, "Mail", 15, not_before: "09:02")
   add_appointment(tab, "Call", "09:30", "10:00")
