@@ -3,6 +3,8 @@ import browser
 import json { Json }
 import storage
 import widgets/toasts
+import ./rules/cue { Cue }
+import ./rules/day { Day }
 import ./today
 import ./views/timer { advice, headline }
 
@@ -33,7 +35,11 @@ fn current_notice() -> Notice? {
 
   cue = today.cue
     else return Notice { title: "That's the day", body: "See how your estimates did." }
-  Notice { title: headline(cue, today.day), body: advice(cue, today.day) }
+  Notice.of(cue, today.day)
+}
+
+fn Notice.of(cue: Cue, day: Day) -> Notice {
+  Notice { title: headline(cue, day), body: advice(cue, day) }
 }
 
 fn announce(news: Notice) {

@@ -1,4 +1,5 @@
 import test_tabs { BrowserTab, open_tab, wait }
+import ./rules/fixtures { call, due_by, getting_ready, small, started_day }
 import ./steps { add_appointment, add_task, save_setting }
 
 with test_tabs
@@ -80,4 +81,37 @@ test "if the browser refuses notifications, the page says so and leaves them off
   tab.click("Show a notification")
   expect tab.is_visible("This browser isn't allowing notifications.")
   expect tab.stored(:local, "alerts") is none
+}
+
+// These ranges are small so that generated appointments often touch or overlap.
+type Slot = Int where 0 <= it <= 8
+type Length = Int where 1 <= it <= 12
+type Early = Int where 0 <= it <= 3
+
+test "with one title for everything, there's news just when the timer's words or subject change" (
+  estimates: [(Length, Slot?)],
+  booked: [(Slot, Slot)],
+  early: Early,
+) {
+  tasks = estimates.map(((estimate, due)) => match due {
+    some(slot) => due_by(slot * 5 + 1, small("call", estimate))
+    none => small("call", estimate)
+  })
+
+  appointments = booked.map(((start, length)) => call(start * 4, start * 4 + length + 1))
+  var day = getting_ready(early, started_day(50, tasks, appointments))
+  var last: (Notice, Text)? = none
+  while Cue.of(day) is some(cue) {
+    subject = match cue.activity {
+      :focus(id) | :warm_up(id) => "task {id}"
+      :appointment(id) | :get_ready(id) => "appointment {id}"
+      :rest | :free | :interruption => "neither"
+    }
+
+    (now, shown) = (Notice.of(cue, day), "{subject}: {headline(cue, day)}. {advice(cue, day)}")
+    if last is some((before, was_shown)) { expect (now != before) == (shown != was_shown) }
+    last = (now, shown)
+    if cue.phase == :ready { day.apply(:resume, day.now()) }
+    day.advance(day.now() + 1)
+  }
 }
