@@ -82,6 +82,8 @@ is saved only in your browser. It's written in Stet, whose pages are experimenta
   if it's still on when yours runs out or you say **It's over**.
 - **A daily appointment** keeps its usual time when today's runs short or long. Only editing its
   times changes that.
+- **An alert** comes whenever the clock changes what the timer says, or moves it to another
+  appointment or task, even one with the same title. Your own presses and edits cause none.
 - **Undo** is offered for ten seconds when you remove something or say **It's over**. It can't reach
   back once you've planned a new day.
 - **What you've typed** stays when the day ends or you watch the sample, but not after a reload.

@@ -5,13 +5,15 @@ import storage
 import widgets/toasts
 import ./rules/cue { Cue }
 import ./rules/day { Day }
+import ./rules/timeline { Activity }
 import ./today
 import ./views/timer { advice, headline }
 
 data Choices { chimes: Bool = true, notifies: Bool = false }
 Choices is Json
 
-data Notice { title: Text, body: Text }
+// `activity` tells apart two appointments or tasks that have the same title.
+data Notice { title: Text, body: Text, activity: Activity? = none }
 
 live choices = storage.slot("alerts", Choices {})
 pub live chimes = @choices.value.chimes
@@ -39,7 +41,7 @@ fn current_notice() -> Notice? {
 }
 
 fn Notice.of(cue: Cue, day: Day) -> Notice {
-  Notice { title: headline(cue, day), body: advice(cue, day) }
+  Notice { title: headline(cue, day), body: advice(cue, day), activity: cue.activity }
 }
 
 fn announce(news: Notice) {

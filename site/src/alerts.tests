@@ -1,6 +1,6 @@
 import test_tabs { BrowserTab, open_tab, wait }
 import ./rules/fixtures { call, due_by, getting_ready, small, started_day }
-import ./steps { add_appointment, add_task, save_setting }
+import ./steps { add_appointment, add_task, save_setting, timer }
 
 with test_tabs
 
@@ -61,6 +61,18 @@ test "she's told when one appointment runs into another with the same title" {
     "9:04 Interview: The timer will wait for you afterward.",
     "9:06 Ready when you are: You're rested. This counts as a break until you start.",
   ]
+}
+
+test "she isn't told when she moves on to another task or appointment with the same title" {
+  set_time_limit(2m)
+  tab = open_notifying_tab()
+  for _ in 0..2 { add_task(tab, "Mail", 30) }
+  for button in ["Start the day", "Done"] { tab.click(button) }
+  wait(1m)
+  for end in ["09:20", "09:30"] { add_appointment(tab, "Interview", "09:01", end) }
+  tab.click("It's over")
+  wait(1m)
+  expect timer(tab) == "Interview | until 9:30 AM | 1m" and tab.browser_messages().is_empty()
 }
 
 test "she's told when a task's wait ends, but only if it fits" {
