@@ -114,7 +114,7 @@ test "she gets ready for a call, which keeps its own time and its buttons" {
     "10:05 AM Mail 35m",
   ]
   expect timer(tab) == "Mail | until 9:25 AM | 0m"
-  expect tab.texts(css(".next")) == ["Get ready for Call at 9:25 AM"]
+  expect tab.texts(css(".next")) == ["Get ready at 9:25 AM for Call at 9:30 AM"]
 
   come_back_after(edit tab, 25m)
   for key in ["o", "m", "s", "i"] { tab.press(key) }
@@ -147,4 +147,15 @@ test "if she saves Get ready just before a call, she gets ready for the minutes 
     == ["9:27 AM Get ready for Call 3m", "9:30 AM Call 30m", "10:00 AM Break 6m"]
   tab.click("So far")
   expect logged(tab) == ["9:00 AM Mail 27m"]
+}
+
+test "Next gives both the time to get ready and the time of the call" {
+  tab = open_quiet_tab()
+  add_task(tab, "Report", 150)
+  add_appointment(tab, "Call", "09:45", "10:00")
+  save_setting(tab, "Get ready", "5")
+  tab.click("Start the day")
+  expect timer(tab) == "Report | until 9:40 AM | 0m"
+  expect tab.texts(css(".next")) == ["Get ready at 9:40 AM for Call at 9:45 AM"]
+  expect coming_up(tab)[1..3] == ["9:40 AM Get ready for Call 5m", "9:45 AM Call 15m"]
 }
