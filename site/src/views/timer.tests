@@ -159,3 +159,17 @@ test "Next gives both the time to get ready and the time of the call" {
   expect tab.texts(css(".next")) == ["Get ready at 9:40 AM for Call at 9:45 AM"]
   expect coming_up(tab)[1..3] == ["9:40 AM Get ready for Call 5m", "9:45 AM Call 15m"]
 }
+
+test "Next gives the call the time that she entered, whatever cuts getting ready short" {
+  set_time_limit(2m)
+  (cause, from) = each(("a meeting", "9:28"), ("lunch", "9:25"), ("the day's end", "9:25"))
+  tab = open_day_with_call("5")
+  match cause {
+    "a meeting" => add_appointment(tab, "Review", "09:00", "09:28")
+    "lunch" =>
+      add_appointment(tab, "Lunch", "09:27", "09:29", ticks: ["It counts as rest, as lunch does"])
+    else => save_setting(tab, "The day ends at", "09:27")
+  }
+
+  expect tab.texts(css(".next")) == ["Get ready at {from} AM for Call at 9:30 AM"]
+}
