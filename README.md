@@ -131,8 +131,9 @@ is saved only in your browser. It's written in Stet, whose pages are experimenta
   day ends, or just after, still has whichever of its minutes fall in your day.
 - **The timer says "Get ready for" and the title,** and counts down to the appointment's start. It
   alerts you when those minutes begin, and again when the appointment does. You can't pick a task,
-  and **It's over** and **5 more minutes** wait until it has really begun. **Coming up** gives those
-  minutes their own row, and your list of appointments keeps the times that you entered.
+  and **It's over** and **5 more minutes** wait until it has really begun. Beforehand, **Next** gives
+  both times, as in "Get ready at 9:40 AM for Call at 9:45 AM". **Coming up** gives those minutes
+  their own row, and your list of appointments keeps the times that you entered.
 - **They count as that appointment's time,** in the log, in the totals and in every rule above. So
   they neither earn nor pay rest, and they end an interruption, a break and a putting off. They end
   the gap too, so your minimum, the ten-minute rule and the due times all go by when work stops. If

@@ -1,6 +1,7 @@
 // The card that leads her through the day.
 import ../rules/cue { Cue }
 import ../rules/day { Day }
+import ../rules/timeline { Stretch }
 import ../rules/todo { extension }
 import ../today
 import ./controls { Controls }
@@ -30,9 +31,7 @@ pub view Timer(cue: Cue) {
         if cue.next is some(next) {
           <div>
             <dt>"Next"</dt>
-            <dd class="next">
-              "{title_of(next.activity, day.agenda)} at {time_text(next.span.start)}"
-            </dd>
+            <dd class="next">{next_text(next, day)}</dd>
           </div>
         }
       </dl>
@@ -77,6 +76,13 @@ fn percent_left(cue: Cue, second: Int) -> F64 {
 
 fn kind_text(cue: Cue, day: Day) -> Text {
   if cue.phase == :warm_up { "Warm-up" } else { tone_of(cue.activity, day.agenda).label }
+}
+
+fn next_text(next: Stretch, day: Day) -> Text {
+  begins = time_text(next.span.start)
+  :get_ready(id) = next.activity else return "{title_of(next.activity, day.agenda)} at {begins}"
+  appointment = day.agenda.appointments[id]
+  "Get ready at {begins} for {appointment.title} at {time_text(appointment.span.start)}"
 }
 
 pub fn headline(cue: Cue, day: Day) -> Text {
