@@ -87,6 +87,9 @@ is saved only in your browser. It's written in Stet, whose pages are experimenta
 - **Undo** is offered for ten seconds when you remove something or say **It's over**. It can't reach
   back once you've planned a new day.
 - **What you've typed** stays when the day ends or you watch the sample, but not after a reload.
+- **A number of minutes that's refused** stays as you typed it, nothing is saved, and the form gives
+  its range. That's 10 to 180 for focus, 1 to 60 for a break, 5 to 480 for the shortest gap, 1 to 30
+  for a warm-up, 0 to 15 for Get ready and 1 to 1440 for an estimate.
 - **Save changes only the fields that you changed,** in Rhythm and both Edit dialogs. From and To
   count as one field, and so do Not before and Due by. The later save wins only where two tabs
   changed the same field, and what another tab removed stays removed. A correction that you save

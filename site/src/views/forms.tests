@@ -17,7 +17,10 @@ const dialogs = [
   Entry { buttons: ["Rhythm"], field: "Minutes of focus", text: "25" },
 ]
 
-const other_forms = [Entry { buttons: [], field: "New task", text: "Ring the" }]
+const other_forms = [
+  Entry { buttons: [], field: "New task", text: "Ring the" },
+  Entry { buttons: [], field: "Estimate in minutes", text: "1h" },
+]
 
 test "what she has entered in any form outlasts the end of the day, and its reopening" {
   set_time_limit(5m)

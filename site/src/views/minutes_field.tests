@@ -14,6 +14,8 @@ test "Rhythm refuses a Get ready of 16, keeps it, and gives the range" {
   tab.type("Get ready", "16")
   tab.click("Save")
   expect tab.value("Get ready") == "16" and messages(tab) == ["Enter from 0 to 15 minutes."]
+  for button in ["Cancel", "Rhythm"] { tab.click(button) }
+  expect tab.value("Get ready") == "0" and messages(tab).is_empty()
 }
 
 test "a new task with a bad estimate stays as she typed it, and is added once that's mended" {

@@ -1,26 +1,29 @@
 // The forms that add a task and edit one.
+import editing { Draft }
 import icons { Icon }
 import unicode
 import widgets/dialog
 import ../rules/todo { Estimate, Task }
 import ../today
+import ./minutes_field { MinutesField, MinutesInput, Problem, refusal }
 import ./time_fields { TimeFields, TimesDraft }
 
-data Draft {
+data TaskDraft {
   title: Text = "",
-  estimate: Estimate? = 30,
+  estimate: Draft<Int> = Draft<Int>.of(30),
   needs_concentration: Bool = false,
   times: TimesDraft = TimesDraft {},
 }
 
-fn Draft.task(self) -> Task? {
+fn TaskDraft.task(self) -> Task? {
   title = unicode.trim(@title)
   if title.is_empty() { return none }
-  @times.set_on(Task { title, estimate: try @estimate, needs_concentration: @needs_concentration })
+  estimate = try Estimate.of(try @estimate.value())
+  @times.set_on(Task { title, estimate, needs_concentration: @needs_concentration })
 }
 
 // This outlasts its form, which goes when the day ends or the sample opens.
-var new_task = Draft {}
+var new_task = TaskDraft {}
 
 // Most tasks have no times, so those fields stay out of her way until she asks for them.
 var shows_times = false
@@ -28,10 +31,15 @@ var shows_times = false
 pub view AddTask() {
   // Each task gets a new form, or else the browser would mark the emptied title as a mistake.
   var added = 0
+  var was_refused = false
+
+  live problem = refusal<Estimate>(@new_task.estimate, @was_refused)
 
   fn add() {
-    today.change(:add_task(@new_task.task() else return))
-    (@new_task, @shows_times) = (Draft {}, false)
+    entered = @new_task.task()
+    @was_refused = entered is none
+    today.change(:add_task(entered else return))
+    (@new_task, @shows_times) = (TaskDraft {}, false)
     @added += 1
     Window.focus("new-task")
   }
@@ -53,11 +61,10 @@ pub view AddTask() {
     />
     <div class="details">
       <span class="input">
-        <input
-          aria-label="Estimate in minutes"
-          inputmode="numeric"
-          required
-          value={edit @new_task.estimate}
+        <MinutesInput
+          label="Estimate in minutes"
+          typed={edit @new_task.estimate}
+          is_refused={@problem is not none}
         />
         <span>"min"</span>
       </span>
@@ -66,6 +73,7 @@ pub view AddTask() {
       </label>
       <button aria-label="Add task"><Icon name={icons.plus}/>"Add"</button>
     </div>
+    <Problem problem={@problem}/>
     <button
       type="button"
       class="ghost small reveal"
@@ -80,15 +88,20 @@ pub view AddTask() {
 }
 
 pub view EditTask(task: Task, on.close) {
-  var draft = Draft {
+  var draft = TaskDraft {
     title: task.title,
-    estimate: task.estimate,
+    estimate: Draft<Int>.of(task.estimate),
     needs_concentration: task.needs_concentration,
     times: TimesDraft.of(task),
   }
+  var was_refused = false
 
   fn save() {
-    entered = @draft.task() else return
+    entered = @draft.task() else {
+      @was_refused = true
+      return
+    }
+
     if today.day.agenda.tasks.get(task.id) is some(current) {
       today.change(:edit_task(current.edited(task, entered)))
     }
@@ -100,9 +113,11 @@ pub view EditTask(task: Task, on.close) {
     <form on.submit={save()}>
       <h2>"Edit task"</h2>
       <label>"Task" <input required pattern=`.*\S.*` value={edit @draft.title}/></label>
-      <label>
-        "Estimated minutes" <input inputmode="numeric" required value={edit @draft.estimate}/>
-      </label>
+      <MinutesField
+        label="Estimated minutes"
+        typed={edit @draft.estimate}
+        problem={refusal<Estimate>(@draft.estimate, @was_refused)}
+      />
       <label>
         <input type="checkbox" checked={edit @draft.needs_concentration}/>"It needs concentration"
       </label>
