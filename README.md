@@ -147,6 +147,20 @@ is saved only in your browser. It's written in Stet, whose pages are experimenta
 - **A new value applies from when you save it,** and changes no minute that's already logged. Nor
   does it reach back into the time that **Keep working** adds to the log.
 
+### Limits
+
+- **An appointment straight after lunch gets no warning,** since lunch keeps its minutes.
+- **One that begins just after your day's end** has the alert to get ready, but none as it begins.
+- **A task that outlasts its estimate alerts you once,** and not after each further ten minutes.
+- **An end that you choose before starting becomes your usual end,** even if it's only to work that
+  evening. The day that you start then is that evening's, so a one-off appointment that you entered
+  for the morning is gone by the next.
+- **"For today alone" in Rhythm means the day on show,** which is yesterday until you plan a new one.
+- **Removing a daily appointment removes it from every later day.** You can't skip just today's
+  before it begins.
+- **Undoing It's over** also undoes any edit that you've made to that appointment since.
+- **"No long enough gap is left for it"** can also mean that your other tasks fill the day.
+
 ### Limits of the clock
 
 - **A running day keeps the clock that it started on,** through a new time zone or daylight saving,
