@@ -134,9 +134,9 @@ is saved only in your browser. It's written in Stet, whose pages are experimenta
   day ends, or just after, still has whichever of its minutes fall in your day.
 - **The timer says "Get ready for" and the title,** and counts down to the appointment's start. It
   alerts you when those minutes begin, and again when the appointment does. You can't pick a task,
-  and **It's over** and **5 more minutes** wait until it has really begun. Beforehand, **Next** gives
-  both times, as in "Get ready at 9:40 AM for Call at 9:45 AM". **Coming up** gives those minutes
-  their own row, and your list of appointments keeps the times that you entered.
+  and **It's over** and **5 more minutes** wait until it has really begun. Beforehand, **Next**
+  gives both times, as in "Get ready at 9:40 AM for Call at 9:45 AM". **Coming up** gives those
+  minutes their own row, and your list of appointments keeps the times that you entered.
 - **They count as that appointment's time,** in the log, in the totals and in every rule above. So
   they neither earn nor pay rest, and they end an interruption, a break and a putting off. They end
   the gap too, so your minimum, the ten-minute rule and the due times all go by when work stops. If
@@ -155,7 +155,7 @@ is saved only in your browser. It's written in Stet, whose pages are experimenta
 - **An end that you choose before starting becomes your usual end,** even if it's only to work that
   evening. The day that you start then is that evening's, so a one-off appointment that you entered
   for the morning is gone by the next.
-- **"For today alone" in Rhythm means the day on show,** which is yesterday until you plan a new one.
+- **"For today alone" in Rhythm means the day on show,** which is yesterday until you plan the next.
 - **Removing a daily appointment removes it from every later day.** You can't skip just today's
   before it begins.
 - **Undoing It's over** also undoes any edit that you've made to that appointment since.
@@ -216,9 +216,18 @@ These are proved too:
   the earliest due of those with a warning.
 - **A due task's verdict** is by the end of its last logged minute if it's done, and is otherwise
   "unfinished".
-- **Added minutes.** The rule for overlaps gives a minute that you add to your meeting to that
-  meeting, and not to the next appointment. That the timer, the plan and the log follow this rule is
-  only tested. So is what happens if another began during the meeting's own time and is still on.
+- **Removing a task** never changes whether you finished it, its difference or its verdict, and the
+  comparison has every done task. The headline, and that the task leaves your list, are only tested.
+- **Added minutes.** By the rule for overlaps, adding minutes to the appointment that you're in
+  never changes which one that is. The rule gives those minutes to it, and not to the next
+  appointment or one that began with it. That the button, the timer, the plan and the log follow
+  this rule is only tested. So is what happens if another began later, during the meeting's own
+  time, and is still on.
+- **Saving a dialog.** The rules for saving a task, an appointment and the five lengths in Rhythm
+  take each field that you changed, and leave every other as it is by then. A removed appointment
+  stays removed, and one whose times you leave alone keeps its usual time and its added minutes.
+  That the dialogs give those rules what they opened with is only tested, and so are the day's end
+  and corrections.
 - **Rest.** A minute of work earns its share. A minute of break or of lunch pays off one minute, and
   none is saved up. Meetings and interruptions neither earn nor pay. The timer only says "Ready when
   you are" if no rest is owed, and does say so once you've rested and a task fits.
@@ -239,8 +248,8 @@ These are proved too:
   It logs no work after that. Only asking to work or picking a task puts a break off, and for ten
   minutes at most.
 - **Your list** and your appointments hold what a change says, and neither lose nor gain anything
-  else. Unticking gives a task the status that it had when it was ticked. An edit that leaves an
-  appointment's times alone keeps its usual time and its added minutes.
+  else. Unticking gives a task the status that it had when it was ticked, unless you've removed it
+  since, in which case it stays removed.
 - **A new day** has your rhythm, your usual end, each unfinished task with what's left of it or else
   ten minutes, and each daily appointment at its usual time. No task keeps its Due by or Not before.
   That an end which you set for today leaves your usual end alone is only tested.
@@ -267,7 +276,9 @@ Everything else is only tested.
   Those days have random presses, edits and corrections, but no **5 more minutes** or **It's over**.
 - **On other generated days:** a break that has come is put off for the whole ten minutes, following
   the morning's plan gives a log that matches it, and overtime has room for each task that isn't
-  waiting.
+  waiting. Removing tasks leaves the headline's figures alone, and none of them carries over.
+  However you're booked, **5 more minutes** leaves the timer on its appointment. With one title for
+  everything, each move to another task or appointment still counts as news for an alert.
 - **On examples:** which changes end a putting off, reordering your list, the length of overtime,
   the comparison with your estimates, which total each minute goes to, what a new day leaves behind,
   which rhythm a warm-up goes by, which of two near appointments you get ready for, saving, an
@@ -286,7 +297,7 @@ alert while the tab is hidden, and after a reload it plays no chime until you cl
 
 - site/src/rules/ has plain functions and their claims. Begin with planner.stet and day.stet.
   Their lemmas are in its proofs/ folder. look_ahead.stet decides when to go due first, and
-  forecast.stet when to warn.
+  forecast.stet when to warn. edits.stet says what a dialog's save changes.
 - site/src/today.stet has the clock and the saved day, and alerts.stet the chime and notifications.
 - site/src/views/ draws the page.
 

@@ -94,6 +94,7 @@ pub view EditTask(task: Task, on.close) {
     needs_concentration: task.needs_concentration,
     times: TimesDraft.of(task),
   }
+
   var was_refused = false
 
   fn save() {
