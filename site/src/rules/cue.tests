@@ -55,9 +55,26 @@ test "however she's booked, 5 more minutes leaves the timer on its appointment, 
     day.apply(:change(:edit_appointment(changed)), day.now())
     if press == :over { continue }
 
-    // It gets all five minutes if it had its last one.
+    // It gets all five minutes if it had its last one, unless one that began during its booked time
+    // is still on.
     end = before.until else panic("an appointment has an end")
-    expected = if end == meeting.span.end { min(end + 5, 200) } else { end }
-    expect Cue.of(day)?.activity == before.activity and Cue.of(day)?.until == expected
+    most = if end == meeting.span.end { min(end + 5, 200) } else { end }
+    booked_end = meeting.added_from else meeting.span.end
+    is_overlapped = day.agenda.appointments.any(
+      it => it.occupies(end) and meeting.span.start < it.span.start < booked_end
+    )
+    least = if is_overlapped { end } else { most }
+    expect Cue.of(day)?.activity == before.activity
+    expect Cue.of(day)?.until is some(until) and least <= until <= most
   }
+}
+
+test "one that began during her meeting takes over once it stops waiting for an earlier one" {
+  var day = started_day(200, [], [call(3, 7), call(6, 10), call(9, 13)])
+  for id, now in [3, 6] {
+    day.apply(:change(:edit_appointment(day.agenda.appointments[id].extended(5))), now)
+  }
+
+  expect Cue.of(day)?.activity == :appointment(1) and Cue.of(day)?.until == 12
+  expect day.advanced(12).activity() == :appointment(2)
 }
