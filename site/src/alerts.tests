@@ -1,4 +1,4 @@
-import test_tabs { BrowserTab, open_tab, wait }
+import test_tabs { BrowserTab, css, open_tab, wait }
 import ./rules/fixtures { call, due_by, getting_ready, small, started_day }
 import ./steps { add_appointment, add_task, save_setting, timer }
 
@@ -41,6 +41,33 @@ test "she's told when it's time to get ready, and again when the appointment beg
   ]
 }
 
+// Waits until this many minutes past 9:00, and returns each alert with the time that it came.
+fn alerts_until(last: Int, tab: BrowserTab) -> List<Text> {
+  var alerts = List<Text>()
+  for minute in 1..=last {
+    wait(1m)
+    for it in tab.browser_messages()[alerts.size..] { alerts.push("9:{minute.zero_pad(2)} {it}") }
+  }
+
+  alerts
+}
+
+test "she's told to get ready for an appointment just after her day ends, but not that it begins" {
+  set_time_limit(4m)
+  tab = open_notifying_tab()
+  add_task(tab, "Mail", 30)
+  add_appointment(tab, "Call", "09:04", "09:30")
+  save_setting(tab, "Get ready", "3")
+  save_setting(tab, "The day ends at", "09:03")
+  tab.click("Start the day")
+  expect alerts_until(5, tab) == [
+    "9:01 Get ready for Call: Put your work down, and open your notes.",
+    "9:03 That's the day: See how your estimates did.",
+  ]
+  expect tab.texts(css(".totals div"))
+    == ["Tasks 0m", "Breaks 1m", "Appointments 2m", "Interruptions 0m"]
+}
+
 test "she's told when one appointment runs into another with the same title" {
   set_time_limit(4m)
   tab = open_notifying_tab()
@@ -49,13 +76,7 @@ test "she's told when one appointment runs into another with the same title" {
   add_appointment(tab, "Interview", "09:04", "09:06")
   save_setting(tab, "Get ready", "1")
   tab.click("Start the day")
-  var alerts = List<Text>()
-  for minute in 1..=7 {
-    wait(1m)
-    for it in tab.browser_messages()[alerts.size..] { alerts.push("9:0{minute} {it}") }
-  }
-
-  expect alerts == [
+  expect alerts_until(7, tab) == [
     "9:01 Get ready for Interview: Put your work down, and open your notes.",
     "9:02 Interview: The timer will wait for you afterward.",
     "9:04 Interview: The timer will wait for you afterward.",

@@ -1,5 +1,8 @@
 import test_tabs { open_tab }
-import ../steps { add_appointment, appointment_rows, choose_option, open_started_day, plan_new_day }
+import ../steps {
+  add_appointment, add_task, appointment_rows, choose_option, open_quiet_tab, open_started_day,
+  plan_new_day,
+}
 
 with test_tabs
 
@@ -60,4 +63,17 @@ test "renaming a daily appointment that ran long leaves tomorrow's at its usual 
   expect appointment_rows(tab)[0] == "Huddle 9:00 AM to 9:20 AM · daily"
   plan_new_day(tab)
   expect appointment_rows(tab) == ["Huddle 9:00 AM to 9:15 AM · daily"]
+}
+
+test "a daily appointment comes back if it was over at once, and not if she removed it" {
+  set_time_limit(2m)
+  tab = open_quiet_tab()
+  add_task(tab, "Mail", 60)
+  add_appointment(tab, "Stand-up", "09:00", "09:15", ticks: ["It happens every day"])
+  add_appointment(tab, "Lunch", "12:00", "12:30", ticks: ["It happens every day"])
+  for button in ["Start the day", "It's over"] { tab.click(button) }
+  choose_option(tab, "Lunch", "Remove")
+  expect appointment_rows(tab).is_empty()
+  plan_new_day(tab)
+  expect appointment_rows(tab) == ["Stand-up 9:00 AM to 9:15 AM · daily"]
 }

@@ -1,5 +1,8 @@
-import test_tabs { css, wait }
-import ../steps { coming_up, logged, open_last_minute, open_started_day, task_rows, timer }
+import test_tabs { BrowserTab, css, wait }
+import ../steps {
+  add_task, come_back_after, coming_up, logged, open_last_minute, open_quiet_tab, open_started_day,
+  task_rows, timer,
+}
 
 with test_tabs
 
@@ -49,4 +52,33 @@ test "a correction that she's making as the day ends can still be saved" {
   wait(1m)
   tab.click("Save")
   expect logged(tab) == ["9:00 AM Mail 1m", "9:01 AM Break 1m"]
+}
+
+test "of three interruptions of a few seconds, a correction takes back just the one that it covers" {
+  set_time_limit(3m)
+  var tab = open_quiet_tab()
+  add_task(tab, "Mail", 100)
+  tab.click("Start the day")
+  for _ in 0..3 {
+    come_back_after(edit tab, 10m)
+    for button in ["Interrupted", "I'm back"] { tab.click(button) }
+  }
+
+  come_back_after(edit tab, 2m)
+  warming_up: List<Text> = ["9:32 AM Warm-up: Mail 3m", "9:35 AM Mail 15m"]
+  expect coming_up(tab)[..2] == warming_up
+  give_to_mail(tab, "9:20 AM")
+  expect coming_up(tab)[..2] == warming_up
+  give_to_mail(tab, "9:30 AM")
+  expect coming_up(tab)[0] == "9:32 AM Mail 18m"
+  tab.click("So far")
+  expect logged(tab) == ["9:00 AM Mail 10m", "9:10 AM Warm-up: Mail 5m", "9:15 AM Mail 17m"]
+}
+
+// Corrects the log's row that begins at this time, and reloads.
+fn give_to_mail(tab: BrowserTab, row: Str) {
+  for button in ["So far", "Correct {row}"] { tab.click(button) }
+  tab.type("It was really", "Mail")
+  tab.click("Save")
+  tab.reload()
 }

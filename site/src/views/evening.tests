@@ -273,3 +273,30 @@ test "a done task that she removes stays in the comparison even if it wasn't tim
     tab.click("Mail is done")
   }
 }
+
+test "a done task that another tab removes during an edit takes the edit, and stays removed" {
+  set_time_limit(2m)
+  var tab = open_quiet_tab()
+  add_task(tab, "Invoice", 20)
+  add_task(tab, "Mail", 30)
+  tab.click("Start the day")
+  come_back_after(edit tab, 20m)
+  tab.click("Done")
+  come_back_after(edit tab, 5m)
+  choose_option(tab, "Invoice", "Edit")
+  choose_option(open_tab("/"), "Invoice", "Remove")
+  tab.type("Task", "Bill")
+  tab.click("Save")
+  expect tab.texts(css(".tasks .title")) == ["Mail"]
+
+  tab.click("Finish the day")
+  expect tab.is_checked("Bill is done")
+  expect compared(tab) == [
+    "You finished 1 timed task in 20m, just as you estimated.",
+    "Bill removed from the list",
+    "Mail",
+    "spot on",
+  ]
+  tab.click("Correct 9:20 AM")
+  expect tab.texts(css("option")) == ["Mail", "Break", "Interruption"]
+}

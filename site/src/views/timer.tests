@@ -1,7 +1,7 @@
 import test_tabs { BrowserTab, css, open_tab, role, wait }
 import ../steps {
-  add_appointment, add_task, appointment_rows, come_back_after, coming_up, logged, open_quiet_tab,
-  open_started_day, save_setting, task_rows, timer,
+  add_appointment, add_task, appointment_rows, choose_option, come_back_after, coming_up, logged,
+  open_quiet_tab, open_started_day, save_setting, task_rows, timer,
 }
 
 with test_tabs
@@ -172,4 +172,36 @@ test "Next gives the call the time that she entered, whatever cuts getting ready
   }
 
   expect tab.texts(css(".next")) == ["Get ready at {from} AM for Call at 9:30 AM"]
+}
+
+test "marking an appointment as rest afterward makes rest of its getting ready too" {
+  set_time_limit(2m)
+  var tab = open_quiet_tab()
+  add_task(tab, "Mail", 60)
+  add_appointment(tab, "Walk", "09:30", "09:32")
+  save_setting(tab, "Get ready", "3")
+  tab.click("Start the day")
+  come_back_after(edit tab, 32m)
+  expect timer(tab) == "Take a break | until 9:38 AM | 6m"
+
+  choose_option(tab, "Walk", "Edit")
+  for control in ["It counts as rest, as lunch does", "Save", "So far"] { tab.click(control) }
+  expect timer(tab) == "Take a break | until 9:33 AM | 1m"
+  expect logged(tab) == ["9:00 AM Mail 27m", "9:27 AM Walk 5m"]
+}
+
+test "nothing fits if getting ready leaves under ten minutes, and the wait is logged as a break" {
+  set_time_limit(2m)
+  var tab = open_quiet_tab()
+  add_task(tab, "Mail", 60)
+  add_appointment(tab, "Call", "09:14", "10:00")
+  save_setting(tab, "Get ready", "5")
+  tab.click("Start the day")
+  expect timer(tab) == "Nothing fits just now | until 9:09 AM | 0m"
+  expect tab.is_visible("The time that's left in this gap is too short for any of your tasks.")
+
+  come_back_after(edit tab, 10m)
+  tab.click("Finish the day")
+  expect tab.is_visible("That's the day. No task was both timed and finished.")
+  expect logged(tab) == ["9:00 AM Break 9m", "9:09 AM Call 1m"]
 }
