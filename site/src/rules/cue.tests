@@ -1,5 +1,4 @@
-import ./calendar { Appointment }
-import ./fixtures { call, getting_ready, small, started_day }
+import ./fixtures { call, getting_ready, lunch, small, started_day }
 
 fn cue_at(now: Minute) -> (Phase, Int, Minute?)? {
   var day = started_day(200, [small("mail", 100)], [call(90, 120)])
@@ -26,9 +25,8 @@ test "getting ready and its appointment each have their own countdown" {
 }
 
 test "getting ready counts down to its appointment, even past lunch or the day's end" {
-  lunch = Appointment { ..call(27, 29), is_restful: true }
   day = each(
-    started_day(200, [small("mail", 60)], [call(30, 60), lunch]),
+    started_day(200, [small("mail", 60)], [call(30, 60), lunch(27, 29)]),
     started_day(27, [small("mail", 60)], [call(30, 60)]),
   )
   expect Cue.of(getting_ready(5, day).advanced(26))?.until == 30

@@ -1,14 +1,12 @@
 import ./calendar { Appointment, GetReadyLength }
 import ./choice { expect_plain_choices }
 import ./cue { Cue }
-import ./fixtures { call, deep, describe, getting_ready, not_before, small, started_day }
+import ./fixtures {
+  call, deep, getting_ready, logged, lunch, not_before, planned, small, started_day,
+}
 import ./ledger { Ledger }
 import ./pace { Rhythm }
 import ./todo { Status }
-
-fn logged(day: Day) -> Text { describe(day.log, day.agenda.tasks) }
-
-fn planned(day: Day) -> Text { describe(day.plan(), day.agenda.tasks) }
 
 test "a timer that's left alone books one focus period, and stops when the day ends" {
   var day = started_day(300, [deep("essay", 200)], [call(100, 130)])
@@ -238,8 +236,7 @@ test "a wait of under ten minutes once she's rested is part of the gap" {
 
 test "a long lunch is no part of that wait" {
   (start, expected) = each((89, "report 36"), (90, "mail 30, break 5"))
-  lunch = Appointment { ..call(50, 80), is_restful: true }
-  var day = started_day(125, [deep("report", 200), small("mail", 30)], [lunch])
+  var day = started_day(125, [deep("report", 200), small("mail", 30)], [lunch(50, 80)])
   day.apply(:resume, start)
   expect planned(day) == expected
 }

@@ -22,6 +22,10 @@ pub fn call(start: Minute, end: Minute) -> Appointment {
   Appointment { title: "call", span: Span { start, end } }
 }
 
+pub fn lunch(start: Minute, end: Minute) -> Appointment {
+  Appointment { ..call(start, end), is_restful: true }
+}
+
 pub fn started_day(length: Minute, tasks: [Task], appointments: [Appointment]) -> Day {
   var agenda = Agenda()
   agenda.apply(:set_end(length))
@@ -51,6 +55,10 @@ pub fn describe(timeline: Timeline, tasks: [Task]) -> Text {
 
   parts.join(", ")
 }
+
+pub fn logged(day: Day) -> Text { describe(day.log, day.agenda.tasks) }
+
+pub fn planned(day: Day) -> Text { describe(day.plan(), day.agenda.tasks) }
 
 // It's a started day, on which she stops work this many minutes before each appointment.
 pub fn getting_ready(minutes: GetReadyLength, take day: Day) -> Day {

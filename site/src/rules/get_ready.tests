@@ -1,18 +1,10 @@
-// Minute 0 is 9:00 in the ticket's cases.
+// Stopping work some minutes before an appointment, in the plan and in the log.
 import ./calendar { Appointment, GetReadyLength }
 import ./day { Command, Day }
-import ./fixtures { call, deep, describe, due_by, getting_ready, small, started_day }
+import ./fixtures { call, deep, due_by, getting_ready, logged, lunch, planned, small, started_day }
 import ./minutes { Minute }
 import ./pace { Rhythm }
 import ./timeline { Activity, Totals }
-
-fn logged(day: Day) -> Text { describe(day.log, day.agenda.tasks) }
-
-fn planned(day: Day) -> Text { describe(day.plan(), day.agenda.tasks) }
-
-fn lunch(start: Minute, end: Minute) -> Appointment {
-  Appointment { ..call(start, end), is_restful: true }
-}
 
 fn mail_and(appointments: [Appointment], get_ready: GetReadyLength = 5, end: Minute = 510) -> Day {
   getting_ready(get_ready, started_day(end, [small("mail", 60)], appointments))

@@ -1,9 +1,6 @@
-// Minute 0 is 9:00 in the ticket's cases.
 import ./day { Day }
-import ./fixtures { call, deep, describe, due_by, not_before, small, started_day }
+import ./fixtures { call, deep, due_by, not_before, planned, small, started_day }
 import ./todo { Status }
-
-fn planned(day: Day) -> Text { describe(day.plan(), day.agenda.tasks) }
 
 fn report_and(others: List<Task>) -> Day { started_day(510, [deep("report", 150)] + others, []) }
 

@@ -1,4 +1,4 @@
-import ./fixtures { call, deep, describe, small }
+import ./fixtures { call, deep, describe, lunch, small }
 
 fn outline(
   length: Minute,
@@ -33,8 +33,7 @@ test "a focus period stops at an appointment, and its break is taken afterward" 
 }
 
 test "lunch takes the place of the break" {
-  lunch = Appointment { ..call(30, 60), is_restful: true }
-  expect outline(80, [small("mail", 50)], [lunch]) == "mail 30, call 30, mail 20"
+  expect outline(80, [small("mail", 50)], [lunch(30, 60)]) == "mail 30, call 30, mail 20"
 }
 
 test "a gap of just the minimum takes concentration, and one a minute shorter doesn't" {
