@@ -75,6 +75,13 @@ pub fn open_started_day() -> BrowserTab {
   tab
 }
 
+pub fn open_day_of_mail(estimate: Int) -> BrowserTab {
+  tab = open_quiet_tab()
+  add_task(tab, "Mail", estimate)
+  tab.click("Start the day")
+  tab
+}
+
 // Reads the timer's heading, when it ends and the rest that's owed.
 pub fn timer(tab: BrowserTab) -> Text {
   [".timer h2", ".dial small", ".owed"].flat_map(selector => tab.texts(css(selector))).join(" | ")
@@ -89,8 +96,14 @@ pub fn come_back_after(edit tab: BrowserTab, time: Duration) {
   tab = open_tab("/")
 }
 
+// Plans a new day once this one has ended.
+pub fn start_afresh(tab: BrowserTab) {
+  for button in ["Plan a new day", "Start afresh"] { tab.click(button) }
+}
+
 pub fn plan_new_day(tab: BrowserTab) {
-  for button in ["Finish the day", "Plan a new day", "Start afresh"] { tab.click(button) }
+  tab.click("Finish the day")
+  start_afresh(tab)
 }
 
 // It's 9:10. She's on a long report, and has just added an invoice that's due by 9:45.
@@ -106,9 +119,7 @@ pub fn open_late_invoice() -> BrowserTab {
 // It's 9:01, and the day ends at 9:02.
 pub fn open_last_minute() -> BrowserTab {
   var tab = open_started_day()
-  tab.click("Rhythm")
-  tab.type("The day ends at", "09:02")
-  tab.click("Save")
+  save_setting(tab, "The day ends at", "09:02")
   come_back_after(edit tab, 1m)
   tab
 }

@@ -1,6 +1,6 @@
 import test_tabs { BrowserTab, css, wait }
 import ../steps {
-  add_task, come_back_after, coming_up, logged, open_last_minute, open_quiet_tab, open_started_day,
+  come_back_after, coming_up, logged, open_day_of_mail, open_last_minute, open_started_day,
   task_rows, timer,
 }
 
@@ -56,9 +56,7 @@ test "a correction that she's making as the day ends can still be saved" {
 
 test "of three interruptions of a few seconds, a correction takes back just the one that it covers" {
   set_time_limit(3m)
-  var tab = open_quiet_tab()
-  add_task(tab, "Mail", 100)
-  tab.click("Start the day")
+  var tab = open_day_of_mail(100)
   for _ in 0..3 {
     come_back_after(edit tab, 10m)
     for button in ["Interrupted", "I'm back"] { tab.click(button) }

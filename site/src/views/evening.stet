@@ -16,7 +16,7 @@ pub view Evening() {
     <h2 class="verdict">{verdict(Accuracy.of(today.day))}</h2>
     <Totals/>
     <div class="row" hidden={today.is_sample}>
-      <button class="primary" on.click={await plan_new_day()}>
+      <button class="primary" on.click={await confirm_new_day()}>
         <Icon name={icons.sunrise}/>"Plan a new day"
       </button>
       if max(today.minute, log.end()) < minutes_in_day {
@@ -58,7 +58,7 @@ view Total(label: Str, tone: Tone, minutes: Int) {
   <div class="tone-{tone.name}"><dt>{label}</dt><dd>{length_text(minutes)}</dd></div>
 }
 
-fn plan_new_day() {
+fn confirm_new_day() {
   detail = "Unfinished tasks and daily appointments carry over. This day's log is cleared."
   if await dialog.confirm("Plan a new day?", detail: detail, accept: "Start afresh") {
     today.begin_new_day()

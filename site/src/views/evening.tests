@@ -1,7 +1,7 @@
 import test_tabs { BrowserTab, css, open_tab }
 import ../steps {
   add_appointment, add_task, appointment_rows, choose_option, come_back_after, coming_up, logged,
-  open_late_invoice, open_quiet_tab, open_started_day, task_rows, timer,
+  open_late_invoice, open_quiet_tab, open_started_day, plan_new_day, start_afresh, task_rows, timer,
 }
 
 with test_tabs
@@ -66,7 +66,7 @@ test "overtime has room for concentration, and tomorrow keeps her usual end" {
   come_back_after(edit tab, 2m)
   tab.click("Start focusing")
   expect timer(tab) == "Essay | until 11:07 AM | 0m"
-  for button in ["Finish the day", "Plan a new day", "Start afresh"] { tab.click(button) }
+  plan_new_day(tab)
   expect tab.value("and finish by") == "10:00"
 }
 
@@ -100,8 +100,7 @@ test "a forgotten day is reviewed the next morning, and what's left of it carrie
   expect tab.is_visible("Monday, March 1, 2027") and not tab.is_visible("Keep working")
   expect tab.texts(css(".totals dd")) == ["50m", "6h 10m", "1h 30m", "0m"]
   tab.click("Mail is done")
-  tab.click("Plan a new day")
-  tab.click("Start afresh")
+  start_afresh(tab)
   expect tab.is_visible("Tuesday, March 2, 2027")
   expect task_rows(tab) == ["Essay Concentration · 20m"]
   expect appointment_rows(tab) == ["Lunch 1:00 PM to 1:30 PM · daily"]
@@ -111,8 +110,7 @@ test "a new day can follow one that ended by itself, with nothing pressed since"
   set_time_limit(2m)
   var tab = open_started_day()
   come_back_after(edit tab, 24h)
-  tab.click("Plan a new day")
-  tab.click("Start afresh")
+  start_afresh(tab)
   expect tab.is_enabled("Start the day")
 }
 
@@ -145,7 +143,8 @@ test "a removed task that's ticked and unticked stays off the next day's list" {
   tab.click("Report is done")
   tab.reload()
   expect tab.is_checked("Report is done")
-  for control in ["Report is done", "Plan a new day", "Start afresh"] { tab.click(control) }
+  tab.click("Report is done")
+  start_afresh(tab)
   expect task_rows(tab) == ["Mail Small task · 10m"]
 }
 
@@ -241,7 +240,7 @@ test "a done task that she removes keeps its tick, its verdict and its share of 
   ]
   tab.click("Keep working")
   expect tab.texts(css(".tasks .title")) == ["Mail"]
-  steps.plan_new_day(tab)
+  plan_new_day(tab)
   expect task_rows(tab).is_empty()
 }
 
@@ -257,7 +256,7 @@ test "unticked in the comparison, it's unfinished and stays removed" {
   ]
   tab.click("Keep working")
   expect tab.texts(css(".tasks .title")) == ["Mail"]
-  steps.plan_new_day(tab)
+  plan_new_day(tab)
   expect task_rows(tab).is_empty()
 }
 

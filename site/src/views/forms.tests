@@ -1,7 +1,7 @@
 import test_tabs { BrowserTab, css, open_tab, wait }
 import ../steps {
   add_appointment, add_task, appointment_rows, choose_option, come_back_after, logged,
-  open_last_minute, open_quiet_tab, open_started_day, plan_new_day, save_setting, task_rows,
+  open_day_of_mail, open_last_minute, open_started_day, plan_new_day, save_setting, task_rows,
 }
 
 with test_tabs
@@ -53,16 +53,9 @@ test "the focus goes back to the row whose dialog she has closed" {
   expect tab.is_focused(options)
 }
 
-fn open_day_of_mail() -> BrowserTab {
-  tab = open_quiet_tab()
-  add_task(tab, "Mail", 60)
-  tab.click("Start the day")
-  tab
-}
-
 // It's 9:28, and she has typed a new title for the call that she's in, but not saved it.
 fn open_renamed_call(ticks: [Str] = []) -> BrowserTab {
-  var tab = open_day_of_mail()
+  var tab = open_day_of_mail(60)
   add_appointment(tab, "Call", "09:00", "09:30", ticks: ticks)
   come_back_after(edit tab, 28m)
   choose_option(tab, "Call", "Edit")
@@ -93,7 +86,7 @@ test "an appointment that another tab has removed stays removed, today and tomor
 }
 
 test "a new title leaves alone the estimate that another tab has saved" {
-  (tab, other) = (open_day_of_mail(), open_tab("/"))
+  (tab, other) = (open_day_of_mail(60), open_tab("/"))
   for it in [tab, other] { choose_option(it, "Mail", "Edit") }
   other.type("Estimated minutes", "20")
   other.click("Save")
@@ -104,7 +97,7 @@ test "a new title leaves alone the estimate that another tab has saved" {
 
 test "Rhythm closes unsaved when another tab plans a new day, which has her usual end" {
   set_time_limit(2m)
-  tab = open_day_of_mail()
+  tab = open_day_of_mail(60)
   save_setting(tab, "The day ends at", "12:00")
   tab.click("Rhythm")
   plan_new_day(open_tab("/"))
@@ -127,7 +120,7 @@ test "an end that she has left alone doesn't stop Rhythm from saving, even once 
 
 test "a correction that changes nothing leaves alone one that another tab has saved" {
   set_time_limit(2m)
-  var tab = open_day_of_mail()
+  var tab = open_day_of_mail(60)
   come_back_after(edit tab, 10m)
   other = open_tab("/")
   for button in ["So far", "Correct 9:00 AM"] {

@@ -1,5 +1,5 @@
 import test_tabs { BrowserTab, css, open_tab }
-import ../steps { add_task, choose_option, task_rows }
+import ../steps { add_task, choose_option, open_day_of_mail, task_rows }
 
 with test_tabs
 
@@ -8,12 +8,15 @@ fn messages(tab: BrowserTab) -> List<Text> {
   tab.texts(css("[role=alert], [role=status]")).filter(it => it is not "" | "Add a task first.")
 }
 
-test "Rhythm refuses a Get ready of 16, keeps it, and gives the range" {
-  tab = open_tab("/")
+test "Rhythm refuses a Get ready of 16, keeps it, gives the range and saves no other length" {
+  tab = open_day_of_mail(600)
+  saved = tab.stored(:local, "day")
   tab.click("Rhythm")
+  tab.type("Minutes of focus", "25")
   tab.type("Get ready", "16")
   tab.click("Save")
   expect tab.value("Get ready") == "16" and messages(tab) == ["Enter from 0 to 15 minutes."]
+  expect tab.is_visible("Your rhythm") and tab.stored(:local, "day") == saved
   for button in ["Cancel", "Rhythm"] { tab.click(button) }
   expect tab.value("Get ready") == "0" and messages(tab).is_empty()
 }
@@ -67,7 +70,7 @@ test "every field for minutes takes its whole range, and refuses all else by giv
   add_task(tab, "Mail", 60)
   saved = tab.stored(:local, "day")
   place.open_in(tab)
-  for text in ["{least - 1}", "{most + 1}", "", "1h", "12.5", "9".repeat(30)] {
+  for text in ["{least - 1}", "{most + 1}", "", "five", "1h", "2.5", "12.5", "9".repeat(30)] {
     tab.type(field, text)
     tab.click(button)
     expect messages(tab) == ["Enter from {least} to {most} minutes."]

@@ -1,7 +1,7 @@
 import test_tabs { BrowserTab, css, wait }
 import ../steps {
-  add_appointment, add_task, come_back_after, coming_up, logged, open_quiet_tab, open_started_day,
-  plan_new_day, save_setting, timer,
+  add_appointment, add_task, come_back_after, coming_up, logged, open_day_of_mail, open_quiet_tab,
+  open_started_day, plan_new_day, save_setting, start_afresh, timer,
 }
 
 with test_tabs
@@ -30,9 +30,7 @@ test "a new rhythm reshapes the day that's running" {
 test "raising the minimum gap stops concentration that no longer has room" {
   tab = open_started_day()
   wait(5m)
-  tab.click("Rhythm")
-  tab.type("Shortest gap for concentration", "121")
-  tab.click("Save")
+  save_setting(tab, "Shortest gap for concentration", "121")
   expect timer(tab) == "Mail | until 9:20 AM | 1m"
   expect coming_up(tab).has("12:00 PM Essay 50m") and not tab.is_visible("Work on Essay now")
 }
@@ -61,16 +59,9 @@ test "a length that's out of range isn't saved, and nor is an end that has passe
   expect timer(tab) == "Essay | until 9:50 AM | 0m"
 }
 
-fn open_day_of_mail() -> BrowserTab {
-  tab = open_quiet_tab()
-  add_task(tab, "Mail", 600)
-  tab.click("Start the day")
-  tab
-}
-
 test "a shorter focus after six hours with every break taken leaves nothing owed" {
   set_time_limit(2m)
-  var tab = open_day_of_mail()
+  var tab = open_day_of_mail(600)
   for _ in 0..6 {
     come_back_after(edit tab, 1h)
     tab.click("Start focusing")
@@ -83,7 +74,7 @@ test "a shorter focus after six hours with every break taken leaves nothing owed
 
 test "a minute that's corrected after a new rhythm counts by the old one" {
   set_time_limit(2m)
-  var tab = open_day_of_mail()
+  var tab = open_day_of_mail(600)
   come_back_after(edit tab, 20m)
   save_setting(tab, "Minutes of focus", "25")
   expect timer(tab) == "Mail | until 9:35 AM | 4m" and coming_up(tab)[1] == "9:35 AM Break 10m"
@@ -98,7 +89,7 @@ test "a minute that's corrected after a new rhythm counts by the old one" {
 }
 
 test "a warm-up that's due keeps its length, and the next one has the new length" {
-  tab = open_day_of_mail()
+  tab = open_day_of_mail(600)
   tab.click("Interrupted")
   save_setting(tab, "Warm-up after an interruption", "2")
   expect tab.has_text(css(".advice"), "You'll get 5m to warm up")
@@ -122,7 +113,8 @@ test "once the day has started, the dialog says that its end is for today alone,
   expect tab.is_visible("30m of focus before 4:00 PM")
   for button in ["Finish the day", "Rhythm"] { tab.click(button) }
   expect tab.is_visible(hint)
-  for button in ["Cancel", "Plan a new day", "Start afresh"] { tab.click(button) }
+  tab.click("Cancel")
+  start_afresh(tab)
   expect tab.value("and finish by") == "17:30"
 }
 
@@ -133,25 +125,9 @@ fn saved_get_ready(tab: BrowserTab) -> Text {
   value
 }
 
-test "Get ready refuses anything but whole minutes from 0 to 15, and then nothing is saved" {
-  set_time_limit(2m)
-  tab = open_day_of_mail()
-  before = tab.stored(:local, "day")
-  tab.click("Rhythm")
-  tab.type("Minutes of focus", "25")
-  for refused in ["16", "-1", "2.5", "", "five"] {
-    tab.type("Get ready", refused)
-    tab.click("Save")
-    expect tab.is_visible("Your rhythm") and tab.stored(:local, "day") == before
-  }
-
-  tab.click("Cancel")
-  expect saved_get_ready(tab) == "0"
-}
-
 test "Get ready survives another setting, a reload and a new day, and can go back to 0" {
   set_time_limit(2m)
-  tab = open_day_of_mail()
+  tab = open_day_of_mail(600)
   save_setting(tab, "Get ready", "15")
   save_setting(tab, "Minutes of break", "8")
   tab.reload()
@@ -164,7 +140,7 @@ test "Get ready survives another setting, a reload and a new day, and can go bac
 
 test "a day that was saved before Get ready opens with 0, and with the same log" {
   set_time_limit(2m)
-  var tab = open_day_of_mail()
+  var tab = open_day_of_mail(600)
   add_appointment(tab, "Call", "09:30", "10:00")
   saved = tab.stored(:local, "day") else panic("nothing was saved")
   expect saved.contains(`,"get_ready":0`)
