@@ -14,7 +14,7 @@ data Saved {
   day: Day,
   dawn: Moment = Moment.epoch(),
   number: Int = 0,
-  // This is only true of what an earlier version of the page saved (rules/old_gaps.stet).
+  // This is only true of what an earlier version of the page saved (rules/day/old_gaps.stet).
   has_old_gaps: Bool = true,
 }
 
