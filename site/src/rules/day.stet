@@ -13,9 +13,11 @@ import ./todo { Task, TaskId }
 
 part day/clock
 part day/commands
+part day/interruptions
 part day/old_gaps
 part day/plan
 part day/replay
+part day/saving
 part proofs/day
 
 pub type Mode = planning | working | resting | interrupted | finished
@@ -38,10 +40,8 @@ pub type Day {
   // A task that she has picked by hand since her last minute of work or of an appointment. She goes
   // back to it if she's called away before it reaches the log.
   wanted: TaskId? = none,
-  // An interruption costs a warm-up even if it's too short to reach the log, so these say when the
-  // latest one began, and those before it.
-  interrupted_at: Minute? = none,
-  interrupted_earlier: List<Minute> = [],
+  // The minutes in which an interruption began, however short it was.
+  interruptions: List<Minute> = [],
   // When a break that she has put off comes. It's cleared if the task that she went on with stops.
   no_break_before: Int = 0,
   // The rhythms that she has replaced since the day started, oldest first.
@@ -49,8 +49,6 @@ pub type Day {
 }
   // Every minute in the log belongs to a real task, a break, a real appointment or an interruption.
   claim every activity in @log.minutes { @agenda.can_log(activity) }
-
-pub Day is Json
 
 // No interruption is in the future, nor a running day's change of rhythm, and no break is put off
 // for more than ten minutes from now. Each day begins so and stays so. It isn't a claim on the
@@ -75,10 +73,6 @@ pub fn Day.now(self) -> Minute { @log.end() }
 pub fn Day.is_running(self) -> Bool { @mode is :working | :resting | :interrupted }
 
 pub fn Day.has_time_left(self) -> Bool { @mode != :finished and @now() < @agenda.ends_at }
-
-pub fn Day.was_interrupted_at(self, minute: Int) -> Bool {
-  @interrupted_at == minute or @interrupted_earlier.any(it => it == minute)
-}
 
 fn Day.rhythm_at(self, minute: Int) -> Rhythm {
   @past_rhythms.first_where(it => minute < it.until)?.rhythm else @agenda.rhythm

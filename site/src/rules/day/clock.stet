@@ -78,8 +78,7 @@ pub spec fn Day.may_log(self, minute: Int, activity: Activity) -> Bool {
 // Logs the minutes that have gone by. A clock that's set back changes nothing.
 pub fn Day.advance(edit self, now: Minute) {
   claim identical(@agenda, old @agenda) and identical(@past_rhythms, old @past_rhythms)
-  claim @interrupted_at == old @interrupted_at
-    and identical(@interrupted_earlier, old @interrupted_earlier)
+  claim identical(@interruptions, old @interruptions)
 
   // Time alone never starts a day, picks a task or puts a break off, and only ends a day on time.
   claim if old @mode == :planning {

@@ -117,7 +117,7 @@ pub fn Day.apply(edit self, command: Command, now: Minute) {
     :resume => if @is_running() { @resume() }
     :pick(id) => if @can_pick(id) { @pick(id) }
     :step_away => if @is_running() { @switch_to(:resting) }
-    :interrupt => if @is_running() { @switch_to(:interrupted) }
+    :interrupt => if @is_running() { @interrupt() }
     :correct(span, activity) => @correct(span, activity)
     :finish => if @is_running() { @switch_to(:finished) }
     :reopen => if @mode == :finished { @reopen(max(now, @now())) }
@@ -151,27 +151,15 @@ fn Day.put_off_for(self) -> TaskId? {
 }
 
 fn Day.switch_to(edit self, mode: Mode) {
-  claim identical((@agenda, @log), old (@agenda, @log))
-  claim mode == :interrupted
-    or identical(self, Day { ..old self, mode, picked: none, no_break_before: 0 })
-  claim @past_rhythms.map(it => it.until) == (old @past_rhythms).map(it => it.until)
-  claim @mode == mode and @picked is none and @no_break_before == 0
-
-  spec is_new = mode == :interrupted and old @mode != :interrupted
-  claim every minute: Minute {
-    @was_interrupted_at(minute)
-      == ((old self).was_interrupted_at(minute) or (is_new and minute == @now()))
-  }
-
-  if mode == :interrupted and @mode != :interrupted {
-    if @interrupted_at is some(minute) and minute != @now() { @interrupted_earlier.push(minute) }
-    @interrupted_at = @now()
-    for edit past in @past_rhythms {
-      if past.until == @log.end() { past.was_interrupted_after = true }
-    }
-  }
+  claim identical(self, Day { ..old self, mode, picked: none, no_break_before: 0 })
 
   (@mode, @picked, @no_break_before) = (mode, none, 0)
+}
+
+// Saying so again while she's interrupted isn't a new interruption.
+fn Day.interrupt(edit self) {
+  if @mode != :interrupted { @note_interruption() }
+  @switch_to(:interrupted)
 }
 
 // Whether the plan begins with a break, though she may have taken some of it already.
@@ -246,11 +234,7 @@ fn Day.correct(edit self, span: Span, activity: Activity) {
 
   if not @agenda.can_log(activity) { return }
 
-  if @interrupted_at is some(minute) and span.has(minute) and @log.differs_at(minute, activity) {
-    @interrupted_at = none
-  }
-
-  @interrupted_earlier.retain(it => not (span.has(it) and @log.differs_at(it, activity)))
+  @take_back_interruptions(span, activity)
   @log.reassign(span, activity)
 }
 

@@ -3,8 +3,7 @@ part of day
 
 spec fn is_a_minute_later(before: Day, after: Day) -> Bool {
   identical(after.agenda, before.agenda)
-    and after.interrupted_at == before.interrupted_at
-    and after.interrupted_earlier == before.interrupted_earlier
+    and identical(after.interruptions, before.interruptions)
     and identical(after.past_rhythms, before.past_rhythms)
     and after.log.start == before.log.start
     and after.log.minutes.size == before.log.minutes.size + 1
@@ -99,8 +98,7 @@ proof fn replays_agree(before: Day, after: Day) {
 spec fn keeps_past_rhythms(before: Day, after: Day) -> Bool {
   has_same_events = identical(after.log, before.log)
     and identical(after.agenda.appointments, before.agenda.appointments)
-    and after.interrupted_at == before.interrupted_at
-    and after.interrupted_earlier == before.interrupted_earlier
+    and identical(after.interruptions, before.interruptions)
   if not has_same_events { return false }
 
   if after.past_rhythms == before.past_rhythms {
