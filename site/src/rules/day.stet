@@ -16,6 +16,7 @@ part day/commands
 part day/interruptions
 part day/old_gaps
 part day/plan
+part day/put_off
 part day/replay
 part day/saving
 part proofs/day

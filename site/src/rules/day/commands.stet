@@ -1,9 +1,8 @@
 // Carries out what she asks for.
 part of day
 
-// How many minutes a break can be put off for, and how many are added to a day that has ended.
-pub const snooze = 10
-pub const overtime = 30
+// How many minutes are added to a day that has ended.
+const overtime = 30
 
 pub type Command =
   | change(Change)
@@ -106,9 +105,9 @@ pub fn Day.apply(edit self, command: Command, now: Minute) {
 
   claim if @wanted is some(id) { old @wanted == id or command == :pick(id) }
 
+  // The minutes up to now go by what she had said before this.
   @advance(now)
   spec before = self
-  put_off_for = @put_off_for()
   match command {
     :change(change) => @change(change, now)
     :start => if @mode == :planning and @has_time_left() {
@@ -123,11 +122,8 @@ pub fn Day.apply(edit self, command: Command, now: Minute) {
     :reopen => if @mode == :finished { @reopen(max(now, @now())) }
   }
 
-  // Once its task has stopped, no change hands a put-off break to another task or brings it back.
-  if command is :change(_) | :correct(_, _) and @put_off_for() != put_off_for {
-    (@picked, @no_break_before) = (none, 0)
-  }
-
+  // A day that she has reopened has minutes to catch up on, and one whose end she has moved to now
+  // or earlier is over.
   @advance(now)
   prove if command is :change(:set_rhythm(_)) and old @is_consistent() {
     keeps_past_rhythms(before, self)
@@ -137,34 +133,28 @@ pub fn Day.apply(edit self, command: Command, now: Minute) {
 }
 
 fn Day.change(edit self, change: Change, now: Minute) {
+  put_off_for = @put_off_for()
+
   // A finished day's log has stopped short of `now`, and goes on if she reopens it.
   if change is :set_rhythm(chosen) and chosen != @agenda.rhythm and @mode != :planning {
     @past_rhythms.push(PastRhythm { rhythm: @agenda.rhythm, until: max(now, @now()) })
   }
 
   @agenda.apply(change)
-}
-
-// Returns the task that a break is being put off for.
-fn Day.put_off_for(self) -> TaskId? {
-  if @now() < @no_break_before { @activity().task_id() } else { none }
+  @end_put_off_unless_still_for(put_off_for)
 }
 
 fn Day.switch_to(edit self, mode: Mode) {
   claim identical(self, Day { ..old self, mode, picked: none, no_break_before: 0 })
 
-  (@mode, @picked, @no_break_before) = (mode, none, 0)
+  @mode = mode
+  @end_put_off()
 }
 
 // Saying so again while she's interrupted isn't a new interruption.
 fn Day.interrupt(edit self) {
   if @mode != :interrupted { @note_interruption() }
   @switch_to(:interrupted)
-}
-
-// Whether the plan begins with a break, though she may have taken some of it already.
-fn Day.has_break_come(self) -> Bool {
-  @has_time_left() and @planner().decide(@now(), @progress()) == :rest
 }
 
 // Asking to work may pick a task and put a break off for ten minutes, and changes nothing else.
@@ -188,12 +178,7 @@ fn Day.resume(edit self) {
     @is_worth_beginning(id)
   }
 
-  is_putting_off = @mode != :interrupted and @has_break_come()
-  @mode = :working
-  if is_putting_off {
-    @no_break_before = @now() + snooze
-    @picked = @activity().task_id()
-  }
+  if @mode != :interrupted and @has_break_come() { @work_instead() } else { @mode = :working }
 }
 
 pub fn Day.can_resume(self) -> Bool {
@@ -221,7 +206,7 @@ pub fn Day.can_pick(self, id: TaskId) -> Bool {
 fn Day.pick(edit self, id: TaskId) {
   claim @has_gone_to_work(old self) and @picked == id and @wanted == id
 
-  if @has_break_come() { @no_break_before = @now() + snooze }
+  if @has_break_come() { @put_off_break() }
   (@mode, @picked, @wanted) = (:working, id, id)
 }
 
@@ -234,8 +219,10 @@ fn Day.correct(edit self, span: Span, activity: Activity) {
 
   if not @agenda.can_log(activity) { return }
 
+  put_off_for = @put_off_for()
   @take_back_interruptions(span, activity)
   @log.reassign(span, activity)
+  @end_put_off_unless_still_for(put_off_for)
 }
 
 // Concentration gets a whole gap on top of the overtime, or of her break if that's longer, so it
