@@ -1,7 +1,7 @@
 // All that she has told the pacer about today. A task or an appointment is never deleted, but only
 // marked, so the minutes that were logged to it always have an owner.
 import json { Json }
-import ./calendar { Appointment }
+import ./calendar { Appointment, Calendar }
 import ./minutes { Minute, at }
 import ./pace { Rhythm }
 import ./timeline { Activity }
@@ -133,6 +133,12 @@ pub fn Agenda.can_log(self, activity: Activity) -> Bool {
     :rest | :interruption => true
     :free | :get_ready(_) => false
   }
+}
+
+pub fn Agenda.calendar(self) -> Calendar {
+  claim result.appointments == @appointments and result.get_ready == @rhythm.get_ready
+
+  Calendar { appointments: @appointments, get_ready: @rhythm.get_ready }
 }
 
 pub fn Agenda.listed_tasks(self) -> List<Task> {

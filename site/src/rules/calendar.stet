@@ -2,6 +2,7 @@
 import json { Json }
 import ./edits { merged }
 import ./minutes { Minute, Span, minutes_in_day }
+import ./timeline { Activity }
 
 pub type AppointmentId = Size
 
@@ -169,66 +170,6 @@ pub spec fn is_free(appointments: [Appointment], minute: Int) -> Bool {
   }
 }
 
-// She's neither in an appointment nor getting ready for one.
-pub spec fn is_clear(appointments: [Appointment], get_ready: GetReadyLength, minute: Int) -> Bool {
-  is_free(appointments, minute) and every it in appointments { not it.is_near(get_ready, minute) }
-}
-
-// Returns the next appointment that it's time to get ready for. Of two that begin together, it's
-// the one that will have their first minute.
-pub fn appointment_near(
-  appointments: [Appointment],
-  get_ready: GetReadyLength,
-  minute: Minute,
-) -> Appointment? {
-  claim if result is some(found) { appointments.has(found) and found.is_near(get_ready, minute) }
-  claim every it in appointments {
-    if it.is_near(get_ready, minute) { result is some(found) and found.span.start <= it.span.start }
-  }
-
-  appointments
-    .filter(it => not it.is_canceled and it.stops_work_at(get_ready) <= minute < it.span.start)
-    .min_by(it => (it.span.start, it.booked_end()))
-}
-
-// Returns the gap that a clear minute is in: all the time around it, within `hours`, that isn't
-// broken by an appointment or by getting ready for one.
-pub fn gap_around(
-  appointments: [Appointment],
-  get_ready: GetReadyLength,
-  hours: Span,
-  minute: Int,
-) -> Span {
-  require hours.has(minute)
-  claim hours.start <= result.start <= minute < result.end <= hours.end
-  claim if is_clear(appointments, get_ready, minute) {
-    every other in result.start..result.end { is_clear(appointments, get_ready, other) }
-  }
-
-  claim result.start == hours.start or not is_free(appointments, result.start - 1)
-  claim result.end == hours.end or not is_clear(appointments, get_ready, result.end)
-
-  var start = hours.start, end = hours.end
-  for appointment in appointments {
-    if appointment.is_canceled { continue }
-    if appointment.span.end <= minute { start = max(start, appointment.span.end) }
-    stop = appointment.stops_work_at(get_ready)
-    if stop > minute { end = min(end, stop) }
-  }
-
-  Span { start, end }
-}
-
-// With Get ready at 0, no minute is for getting ready, and a gap runs right up to an appointment.
-pub proof fn zero_takes_no_time(appointments: [Appointment], hours: Span, minute: Minute) {
-  claim appointment_near(appointments, 0, minute) is none
-  claim is_clear(appointments, 0, minute) == is_free(appointments, minute)
-  claim if hours.has(minute) {
-    end = gap_around(appointments, 0, hours, minute).end
-    end == hours.end or not is_free(appointments, end)
-  }
-}
-
 // Returns when an appointment last ended, up to this minute, or 0 if none has.
 pub fn latest_end(appointments: [Appointment], minute: Minute) -> Minute {
   claim result <= minute
@@ -241,4 +182,75 @@ pub fn latest_end(appointments: [Appointment], minute: Minute) -> Minute {
   }
 
   latest
+}
+
+// All that keeps her from work: her appointments, and the time to get ready for each.
+pub data Calendar { appointments: [Appointment], get_ready: GetReadyLength }
+
+// She's neither in an appointment nor getting ready for one.
+pub spec fn Calendar.is_clear(self, minute: Int) -> Bool {
+  is_free(@appointments, minute)
+    and every it in @appointments { not it.is_near(@get_ready, minute) }
+}
+
+// Returns the next appointment that it's time to get ready for. Of two that begin together, it's
+// the one that will have their first minute.
+fn Calendar.appointment_near(self, minute: Minute) -> Appointment? {
+  claim if result is some(found) {
+    @appointments.has(found) and found.is_near(@get_ready, minute)
+  }
+
+  claim every it in @appointments {
+    if it.is_near(@get_ready, minute) {
+      result is some(found) and found.span.start <= it.span.start
+    }
+  }
+
+  @appointments
+    .filter(it => not it.is_canceled and it.stops_work_at(@get_ready) <= minute < it.span.start)
+    .min_by(it => (it.span.start, it.booked_end()))
+}
+
+// Returns the appointment that she's in, or else the getting ready for one, or none if she can
+// work.
+pub fn Calendar.activity_at(self, minute: Minute) -> Activity? {
+  claim (result is none) == @is_clear(minute)
+  claim if result is some(activity) { activity.keeps(self, minute) }
+
+  if appointment_at(@appointments, minute) is some(found) { return :appointment(found.id) }
+  :get_ready((try @appointment_near(minute)).id)
+}
+
+// Returns the gap that a clear minute is in: all the time around it, within `hours`, that isn't
+// broken by an appointment or by getting ready for one.
+pub fn Calendar.gap_around(self, hours: Span, minute: Int) -> Span {
+  require hours.has(minute)
+  claim hours.start <= result.start <= minute < result.end <= hours.end
+  claim if @is_clear(minute) {
+    every other in result.start..result.end { @is_clear(other) }
+  }
+
+  claim result.start == hours.start or not is_free(@appointments, result.start - 1)
+  claim result.end == hours.end or not @is_clear(result.end)
+
+  var start = hours.start, end = hours.end
+  for appointment in @appointments {
+    if appointment.is_canceled { continue }
+    if appointment.span.end <= minute { start = max(start, appointment.span.end) }
+    stop = appointment.stops_work_at(@get_ready)
+    if stop > minute { end = min(end, stop) }
+  }
+
+  Span { start, end }
+}
+
+// With Get ready at 0, no minute is for getting ready, and a gap runs right up to an appointment.
+pub proof fn zero_takes_no_time(appointments: [Appointment], hours: Span, minute: Minute) {
+  spec calendar = Calendar { appointments, get_ready: 0 }
+  claim calendar.appointment_near(minute) is none
+  claim calendar.is_clear(minute) == is_free(appointments, minute)
+  claim if hours.has(minute) {
+    end = calendar.gap_around(hours, minute).end
+    end == hours.end or not is_free(appointments, end)
+  }
 }

@@ -10,6 +10,10 @@ const booked: List<Appointment> = [
   Appointment { title: "Stand-up", span: hours(9, 10) },
 ]
 
+fn gap_in(appointments: [Appointment], within: Span, minute: Minute) -> Span {
+  Calendar { appointments, get_ready: 0 }.gap_around(within, minute)
+}
+
 test "an appointment has its first minute, and not the one at which it ends" {
   expect appointment_at(booked, at(8, 59)) is none
   expect appointment_at(booked, at(9, 0))?.title == "Stand-up"
@@ -23,13 +27,13 @@ test "a short appointment inside a long one has its own minutes" {
 
 test "a gap runs through a canceled appointment" {
   expect appointment_at(booked, at(11, 30)) is none
-  expect gap_around(booked, 0, hours(8, 17), at(10, 0)) == hours(10, 13)
+  expect gap_in(booked, hours(8, 17), at(10, 0)) == hours(10, 13)
 }
 
 test "the first and last gaps stop at the working hours" {
-  expect gap_around(booked, 0, hours(8, 17), at(8, 59)) == hours(8, 9)
-  expect gap_around(booked, 0, hours(8, 17), at(16, 0)) == hours(16, 17)
-  expect gap_around([], 0, hours(8, 17), at(12, 0)) == hours(8, 17)
+  expect gap_in(booked, hours(8, 17), at(8, 59)) == hours(8, 9)
+  expect gap_in(booked, hours(8, 17), at(16, 0)) == hours(16, 17)
+  expect gap_in([], hours(8, 17), at(12, 0)) == hours(8, 17)
 }
 
 // These ranges are small so that generated appointments run into each other.

@@ -1,5 +1,5 @@
 // What the timer tells her at this minute.
-import ./calendar { Appointment, GetReadyLength, is_clear, is_free }
+import ./calendar { Calendar, is_free }
 import ./day { Day }
 import ./minutes { Minute }
 import ./timeline { Activity, Stretch, Timeline }
@@ -40,9 +40,7 @@ pub fn Cue.of(day: Day) -> Cue? {
   claim if result is some(cue) and cue.activity.is_work() {
     cue.until is some(end)
       and day.now() < end <= day.agenda.ends_at
-      and every minute in day.now()..end {
-        is_clear(day.agenda.appointments, day.agenda.rhythm.get_ready, minute)
-      }
+      and every minute in day.now()..end { day.agenda.calendar().is_clear(minute) }
   }
 
   // An appointment isn't said to be on until it has really begun. While she's getting ready for
@@ -63,7 +61,7 @@ pub fn Cue.of(day: Day) -> Cue? {
   plan = day.plan()
   planned = plan.stretches()
   first = try planned.first()
-  proof work_is_clear(plan, first, day.agenda.appointments, day.agenda.rhythm.get_ready)
+  proof work_is_clear(plan, first, day.agenda.calendar())
 
   // Getting ready is logged as its appointment, but each has its own countdown.
   begins_at = if activity is :appointment(id) { day.agenda.appointments[id].span.start } else { 0 }
@@ -81,22 +79,15 @@ pub fn Cue.of(day: Day) -> Cue? {
   }
 }
 
-proof fn work_is_clear(
-  plan: Timeline,
-  stretch: Stretch,
-  appointments: [Appointment],
-  get_ready: GetReadyLength,
-) {
+proof fn work_is_clear(plan: Timeline, stretch: Stretch, calendar: Calendar) {
   require plan.start <= stretch.span.start and stretch.span.end <= plan.end()
   require every i, activity in plan.minutes {
-    activity.keeps(appointments, get_ready, plan.start + i)
+    activity.keeps(calendar, plan.start + i)
       and (activity == stretch.activity or not stretch.span.has(plan.start + i))
   }
 
   claim if stretch.activity.is_work() {
-    every minute in stretch.span.start..stretch.span.end {
-      is_clear(appointments, get_ready, minute)
-    }
+    every minute in stretch.span.start..stretch.span.end { calendar.is_clear(minute) }
   }
 
   prove every minute in stretch.span.start..stretch.span.end {

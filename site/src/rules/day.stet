@@ -2,9 +2,7 @@
 // This file has what a day holds, and each of its parts has one job that's done with it.
 import json { Json }
 import ./agenda { Agenda, Change }
-import ./calendar {
-  Appointment, appointment_at, appointment_near, gap_around, is_clear, is_free, latest_end,
-}
+import ./calendar { Calendar, is_free, latest_end }
 import ./minutes { Minute, Span, minutes_in_day }
 import ./pace { Pace, Rhythm, is_restful, is_time_away, most_rest_earned, most_strain }
 import ./planner { Order, Planner, Progress, period_end_stays }
@@ -87,8 +85,13 @@ fn Day.rhythm_when_interrupted(self, minute: Int) -> Rhythm {
   past?.rhythm else @agenda.rhythm
 }
 
-// These go by the rhythm of the minute's own time, since a day that she reopens logs minutes from
+// This goes by the rhythm of the minute's own time, since a day that she reopens logs minutes from
 // before any rhythm that she saved while it was finished.
-pub spec fn Day.is_clear_at(self, minute: Int) -> Bool {
-  is_clear(@agenda.appointments, @rhythm_at(minute).get_ready, minute)
+fn Day.calendar_at(self, minute: Int) -> Calendar {
+  claim result.appointments == @agenda.appointments
+  claim result.get_ready == @rhythm_at(minute).get_ready
+
+  Calendar { appointments: @agenda.appointments, get_ready: @rhythm_at(minute).get_ready }
 }
+
+pub spec fn Day.is_clear_at(self, minute: Int) -> Bool { @calendar_at(minute).is_clear(minute) }

@@ -1,6 +1,6 @@
 // Decides what each minute is for. The plan is that decision made for one minute after another, and
 // the timer makes the same decision as each minute comes, so the two agree.
-import ./calendar { Appointment, appointment_at, appointment_near, gap_around, is_clear, is_free }
+import ./calendar { Appointment, Calendar, is_free }
 import ./minutes { Minute, Span, minutes_in_day }
 import ./pace { Pace, Rhythm }
 import ./timeline {
@@ -29,6 +29,10 @@ pub data Planner {
   no_break_before: Int = 0,
 }
 
+fn Planner.calendar(self) -> Calendar {
+  Calendar { appointments: @appointments, get_ready: @rhythm.get_ready }
+}
+
 // What changes as the minutes go by.
 pub data Progress { pace: Pace, minutes_left: Map<TaskId, Size> }
 
@@ -49,12 +53,11 @@ fn Progress.is_working_on(self, task: Task) -> Bool { @pace.last.task_id() == ta
 // than her minimum.
 pub spec fn Planner.allows(self, minute: Int, activity: Activity) -> Bool {
   id = activity.task_id() else return true
-  @hours.has(minute) and is_clear(@appointments, @rhythm.get_ready, minute) and any task in @tasks {
+  @hours.has(minute) and @calendar().is_clear(minute) and any task in @tasks {
     task.id == id
       and minute >= (task.not_before else 0)
       and (not task.needs_concentration
-        or gap_around(@appointments, @rhythm.get_ready, @hours, minute).length()
-          >= @rhythm.minimum_gap)
+        or @calendar().gap_around(@hours, minute).length() >= @rhythm.minimum_gap)
   }
 }
 
@@ -63,7 +66,7 @@ pub spec fn Planner.allows(self, minute: Int, activity: Activity) -> Bool {
 fn Planner.gap_at(self, now: Int, pace: Pace) -> Span {
   require @hours.has(now)
 
-  gap = gap_around(@appointments, @rhythm.get_ready, @hours, now)
+  gap = @calendar().gap_around(@hours, now)
   Span { start: max(gap.start, now - pace.undisturbed), end: gap.end }
 }
 
@@ -73,8 +76,7 @@ pub spec fn Planner.has_minimum_from(self, begun: Int, id: TaskId, now: Int) -> 
     task.id == id
       and now >= (task.not_before else 0)
       and (not task.needs_concentration
-        or gap_around(@appointments, @rhythm.get_ready, @hours, now).end - begun
-          >= @rhythm.minimum_gap)
+        or @calendar().gap_around(@hours, now).end - begun >= @rhythm.minimum_gap)
   }
 }
 
@@ -87,7 +89,7 @@ pub spec fn Planner.is_mid_break(self, minute: Int, pace: Pace) -> Bool {
 // ten minutes after its warm-up, though concentration isn't owed the tail end of a gap.
 pub spec fn Planner.fits(self, task: Task, now: Int, left: Int, pace: Pace) -> Bool {
   if left <= 0 or now < (task.not_before else 0) { return false }
-  if not (@hours.has(now) and is_clear(@appointments, @rhythm.get_ready, now)) { return false }
+  if not (@hours.has(now) and @calendar().is_clear(now)) { return false }
 
   (gap, warm_up) = (@gap_at(now, pace), pace.warm_up_left)
   minimum = if task.needs_concentration { @rhythm.minimum_gap } else { 0 }
@@ -101,10 +103,7 @@ pub spec fn Planner.period_end(self, now: Int, pace: Pace) -> Int {
   require @hours.has(now)
 
   earned_at = now + @rhythm.focus - pace.strain.ceil_div(@rhythm.rest)
-  min(
-    gap_around(@appointments, @rhythm.get_ready, @hours, now).end,
-    max(earned_at, @no_break_before),
-  )
+  min(@calendar().gap_around(@hours, now).end, max(earned_at, @no_break_before))
 }
 
 // She's on a task that isn't finished, and is still allowed.
@@ -136,9 +135,7 @@ pub fn Planner.plan(self, start: Minute, take progress: Progress) -> Timeline {
   require @hours.has(start) and progress.pace.is_possible_at(start)
   claim result.start == start and result.end() == @hours.end
   claim every i, activity in result.minutes { @allows(start + i, activity) }
-  claim every i, activity in result.minutes {
-    activity.keeps(@appointments, @rhythm.get_ready, start + i)
-  }
+  claim every i, activity in result.minutes { activity.keeps(@calendar(), start + i) }
 
   claim result.minutes[0] == @decide(start, old progress)
   claim any order: Order { result.minutes[0] == @decide_by(order, start, old progress) }
@@ -265,7 +262,7 @@ pub fn Planner.decide_by(self, order: Order, now: Minute, progress: Progress) ->
   }
 
   claim (result is :appointment(_)) == not is_free(@appointments, now)
-  claim result.keeps(@appointments, @rhythm.get_ready, now)
+  claim result.keeps(@calendar(), now)
 
   // She's never sent straight back to full focus while a warm-up is due.
   claim if result is :focus(_) { progress.pace.warm_up_left <= 0 }
@@ -297,10 +294,7 @@ pub fn Planner.decide_by(self, order: Order, now: Minute, progress: Progress) ->
     if time_left > 0 { result.task_id() == id } else { result == :rest }
   }
 
-  if appointment_at(@appointments, now) is some(found) { return :appointment(found.id) }
-  if appointment_near(@appointments, @rhythm.get_ready, now) is some(found) {
-    return :get_ready(found.id)
-  }
+  if @calendar().activity_at(now) is some(booked) { return booked }
 
   // No task is worth choosing in the middle of a break.
   pace = progress.pace

@@ -1,7 +1,7 @@
 // A run of minutes, each of which has one activity. The log of what has happened is a timeline, and
 // so is the plan for the rest of the day. There's no way to write a hole or an overlap in one.
 import json { Json }
-import ./calendar { Appointment, AppointmentId, GetReadyLength, is_clear, is_free }
+import ./calendar { AppointmentId, Calendar, is_free }
 import ./minutes { Minute, Span, minutes_in_day }
 import ./todo { TaskId }
 
@@ -28,21 +28,25 @@ pub fn Activity.task_id(self) -> TaskId? {
 
 pub fn Activity.is_work(self) -> Bool { @task_id() is not none }
 
+// The log has no free time and no getting ready, which it keeps as rest and as the appointment.
+pub fn Activity.as_logged(self) -> Activity {
+  match self {
+    :free => :rest
+    :get_ready(id) => :appointment(id)
+    :focus(_) | :warm_up(_) | :rest | :appointment(_) | :interruption => self
+  }
+}
+
 // A booked minute goes to an appointment that's on just then, and a free one just before an
 // appointment to getting ready for it. No other minute goes to either.
-pub spec fn Activity.keeps(
-  self,
-  appointments: [Appointment],
-  get_ready: GetReadyLength,
-  minute: Int,
-) -> Bool {
+pub spec fn Activity.keeps(self, calendar: Calendar, minute: Int) -> Bool {
   match self {
-    :appointment(id) => any it in appointments {
+    :appointment(id) => any it in calendar.appointments {
       it.id == id and not it.is_canceled and it.span.start <= minute < it.span.end
     }
-    :get_ready(id) => is_free(appointments, minute)
-      and any it in appointments { it.id == id and it.is_near(get_ready, minute) }
-    else => is_clear(appointments, get_ready, minute)
+    :get_ready(id) => is_free(calendar.appointments, minute)
+      and any it in calendar.appointments { it.id == id and it.is_near(calendar.get_ready, minute) }
+    else => calendar.is_clear(minute)
   }
 }
 

@@ -6,13 +6,7 @@ part of day
 pub spec fn Day.keeps_appointments(self, minute: Int, logged: Activity) -> Bool {
   is_early = is_free(@agenda.appointments, minute)
   planned = if is_early and logged is :appointment(id) { Activity.get_ready(id) } else { logged }
-  planned.keeps(@agenda.appointments, @rhythm_at(minute).get_ready, minute)
-}
-
-// Returns the appointment that she's in, or else getting ready for.
-fn Day.current_appointment(self) -> Appointment? {
-  appointment_at(@agenda.appointments, @now())
-    else appointment_near(@agenda.appointments, @rhythm_at(@now()).get_ready, @now())
+  planned.keeps(@calendar_at(minute), minute)
 }
 
 // When the timer will stop the task that she's on, if she says no more.
@@ -50,7 +44,7 @@ pub fn Day.activity(self) -> Activity {
   // It doesn't begin a task for too short a time.
   claim if result.task_id() is some(id) { @pace().is_on(id) or @is_worth_beginning(id) }
 
-  if @current_appointment() is some(found) { return :appointment(found.id) }
+  if @calendar_at(@now()).activity_at(@now()) is some(booked) { return booked.as_logged() }
   if @mode == :interrupted { return :interruption }
   if @mode != :working or not @has_time_left() { return :rest }
 

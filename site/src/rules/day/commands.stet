@@ -195,11 +195,10 @@ pub fn Day.can_pick(self, id: TaskId) -> Bool {
   task = @agenda.tasks.get(id) else return false
   if not (@is_running() and @has_time_left() and task.status == :open) { return false }
 
-  (appointments, get_ready) = (@agenda.appointments, @agenda.rhythm.get_ready)
-  if appointment_at(appointments, @now()) is not none { return false }
-  if appointment_near(appointments, get_ready, @now()) is not none { return false }
+  calendar = @agenda.calendar()
+  if calendar.activity_at(@now()) is not none { return false }
 
-  gap = gap_around(appointments, get_ready, @hours(), @now())
+  gap = calendar.gap_around(@hours(), @now())
   task.is_allowed(@now(), gap, @agenda.rhythm.minimum_gap)
 }
 

@@ -34,10 +34,9 @@ pub spec fn Day.allows(self, minute: Int, activity: Activity) -> Bool {
   if not (@has_time_left() and @hours().has(minute)) { return false }
   if minute < (task.not_before else 0) { return false }
 
-  (appointments, get_ready) = (@agenda.appointments, @agenda.rhythm.get_ready)
-  gap = gap_around(appointments, get_ready, @hours(), minute)
+  gap = @agenda.calendar().gap_around(@hours(), minute)
   is_long_enough = not task.needs_concentration or gap.end - gap.start >= @agenda.rhythm.minimum_gap
-  task.status == :open and is_clear(appointments, get_ready, minute) and is_long_enough
+  task.status == :open and @agenda.calendar().is_clear(minute) and is_long_enough
 }
 
 // If she worked through this minute, she'd have too little time to get ready for a meeting.
@@ -62,9 +61,7 @@ pub fn Day.plan(self) -> Timeline {
   claim result.start == @now()
   claim result.end() == if @has_time_left() { @agenda.ends_at } else { @now() }
   claim every i, activity in result.minutes { @allows(result.start + i, activity) }
-  claim every i, activity in result.minutes {
-    activity.keeps(@agenda.appointments, @agenda.rhythm.get_ready, result.start + i)
-  }
+  claim every i, activity in result.minutes { activity.keeps(@agenda.calendar(), result.start + i) }
 
   claim every i, activity in result.minutes {
     not (activity.is_work() and @would_be_rushed(result.start + i))

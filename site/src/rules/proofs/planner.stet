@@ -37,16 +37,13 @@ pub proof fn period_end_stays(
   after: Pace,
 ) {
   require planner.allows(now, :focus(id)) and after.follows_work_on(id, before, planner.rhythm)
-  claim if now + 1
-      < gap_around(planner.appointments, planner.rhythm.get_ready, planner.hours, now).end {
+  claim if now + 1 < planner.calendar().gap_around(planner.hours, now).end {
     planner.allows(now + 1, :focus(id))
       and planner.period_end(now + 1, after) == planner.period_end(now, before)
   }
 
-  gap = gap_around(planner.appointments, planner.rhythm.get_ready, planner.hours, now)
-  prove if now + 1 < gap.end {
-    gap_around(planner.appointments, planner.rhythm.get_ready, planner.hours, now + 1) == gap
-  }
+  gap = planner.calendar().gap_around(planner.hours, now)
+  prove if now + 1 < gap.end { planner.calendar().gap_around(planner.hours, now + 1) == gap }
 }
 
 proof fn stays_assured(
