@@ -24,7 +24,7 @@ pub fn Cue.of(day: Day) -> Cue? {
     day.pace().rest_owed(day.agenda.rhythm) == 0
   }
 
-  // A running day always has a cue, which names what this minute will be logged as.
+  // A running day always has a cue, which names what this minute is for.
   claim (result is not none) == (day.is_running() and day.has_time_left())
   claim if result is some(cue) {
     cue.activity == day.activity() and (cue.phase is :focus | :warm_up) == cue.activity.is_work()
@@ -52,7 +52,7 @@ pub fn Cue.of(day: Day) -> Cue? {
   }
 
   claim if result is some(cue) and cue.phase == :get_ready {
-    cue.activity is :appointment(id) and cue.until == day.agenda.appointments[id].span.start
+    cue.activity is :get_ready(id) and cue.until == day.agenda.appointments[id].span.start
   }
 
   if not day.is_running() { return none }
@@ -63,17 +63,14 @@ pub fn Cue.of(day: Day) -> Cue? {
   first = try planned.first()
   proof work_is_clear(plan, first, day.agenda.calendar())
 
-  // Getting ready is logged as its appointment, but each has its own countdown.
-  begins_at = if activity is :appointment(id) { day.agenda.appointments[id].span.start } else { 0 }
-  is_early = day.now() < begins_at
-  phase = if is_early { Phase.get_ready } else { phase_of(activity, first.activity) }
+  phase = phase_of(activity, first.activity)
   is_open_ended = phase is :ready | :interrupted
   ahead = if is_open_ended { planned[..] } else { planned[1..] }
   Cue {
     phase,
     activity,
-    since: max(start_of(activity, day), if is_early { 0 } else { begins_at }),
-    until: if is_open_ended { none } else if is_early { begins_at } else { first.span.end },
+    since: start_of(activity, day),
+    until: if is_open_ended { none } else { end_of(activity, first, day) },
     next: ahead.first_where(it => it.activity != :free),
     plan,
   }
@@ -110,5 +107,15 @@ fn phase_of(activity: Activity, planned: Activity) -> Phase {
 
 fn start_of(activity: Activity, day: Day) -> Minute {
   latest = day.log.stretches().last() else return day.now()
-  if latest.activity == activity { latest.span.start } else { day.now() }
+  if latest.activity != activity.as_logged() { return day.now() }
+
+  // An appointment's row in the log includes getting ready, which had a countdown of its own.
+  :appointment(id) = activity else return latest.span.start
+  max(latest.span.start, day.agenda.appointments[id].span.start)
+}
+
+// Getting ready counts down to its appointment, even if lunch or the day's end cuts it short.
+fn end_of(activity: Activity, planned: Stretch, day: Day) -> Minute {
+  :get_ready(id) = activity else return planned.span.end
+  day.agenda.appointments[id].span.start
 }

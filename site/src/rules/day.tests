@@ -221,7 +221,10 @@ test "a break that has come is put off for ten minutes if the gap has them, and 
       expect activity.task_id() == id
     }
 
-    if is_cut_short or not later.is_running() or later.activity() is :appointment(_) { continue }
+    if is_cut_short or not later.is_running() or later.activity().as_logged() is :appointment(_) {
+      continue
+    }
+
     expect Cue.of(later)?.phase == :on_break
   }
 }

@@ -5,8 +5,7 @@ import ./calendar { AppointmentId, Calendar, is_free }
 import ./minutes { Minute, Span, minutes_in_day }
 import ./todo { TaskId }
 
-// Only a plan has free time or getting ready. Once such a minute has passed, it's logged as rest or
-// as its appointment.
+// Only a plan has free time, and only a plan or the present minute has getting ready.
 pub type Activity =
   | focus(TaskId)
   | warm_up(TaskId)

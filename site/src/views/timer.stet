@@ -94,8 +94,7 @@ pub fn headline(cue: Cue, day: Day) -> Text {
     :free if day.agenda.open_tasks().is_empty() => "Your list is clear"
     :free => "Nothing fits just now"
     :interrupted => "Deal with it, then come back"
-    :get_ready => "Get ready for {title_of(cue.activity, day.agenda)}"
-    :focus | :warm_up | :appointment => title_of(cue.activity, day.agenda)
+    :focus | :warm_up | :get_ready | :appointment => title_of(cue.activity, day.agenda)
   }
 }
 

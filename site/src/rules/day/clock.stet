@@ -4,9 +4,9 @@ part of day
 // An appointment is logged for the minutes when it's on and when she's getting ready for it, and
 // for no others.
 pub spec fn Day.keeps_appointments(self, minute: Int, logged: Activity) -> Bool {
-  is_early = is_free(@agenda.appointments, minute)
-  planned = if is_early and logged is :appointment(id) { Activity.get_ready(id) } else { logged }
-  planned.keeps(@calendar_at(minute), minute)
+  calendar = @calendar_at(minute)
+  logged.keeps(calendar, minute)
+    or (logged is :appointment(id) and Activity.get_ready(id).keeps(calendar, minute))
 }
 
 // When the timer will stop the task that she's on, if she says no more.
@@ -20,17 +20,17 @@ pub spec fn Day.is_worth_beginning(self, id: TaskId) -> Bool {
   @period_end() - @now() >= min(10, @pace().warm_up_left + @minutes_left(task))
 }
 
-// Returns what this minute will be logged as, unless she says otherwise before it ends.
+// Returns what this minute is for, unless she says otherwise before it ends.
 pub fn Day.activity(self) -> Activity {
-  claim @allows(@now(), result) and @agenda.can_log(result)
+  claim @allows(@now(), result) and @agenda.can_log(result.as_logged())
   claim if result.is_work() { @mode == :working }
-  claim @keeps_appointments(@now(), result)
+  claim result.keeps(@calendar_at(@now()), @now())
   claim (result == :interruption) == (@mode == :interrupted and @is_clear_at(@now()))
 
   // Getting ready is neither work nor rest.
   claim not (result.is_work() and @would_be_rushed(@now()))
   claim if is_free(@agenda.appointments, @now()) and not @is_clear_at(@now()) {
-    not is_time_away(result, @agenda.appointments)
+    not is_time_away(result.as_logged(), @agenda.appointments)
   }
 
   // The timer is never idle while she's at work and one of her tasks fits, unless a break is due.
@@ -44,7 +44,7 @@ pub fn Day.activity(self) -> Activity {
   // It doesn't begin a task for too short a time.
   claim if result.task_id() is some(id) { @pace().is_on(id) or @is_worth_beginning(id) }
 
-  if @calendar_at(@now()).activity_at(@now()) is some(booked) { return booked.as_logged() }
+  if @calendar_at(@now()).activity_at(@now()) is some(booked) { return booked }
   if @mode == :interrupted { return :interruption }
   if @mode != :working or not @has_time_left() { return :rest }
 
@@ -163,7 +163,7 @@ fn Day.log_minute(edit self) {
   require @has_time_left()
   claim is_a_minute_later(old self, self)
 
-  activity = @activity()
+  activity = @activity().as_logged()
   @log.minutes.push(activity)
   @picked = none
   if activity.is_work() or activity is :appointment(_) { @wanted = none }

@@ -149,7 +149,7 @@ spec fn Day.is_in_period(self, task: TaskId?, end: Int) -> Bool {
 
 // Logging a minute changes neither the task that she's on nor when its period ends.
 proof fn period_goes_on(before: Day, after: Day, task: TaskId?, end: Int) {
-  spec activity = before.activity()
+  spec activity = before.activity().as_logged()
 
   require is_a_minute_later(before, after) and before.has_time_left()
   require after.log.minutes.last() == activity and after.picked is none
