@@ -5,7 +5,7 @@ import ./calendar { Appointment, Calendar }
 import ./minutes { Minute, at }
 import ./pace { Rhythm }
 import ./timeline { Activity }
-import ./todo { Status, Task, TaskId }
+import ./todo { ListedStatus, Task, TaskId }
 
 pub type Agenda {
   pub readonly tasks: List<Task> = [],
@@ -23,7 +23,8 @@ pub fn Agenda.new() -> Agenda { Agenda {} }
 pub type Change =
   | add_task(Task)
   | edit_task(Task)
-  | set_status(TaskId, Status)
+  | set_status(TaskId, ListedStatus)
+  | remove_task(TaskId)
   | tick(TaskId)
   | untick(TaskId)
   | reorder(List<TaskId>)
@@ -52,11 +53,16 @@ pub spec fn Agenda.follows_from(self, before: Agenda, change: Change) -> Bool {
           before_done: was.before_done,
           is_cleared: was.is_cleared,
         }
-        :set_status(changed, :removed) if changed == id and was.status == :done => Task {
+        :set_status(changed, status) if changed == id => Task { ..was, status, is_cleared: false }
+        :remove_task(changed) if changed == id and was.status == :done => Task {
           ..was,
           is_cleared: true,
         }
-        :set_status(changed, status) if changed == id => Task { ..was, status, is_cleared: false }
+        :remove_task(changed) if changed == id => Task {
+          ..was,
+          status: :removed,
+          is_cleared: false,
+        }
         :tick(changed) if changed == id and was.status != :done => Task {
           ..was,
           status: :done,
@@ -98,16 +104,10 @@ pub fn Agenda.apply(edit self, change: Change) {
         is_cleared: task.is_cleared,
       }
     }
-    :set_status(id, status) => if edit @tasks.get(id) is some(task) {
-      task.is_cleared = status == :removed and task.status == :done
-      if not task.is_cleared { task.status = status }
-    }
-    :tick(id) => if edit @tasks.get(id) is some(task) and task.status != :done {
-      task.before_done = replace(edit task.status, :done)
-    }
-    :untick(id) => if edit @tasks.get(id) is some(task) and task.status == :done {
-      task.status = if task.is_cleared { :removed } else { task.before_done }
-    }
+    :set_status(id, status) => if edit @tasks.get(id) is some(task) { task.set_status(status) }
+    :remove_task(id) => if edit @tasks.get(id) is some(task) { task.remove() }
+    :tick(id) => if edit @tasks.get(id) is some(task) { task.tick() }
+    :untick(id) => if edit @tasks.get(id) is some(task) { task.untick() }
     :reorder(ids) => for rank, id in ids {
       if edit @tasks.get(id) is some(task) { task.rank = rank }
     }

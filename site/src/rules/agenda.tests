@@ -23,7 +23,7 @@ test "an edit leaves a task's place and status alone" {
 
 test "a removed task leaves the list, but can still own minutes" {
   var agenda = with_tasks(["a", "b"])
-  agenda.apply(:set_status(0, :removed))
+  agenda.apply(:remove_task(0))
   expect titles(agenda.listed_tasks()) == ["b"]
   expect agenda.can_log(:focus(0)) and not agenda.can_log(:focus(2))
 }

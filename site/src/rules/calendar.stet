@@ -65,6 +65,13 @@ fn Appointment.is_waiting(self, appointments: [Appointment], minute: Minute) -> 
 
 fn Appointment.is_daily(self) -> Bool { @daily is not none }
 
+// Removing it takes it off today, and off every later day.
+pub fn Appointment.removed(self) -> Appointment {
+  claim result.is_removed()
+
+  Appointment { ..self, is_canceled: true, daily: none }
+}
+
 // A daily one that was over in its first minute is canceled too, but only for today.
 fn Appointment.is_removed(self) -> Bool { @is_canceled and not @is_daily() }
 

@@ -1,12 +1,12 @@
 // What the tests of the rules share. Their days start at minute 0 and have the usual rhythm, which
 // is 50 minutes of focus to 10 of rest, with a minimum gap of 45 and a warm-up of 5.
-import ./agenda { Agenda }
+import ./agenda { Agenda, Change }
 import ./calendar { Appointment, GetReadyLength }
 import ./day { Day }
 import ./minutes { Minute, Span }
 import ./pace { Rhythm }
 import ./timeline { Timeline }
-import ./todo { Estimate, Task }
+import ./todo { Estimate, Task, TaskId }
 
 pub fn small(title: Str, estimate: Estimate) -> Task { Task { title, estimate } }
 
@@ -64,4 +64,9 @@ pub fn planned(day: Day) -> Text { describe(day.plan(), day.agenda.tasks) }
 pub fn getting_ready(minutes: GetReadyLength, take day: Day) -> Day {
   day.apply(:change(:set_rhythm(Rhythm { get_ready: minutes })), 0)
   day
+}
+
+// Each way for a task to stop being open.
+pub fn ways_to_close(id: TaskId) -> List<Change> {
+  [:set_status(id, :done), :set_status(id, :postponed), :remove_task(id)]
 }

@@ -1,5 +1,4 @@
-import ./fixtures { deep, due_by, small, started_day }
-import ./todo { Status }
+import ./fixtures { deep, due_by, small, started_day, ways_to_close }
 
 fn forecasts(day: Day) -> List<Forecast?> {
   day.agenda.tasks.map(task => Forecast.of(task, day, day.plan()))
@@ -25,7 +24,7 @@ test "the earliest due of the tasks with a warning is named, and her list settle
   ]
   var day = started_day(300, tasks, [])
   expect first_at_risk(day, day.plan())?.title == "mail"
-  day.apply(:change(:set_status(0, each(Status.done, :removed, :postponed))), 0)
+  day.apply(:change(each(ways_to_close(0))), 0)
   expect forecasts(day) == [none, some(Forecast.unfinished), some(Forecast.in_time(20))]
   expect first_at_risk(day, day.plan())?.title == "essay"
 }

@@ -97,6 +97,7 @@ fn Step.command(self, day: Day) -> Command {
       :change(:reorder(day.agenda.listed_tasks().map(it => it.id).sorted_by(it => it != id)))
     :finish_task(id) => :change(:tick(id))
     :untick(id) => :change(:untick(id))
+    :mark(id, :removed) => :change(:remove_task(id))
     :mark(id, status) => :change(:set_status(id, status))
     :book(delay) =>
       :change(:add_appointment(Appointment { title: "", span: span_from(now + delay, 10) }))

@@ -1,6 +1,5 @@
 import ./day { Day }
-import ./fixtures { call, deep, due_by, not_before, planned, small, started_day }
-import ./todo { Status }
+import ./fixtures { call, deep, due_by, not_before, planned, small, started_day, ways_to_close }
 
 fn report_and(others: List<Task>) -> Day { started_day(510, [deep("report", 150)] + others, []) }
 
@@ -83,6 +82,6 @@ test "a due task that can't be finished today hurries the others" {
 
 test "one that's done, removed or left for tomorrow hurries nothing" {
   var day = report_and([invoice(480), due_by(10, small("mail", 30))])
-  day.apply(:change(:set_status(2, each(Status.done, :removed, :postponed))), 0)
+  day.apply(:change(each(ways_to_close(2))), 0)
   expect planned(day).starts_with("report 50, break 10, report 50,")
 }

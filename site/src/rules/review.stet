@@ -53,7 +53,7 @@ pub fn outcomes(day: Day) -> List<Outcome> {
   }
 
   all = day.agenda.tasks.map(task => outcome_of(task, day))
-  shown = all.filter(it => it.task.status != :removed or it.task.is_cleared or it.spent > 0)
+  shown = all.filter(it => it.task.removal() != :while_unfinished or it.spent > 0)
   shown.sorted_by(it => it.task.rank)
 }
 
@@ -69,7 +69,7 @@ fn outcome_of(task: Task, day: Day) -> Outcome {
 // Removing a task never changes whether she finished it or any other, or how that did against its
 // estimate and its due time.
 pub proof fn removing_keeps_outcomes(before: Day, after: Day, removed: TaskId, id: TaskId) {
-  require after.agenda.follows_from(before.agenda, :set_status(removed, :removed))
+  require after.agenda.follows_from(before.agenda, :remove_task(removed))
   require after.log == before.log and id < before.agenda.tasks.size
 
   spec was = outcome_of(before.agenda.tasks[id], before)

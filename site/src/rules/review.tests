@@ -26,7 +26,7 @@ test "only finished tasks that were timed count toward her accuracy" {
 test "an unfinished task that's removed is listed only if it took time" {
   var day = worked_day()
   day.apply(:change(:untick(2)), 45)
-  for id in 1..=2 { day.apply(:change(:set_status(id, :removed)), 45) }
+  for id in 1..=2 { day.apply(:change(:remove_task(id)), 45) }
   expect outcomes(day).map(it => it.task.title) == ["mail", "bills"]
 }
 
@@ -98,7 +98,7 @@ test "whichever tasks she removes, the finished ones are compared as before, and
 
   before = day
   for task in before.agenda.tasks {
-    day.apply(:change(:set_status(task.id, :removed)), now)
+    day.apply(:change(:remove_task(task.id)), now)
     expect Accuracy.of(day) == Accuracy.of(before) and finished(day) == finished(before)
     expect day.agenda.listed_tasks() == before.agenda.tasks[task.id + 1..]
   }

@@ -11,6 +11,12 @@ pub type Estimate = Int where 1 <= it <= minutes_in_day, "Enter from 1 to 1440 m
 pub type Status = open | done | postponed | removed
 pub Status is Json
 
+// The statuses that can simply be set. Removing depends on whether the task is done.
+pub type ListedStatus = Status where it != :removed
+
+// What a task was when she removed it.
+pub type Removal = while_unfinished | once_done
+
 pub fn are_in_order(not_before: Minute?, due_by: Minute?) -> Bool {
   (some(first), some(due)) = (not_before, due_by) else return true
   first < due
@@ -28,13 +34,42 @@ pub data Task {
   before_done: Status = :open,
   not_before: Minute? = none,
   due_by: Minute? = none,
-  // She removed it once it was done, so it stays off her list whether or not it stays ticked.
+  // She removed it once it was done, which leaves its status alone. Read this through `removal`.
   is_cleared: Bool = false,
 } where are_in_order(not_before, due_by)
 
 pub Task is Json
 
-pub fn Task.is_removed(self) -> Bool { @status == :removed or (@status == :done and @is_cleared) }
+// One that she removed once it was done stays off her list whether or not it stays ticked. One that
+// she removed while it was unfinished comes back for as long as it's ticked.
+pub fn Task.removal(self) -> Removal? {
+  match @status {
+    :done | :removed if @is_cleared => :once_done
+    :removed => :while_unfinished
+    :open | :done | :postponed => none
+  }
+}
+
+pub fn Task.is_removed(self) -> Bool { @removal() is not none }
+
+// A done task keeps its tick, for the comparison at the end of the day.
+pub fn Task.remove(edit self) {
+  @is_cleared = @status == :done
+  if not @is_cleared { @status = :removed }
+}
+
+// This also puts a removed task back on her list.
+pub fn Task.set_status(edit self, status: ListedStatus) { (@status, @is_cleared) = (status, false) }
+
+pub fn Task.tick(edit self) {
+  if @status != :done { @before_done = replace(edit @status, :done) }
+}
+
+pub fn Task.untick(edit self) {
+  if @status == :done {
+    @status = if @is_removed() { :removed } else { @before_done }
+  }
+}
 
 // Not before and Due by count as one field, so that two saves can't put them out of order.
 fn Task.times(self) -> (Minute?, Minute?) { (@not_before, @due_by) }

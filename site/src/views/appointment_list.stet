@@ -47,10 +47,9 @@ view AppointmentRow(appointment: Appointment) {
 }
 
 fn remove(appointment: Appointment) {
-  removed = Appointment { ..appointment, is_canceled: true, daily: none }
   undo.change(
     "Removed {appointment.title}",
-    :edit_appointment(removed),
+    :edit_appointment(appointment.removed()),
     :edit_appointment(appointment),
   )
 }

@@ -2,7 +2,7 @@
 import icons { Icon }
 import extra/sortable { Sortable }
 import widgets/menus
-import ../rules/todo { Status, Task, TaskId }
+import ../rules/todo { ListedStatus, Task, TaskId }
 import ../today
 import ./due_notes { FinishNote }
 import ./forms
@@ -46,7 +46,7 @@ pub view TaskList() {
 }
 
 view TaskRow(task: Task) {
-  fn mark(status: Status) { today.change(:set_status(task.id, status)) }
+  fn mark(status: ListedStatus) { today.change(:set_status(task.id, status)) }
 
   tone = task_tone(task)
   is_current = today.cue is some(cue) and cue.activity.task_id() == task.id
@@ -117,9 +117,5 @@ fn shortfall(task: Task) -> Text? {
 }
 
 fn remove(task: Task) {
-  undo.change(
-    "Removed {task.title}",
-    :set_status(task.id, :removed),
-    :set_status(task.id, task.status),
-  )
+  undo.change("Removed {task.title}", :remove_task(task.id), :set_status(task.id, task.status))
 }

@@ -1,5 +1,4 @@
-import ../fixtures { call, deep, logged, planned, small, started_day }
-import ../todo { Status }
+import ../fixtures { call, deep, logged, planned, small, started_day, ways_to_close }
 
 test "she can pick any open task that the rules allow" {
   var day =
@@ -65,7 +64,7 @@ test "overtime counts from the day's time if the clock is behind that" {
 
 test "a concentration task that isn't open adds nothing to overtime" {
   var day = started_day(60, [deep("essay", 200), small("mail", 20)], [])
-  day.apply(:change(:set_status(0, each(Status.done, :postponed, :removed))), 70)
+  day.apply(:change(each(ways_to_close(0))), 70)
   day.apply(:reopen, 75)
   expect day.agenda.ends_at == 105
 }

@@ -31,7 +31,7 @@ test "a put-off break comes once its task stops, even if she takes that back" {
     (Change.set_status(0, :done), Change.set_status(0, :open)),
     (:tick(0), :untick(0)),
     (:set_status(0, :postponed), :set_status(0, :open)),
-    (:set_status(0, :removed), :set_status(0, :open)),
+    (:remove_task(0), :set_status(0, :open)),
     (:set_rhythm(Rhythm { minimum_gap: 81 }), :set_rhythm(Rhythm {})),
   )
   (now, expected) = each((50, "break 10,"), (55, "break 11,"))
