@@ -22,7 +22,7 @@ pub fn Agenda.new() -> Agenda { Agenda {} }
 
 pub type Change =
   | add_task(Task)
-  | edit_task(Task)
+  | edit_task(opened: Task, entered: Task)
   | set_status(TaskId, ListedStatus)
   | remove_task(TaskId)
   | tick(TaskId)
@@ -46,13 +46,7 @@ pub spec fn Agenda.follows_from(self, before: Agenda, change: Change) -> Bool {
   keeps_tasks = every id, was in before.tasks {
     @tasks.get(id) is some(task)
       and task == match change {
-        :edit_task(it) if it.id == id => Task {
-          ..it,
-          status: was.status,
-          rank: was.rank,
-          before_done: was.before_done,
-          is_cleared: was.is_cleared,
-        }
+        :edit_task(opened, entered) if opened.id == id => was.after_saving(opened, entered)
         :set_status(changed, status) if changed == id => Task { ..was, status, is_cleared: false }
         :remove_task(changed) if changed == id and was.status == :done => Task {
           ..was,
@@ -95,14 +89,8 @@ pub fn Agenda.apply(edit self, change: Change) {
 
   match change {
     :add_task(task) => @tasks.push(Task { ..task, id: @tasks.size, rank: @tasks.size })
-    :edit_task(edited) => if edit @tasks.get(edited.id) is some(task) {
-      task = Task {
-        ..edited,
-        status: task.status,
-        rank: task.rank,
-        before_done: task.before_done,
-        is_cleared: task.is_cleared,
-      }
+    :edit_task(opened, entered) => if edit @tasks.get(opened.id) is some(task) {
+      task = task.edited(opened, entered)
     }
     :set_status(id, status) => if edit @tasks.get(id) is some(task) { task.set_status(status) }
     :remove_task(id) => if edit @tasks.get(id) is some(task) { task.remove() }
@@ -117,6 +105,16 @@ pub fn Agenda.apply(edit self, change: Change) {
     }
     :set_rhythm(rhythm) => @rhythm = rhythm
     :set_end(minute) => @ends_at = minute
+  }
+}
+
+// Returns the changes that save both a rhythm and the day's end. A later end goes first and an
+// earlier one last, so that her task isn't stopped in between for lack of room.
+pub fn Agenda.changes_for(self, rhythm: Rhythm, end: Minute) -> List<Change> {
+  if end > @ends_at {
+    [:set_end(end), :set_rhythm(rhythm)]
+  } else {
+    [:set_rhythm(rhythm), :set_end(end)]
   }
 }
 

@@ -16,7 +16,7 @@ test "a new task goes last, even after a reordering" {
 test "an edit leaves a task's place and status alone" {
   var agenda = with_tasks(["a", "b", "c"])
   agenda.apply(:set_status(2, :done))
-  agenda.apply(:edit_task(Task { id: 2, title: "z", estimate: 10 }))
+  agenda.apply(:edit_task(agenda.tasks[2], Task { title: "z", estimate: 10 }))
   expect titles(agenda.listed_tasks()) == ["a", "b", "z"]
   expect titles(agenda.open_tasks()) == ["a", "b"]
 }

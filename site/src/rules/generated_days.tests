@@ -18,7 +18,7 @@ pub type Times { not_before: Start?, due_after: Leeway? }
 
 fn Times.set_on(self, task: Task) -> Change {
   due_by = @due_after.map(leeway => Minute((@not_before else 0) + leeway))
-  :edit_task(Task { ..task, not_before: @not_before, due_by })
+  :edit_task(task, Task { ..task, not_before: @not_before, due_by })
 }
 
 // The times are for the first few tasks, so that some days have none.
@@ -80,6 +80,11 @@ fn Owner.activity(self) -> Activity {
   }
 }
 
+// She may edit a task that isn't there, as a dialog from the day before would.
+fn task_in(day: Day, id: FewIds) -> Task {
+  day.agenda.tasks.get(id) else Task { id, title: "", estimate: 1 }
+}
+
 fn Step.command(self, day: Day) -> Command {
   now = day.now()
   match self {
@@ -90,9 +95,8 @@ fn Step.command(self, day: Day) -> Command {
     :add_task(estimate, needs_concentration) =>
       :change(:add_task(Task { title: "", estimate, needs_concentration }))
     :edit_task(id, estimate, needs_concentration) =>
-      :change(:edit_task(Task { id, title: "", estimate, needs_concentration }))
-    :set_times(id, times) =>
-      :change(times.set_on(day.agenda.tasks.get(id) else Task { id, title: "", estimate: 1 }))
+      :change(:edit_task(task_in(day, id), Task { title: "", estimate, needs_concentration }))
+    :set_times(id, times) => :change(times.set_on(task_in(day, id)))
     :move_to_top(id) =>
       :change(:reorder(day.agenda.listed_tasks().map(it => it.id).sorted_by(it => it != id)))
     :finish_task(id) => :change(:tick(id))

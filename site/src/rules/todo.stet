@@ -74,17 +74,27 @@ pub fn Task.untick(edit self) {
 // Not before and Due by count as one field, so that two saves can't put them out of order.
 fn Task.times(self) -> (Minute?, Minute?) { (@not_before, @due_by) }
 
+// A save takes each field that she changed in the dialog, and leaves every other as it is by then.
+pub spec fn Task.after_saving(self, opened: Task, entered: Task) -> Task {
+  keeps_times = entered.not_before == opened.not_before and entered.due_by == opened.due_by
+  keeps_kind = entered.needs_concentration == opened.needs_concentration
+  Task {
+    ..self,
+    title: if entered.title == opened.title { @title } else { entered.title },
+    estimate: if entered.estimate == opened.estimate { @estimate } else { entered.estimate },
+    needs_concentration: if keeps_kind {
+      @needs_concentration
+    } else {
+      entered.needs_concentration
+    },
+    not_before: if keeps_times { @not_before } else { entered.not_before },
+    due_by: if keeps_times { @due_by } else { entered.due_by },
+  }
+}
+
 // Returns the task with the changes that she has made in its dialog.
 pub fn Task.edited(self, opened: Task, entered: Task) -> Task {
-  claim result.title == if entered.title == opened.title { @title } else { entered.title }
-  claim result.estimate
-    == if entered.estimate == opened.estimate { @estimate } else { entered.estimate }
-  claim result.times() == if entered.times() == opened.times() { @times() } else { entered.times() }
-  claim if entered.needs_concentration == opened.needs_concentration {
-    result.needs_concentration == @needs_concentration
-  } else {
-    result.needs_concentration == entered.needs_concentration
-  }
+  claim result == @after_saving(opened, entered)
 
   (not_before, due_by) = merged(@times(), opened.times(), entered.times())
   Task {

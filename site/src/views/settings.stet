@@ -41,12 +41,11 @@ pub view Settings(rhythm: Rhythm, ends_at: Minute, on.close) {
       return
     }
 
-    // A later end is saved first and an earlier one last, so that her task isn't stopped in between
-    // for lack of room.
-    is_later = end > today.day.agenda.ends_at
-    if is_later { today.change(:set_end(end)) }
-    today.change(:set_rhythm(today.day.agenda.rhythm.edited(rhythm, entered)))
-    if not is_later { today.change(:set_end(end)) }
+    agenda = today.day.agenda
+    for change in agenda.changes_for(agenda.rhythm.edited(rhythm, entered), end) {
+      today.change(change)
+    }
+
     on.close()
   }
 

@@ -103,10 +103,7 @@ pub view EditTask(task: Task, on.close) {
       return
     }
 
-    if today.day.agenda.tasks.get(task.id) is some(current) {
-      today.change(:edit_task(current.edited(task, entered)))
-    }
-
+    today.change(:edit_task(task, entered))
     on.close()
   }
 

@@ -91,6 +91,6 @@ test "coming back from an interruption doesn't put off a break that's due" {
 test "a task that she makes wait stops at once, and so does the putting off of her break" {
   (first, expected) = each((55, "report 3, break 12, mail 10"), (56, "break 11, report 3, mail 11"))
   var day = put_off_day()
-  day.apply(:change(:edit_task(not_before(first, deep("report", 58)))), 55)
+  day.apply(:change(:edit_task(day.agenda.tasks[0], not_before(first, deep("report", 58)))), 55)
   expect planned(day) == expected
 }
