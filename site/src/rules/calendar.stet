@@ -59,7 +59,7 @@ pub fn Appointment.extended(self, minutes: Minute) -> Appointment {
 }
 
 // Whether it began during another's added minutes, which haven't run out.
-fn Appointment.is_waiting(self, appointments: [Appointment], minute: Minute) -> Bool {
+fn Appointment.is_held_up(self, appointments: [Appointment], minute: Minute) -> Bool {
   appointments.any(it => it.occupies(minute) and it.booked_end() <= @span.start)
 }
 
@@ -114,21 +114,21 @@ pub fn Appointment.edited(self, opened: Appointment, entered: Appointment) -> Ap
 }
 
 // Where appointments overlap, the one that began last has the minute, so that a short one inside a
-// long one still shows. But one that begins during another's added minutes waits for them. Of two
-// that begin together, the one that was booked to end first has it.
+// long one still shows. But one that begins during another's added minutes is held up by them. Of
+// two that begin together, the one that was booked to end first has it.
 pub fn appointment_at(appointments: [Appointment], minute: Minute) -> Appointment? {
   claim (result is none) == is_free(appointments, minute)
   claim if result is some(found) { appointments.has(found) and found.occupies(minute) }
-  claim if result is some(found) { not found.is_waiting(appointments, minute) }
+  claim if result is some(found) { not found.is_held_up(appointments, minute) }
 
   current = appointments.filter(it => it.occupies(minute))
 
-  // The one that began first has none to wait for.
+  // The one that began first has none to hold it up.
   prove if current.min_by(it => it.span.start) is some(first) {
-    not first.is_waiting(appointments, minute)
+    not first.is_held_up(appointments, minute)
   }
 
-  current.max_by(it => (not it.is_waiting(appointments, minute), it.span.start, -it.booked_end()))
+  current.max_by(it => (not it.is_held_up(appointments, minute), it.span.start, -it.booked_end()))
 }
 
 // Adding minutes to the appointment that she's in never changes which one that is.
@@ -168,7 +168,7 @@ pub proof fn added_minutes_go_to_the_meeting(
 
   claim appointment_at(appointments, minute) == longer
 
-  prove longer.occupies(minute) and not longer.is_waiting(appointments, minute)
+  prove longer.occupies(minute) and not longer.is_held_up(appointments, minute)
 }
 
 pub spec fn is_free(appointments: [Appointment], minute: Int) -> Bool {

@@ -45,7 +45,7 @@ fn lasting(start: Start, length: Length) -> Appointment {
   Appointment { title: "", span: Span { start, end: start + length } }
 }
 
-test "what begins during added minutes waits for them, and otherwise the latest to begin has its own" (
+test "what begins during added minutes is held up, and otherwise the latest to begin has its own" (
   start: Start,
   length: Length,
   presses: Presses,

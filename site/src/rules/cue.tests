@@ -67,7 +67,7 @@ test "however she's booked, 5 more minutes leaves the timer on its appointment, 
   }
 }
 
-test "one that began during her meeting takes over once it stops waiting for an earlier one" {
+test "one that began during her meeting takes over once an earlier one stops holding it up" {
   var day = started_day(200, [], [call(3, 7), call(6, 10), call(9, 13)])
   for id, now in [3, 6] {
     day.apply(:change(:edit_appointment(day.agenda.appointments[id].extended(5))), now)

@@ -245,7 +245,7 @@ test "with no appointment in the way, she can go on with any task for half an ho
 }
 
 // The rest that she's owed, and the warm-up that's due.
-fn dues(day: Day) -> (Int, Int) {
+fn rest_and_warm_up(day: Day) -> (Int, Int) {
   (day.pace().rest_owed(day.agenda.rhythm), day.pace().warm_up_left)
 }
 
@@ -259,8 +259,8 @@ test "whatever she has done, saving a rhythm changes neither the rest owed nor t
   for (pause, step, rhythm) in steps {
     day.advance(later_by(pause, day))
     take_step(edit day, step)
-    before = dues(day)
+    before = rest_and_warm_up(day)
     take_step(edit day, :set_rhythm(rhythm))
-    expect dues(day) == before
+    expect rest_and_warm_up(day) == before
   }
 }

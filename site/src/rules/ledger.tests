@@ -50,9 +50,9 @@ pub fn Ledger.gap_starts(self, day: Day, planned: [Activity]) -> List<Int> {
     if has_ended or day.was_interrupted_at(minute) { begun = none }
     starts.push(begun else minute)
 
-    is_waiting = activity is :rest | :free and owed[i] == 0
-    waited = if is_waiting { waited + 1 } else { 0 }
-    if begun is none and (is_waiting or activity.is_work()) { begun = minute }
+    is_idle = activity is :rest | :free and owed[i] == 0
+    waited = if is_idle { waited + 1 } else { 0 }
+    if begun is none and (is_idle or activity.is_work()) { begun = minute }
     if waited >= 10 or activity is :appointment(_) | :get_ready(_) | :interruption { begun = none }
   }
 

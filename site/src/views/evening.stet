@@ -13,7 +13,7 @@ pub view Evening() {
 
   <section class="panel hero stack tone-deep" aria-label="Summary">
     <p class="eyebrow">"Your day, {time_text(log.start)} to {time_text(log.end())}"</p>
-    <h2 class="verdict">{verdict(Accuracy.of(today.day))}</h2>
+    <h2 class="headline">{headline(Accuracy.of(today.day))}</h2>
     <Totals/>
     <div class="row" hidden={today.is_sample}>
       <button class="primary" on.click={await confirm_new_day()}>
@@ -34,7 +34,7 @@ pub view Evening() {
   </section>
 }
 
-fn verdict(accuracy: Accuracy?) -> Text {
+fn headline(accuracy: Accuracy?) -> Text {
   found = accuracy else return "That's the day. No task was both timed and finished."
   opening = "You finished {found.tasks.with_noun("timed task", "timed tasks")} in {length_text(found.spent)}"
   if found.percent_off() == 0 { return "{opening}, just as you estimated." }

@@ -23,7 +23,7 @@ fn open_finished_day() -> BrowserTab {
 test "the review compares each estimate with the time spent, and accounts for the whole day" {
   set_time_limit(2m)
   tab = open_finished_day()
-  expect tab.texts(css(".verdict"))
+  expect tab.texts(css(".headline"))
     == ["You finished 2 timed tasks in 56m, 34% less than you estimated."]
   expect tab.texts(css(".totals div"))
     == ["Tasks 56m", "Breaks 9m", "Appointments 0m", "Interruptions 4m"]
@@ -123,7 +123,7 @@ test "tasks that are unfinished or weren't timed don't flatter her estimates" {
   tab.click("Done")
   tab.click("Finish the day")
   tab.click("Note is done")
-  expect tab.texts(css(".verdict"))
+  expect tab.texts(css(".headline"))
     == ["You finished 1 timed task in 25m, 150% more than you estimated."]
   expect tab.texts(css("tr:has(.entry)"))
     == ["Mail 10m 25m 15m over", "Bill 10m 0m unfinished", "Note 10m 0m not timed"]
@@ -223,7 +223,7 @@ fn open_evening_without_invoice() -> BrowserTab {
 }
 
 fn compared(tab: BrowserTab) -> List<Text> {
-  tab.texts(css(".verdict")) + tab.texts(css(".entry-text:has(.title)")) + tab.texts(css(".badge"))
+  tab.texts(css(".headline")) + tab.texts(css(".entry-text:has(.title)")) + tab.texts(css(".badge"))
 }
 
 test "a done task that she removes keeps its tick, its verdict and its share of the headline" {

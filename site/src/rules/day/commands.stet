@@ -21,7 +21,7 @@ pub spec fn Command.correction_of(self, minute: Int, agenda: Agenda) -> Activity
   if span.start <= minute < span.end and agenda.can_log(activity) { activity } else { none }
 }
 
-pub spec fn Day.has_same_dues(self, other: Day) -> Bool {
+pub spec fn Day.has_same_rest_and_warm_up(self, other: Day) -> Bool {
   @pace().rest_owed(@agenda.rhythm) == other.pace().rest_owed(other.agenda.rhythm)
     and @pace().warm_up_left == other.pace().warm_up_left
 }
@@ -90,7 +90,7 @@ pub fn Day.apply(edit self, command: Command, now: Minute) {
 
   // Saving a rhythm changes neither the rest that she's owed nor the warm-up that's due.
   claim if command is :change(:set_rhythm(_)) and old @is_consistent() {
-    @has_same_dues((old self).advanced(now))
+    @has_same_rest_and_warm_up((old self).advanced(now))
   }
 
   // Only asking to work puts a break off, and then for ten minutes at most.
@@ -129,7 +129,7 @@ pub fn Day.apply(edit self, command: Command, now: Minute) {
     keeps_past_rhythms(before, self)
   }
 
-  proof dues_stay(before, self)
+  proof rest_and_warm_up_stay(before, self)
 }
 
 fn Day.change(edit self, change: Change, now: Minute) {

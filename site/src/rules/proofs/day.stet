@@ -112,8 +112,8 @@ spec fn keeps_past_rhythms(before: Day, after: Day) -> Bool {
     and past.until >= before.now()
 }
 
-proof fn dues_stay(before: Day, after: Day) {
-  claim if keeps_past_rhythms(before, after) { after.has_same_dues(before) }
+proof fn rest_and_warm_up_stay(before: Day, after: Day) {
+  claim if keeps_past_rhythms(before, after) { after.has_same_rest_and_warm_up(before) }
 
   is_blank = before.log.minutes.is_empty() and not before.was_interrupted_at(before.now())
   if keeps_past_rhythms(before, after) and not is_blank {
