@@ -6,6 +6,7 @@ import ./calendar { Calendar, is_free, latest_end }
 import ./minutes { Minute, Span, minutes_in_day }
 import ./pace { Pace, Rhythm, is_restful, is_time_away, most_rest_earned, most_strain }
 import ./planner { Order, Planner, Progress, period_end_stays }
+import ./promised
 import ./timeline { Activity, Timeline, has_no_false_starts }
 import ./todo { Task, TaskId }
 
@@ -54,7 +55,7 @@ pub type Day {
 // type, which would change what can be read back.
 pub spec fn Day.is_consistent(self) -> Bool {
   has_started = @mode != :planning
-  @no_break_before <= (if has_started { @now() + 10 } else { 0 })
+  @no_break_before <= (if has_started { @now() + promised.put_off_length } else { 0 })
     and (@mode == :finished or every it in @past_rhythms { has_started and it.until <= @now() })
     and every minute: Minute {
       if @was_interrupted_at(minute) { has_started and minute <= @now() }

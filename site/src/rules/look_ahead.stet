@@ -59,13 +59,13 @@ fn Planner.next_due(self, progress: Progress) -> Minute? {
 fn Planner.can_due_tasks_wait(self, start: Minute, take progress: Progress) -> Bool {
   require @hours.has(start) and progress.pace.is_possible_at(start)
   claim never panics
-  claim result == @meets_due_times(:usual, 15, start, old progress)
+  claim result == @meets_due_times(:usual, promised.margin, start, old progress)
 
   var order = Order.usual, next_due = @next_due(progress)
   for now in start..@hours.end {
     invariant progress.pace.is_possible_at(now) and @is_next_due(next_due, progress)
-    invariant @meets_due_times(order, 15, now, progress)
-      == @meets_due_times(:usual, 15, start, old progress)
+    invariant @meets_due_times(order, promised.margin, now, progress)
+      == @meets_due_times(:usual, promised.margin, start, old progress)
 
     due = next_due else return true
     if now >= due - margin { return false }

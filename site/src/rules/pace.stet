@@ -4,6 +4,7 @@ import json { Json }
 import ./calendar { Appointment, GetReadyLength }
 import ./edits { merged }
 import ./minutes { Minute, minutes_in_day }
+import ./promised
 import ./timeline { Activity }
 import ./todo { TaskId }
 
@@ -86,7 +87,8 @@ pub fn Pace.minutes_until_break(self, rhythm: Rhythm) -> Int {
 // A break may come before a task that fits only if some rest is owed, and she's on a break already,
 // has just left an appointment, or is within ten minutes and a warm-up of earning a whole one.
 pub spec fn Pace.may_break(self, rhythm: Rhythm) -> Bool {
-  is_nearly_due = @strain + (@warm_up_left + 10) * rhythm.rest > rhythm.focus * rhythm.rest
+  is_nearly_due =
+    @strain + (@warm_up_left + promised.shortest_period) * rhythm.rest > rhythm.focus * rhythm.rest
   @strain > 0 and (@last is :rest | :appointment(_) | :get_ready(_) or is_nearly_due)
 }
 
@@ -158,7 +160,11 @@ pub fn Pace.pass(edit self, activity: Activity, rhythm: Rhythm, appointments: [A
   spec is_disturbed = activity is :appointment(_) | :get_ready(_) | :interruption
   spec is_opening = is_break and old @undisturbed == 0 and old @rest_owed(rhythm) > 0
   claim @undisturbed
-    == if is_disturbed or is_opening or @idle >= 10 { 0 } else { old @undisturbed + 1 }
+    == if is_disturbed or is_opening or @idle >= promised.long_absence {
+      0
+    } else {
+      old @undisturbed + 1
+    }
 
   // A task stays in her head through a break or an interruption, but not an appointment.
   claim @last == activity

@@ -3,6 +3,7 @@
 import ./calendar { Appointment, Calendar, is_free }
 import ./minutes { Minute, Span, minutes_in_day }
 import ./pace { Pace, Rhythm }
+import ./promised
 import ./timeline {
   Activity, Timeline, has_no_false_starts, focus_among_first, is_opening_after, task_begun_at,
 }
@@ -94,7 +95,8 @@ pub spec fn Planner.fits(self, task: Task, now: Int, left: Int, pace: Pace) -> B
   (gap, warm_up) = (@gap_at(now, pace), pace.warm_up_left)
   minimum = if task.needs_concentration { @rhythm.minimum_gap } else { 0 }
   gap.end - gap.start >= minimum
-    and (now + warm_up + left <= gap.end or now + max(warm_up + 10, minimum) <= gap.end)
+    and (now + warm_up + left <= gap.end
+      or now + max(warm_up + promised.shortest_period, minimum) <= gap.end)
 }
 
 // A period of work ends with its gap, or once she has earned a whole break and isn't putting it
@@ -246,7 +248,7 @@ pub fn Planner.decide(self, now: Minute, progress: Progress) -> Activity {
   claim never panics
 
   // The usual choice stands just if every due task would still be 15 minutes early.
-  spec can_wait = @meets_due_times(:usual, 15, now, progress)
+  spec can_wait = @meets_due_times(:usual, promised.margin, now, progress)
   claim result == @decide_by(if can_wait { :usual } else { :due_first }, now, progress)
 
   @decide_by(@order_at(now, progress), now, progress)
@@ -285,7 +287,7 @@ pub fn Planner.decide_by(self, order: Order, now: Minute, progress: Progress) ->
         >= if progress.pace.last.task_id() == id {
           1
         } else {
-          min(10, progress.pace.warm_up_left + progress.left_of(id))
+          min(promised.shortest_period, progress.pace.warm_up_left + progress.left_of(id))
         }
   }
 

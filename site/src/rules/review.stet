@@ -2,6 +2,7 @@
 import ./agenda { Agenda }
 import ./calendar { Appointment }
 import ./day { Day }
+import ./promised
 import ./timeline { Timeline }
 import ./todo { Task, TaskId, extension }
 
@@ -115,7 +116,7 @@ pub fn tomorrow(day: Day) -> Day {
           ..task,
           id: it.id,
           rank: it.rank,
-          estimate: if left > 0 { left } else { 10 },
+          estimate: if left > 0 { left } else { promised.extension },
           status: :open,
           not_before: none,
           due_by: none,

@@ -3,6 +3,7 @@
 import json { Json }
 import ./calendar { AppointmentId, Calendar, is_free }
 import ./minutes { Minute, Span, minutes_in_day }
+import ./promised
 import ./todo { TaskId }
 
 // Only a plan has free time, and only a plan or the present minute has getting ready.
@@ -101,7 +102,7 @@ pub spec fn has_no_false_starts(
 ) -> Bool {
   every begin in 0..minutes.size {
     if task_begun_at(minutes, begin, current) is some(id) {
-      every end in begin + 1..min(begin + 10, minutes.size + 1) {
+      every end in begin + 1..min(begin + promised.shortest_period, minutes.size + 1) {
         minutes.get(end)?.task_id() == id
           or minutes[..end].count(it => it == :focus(id)) >= (left.get(id) else 0)
       }

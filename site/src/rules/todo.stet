@@ -2,6 +2,7 @@
 import json { Json }
 import ./edits { merged }
 import ./minutes { Minute, Span, minutes_in_day }
+import ./promised
 
 // A task that outlasts its estimate is given this many more minutes at a time.
 pub const extension = 10
@@ -120,7 +121,11 @@ pub fn Task.is_allowed(self, minute: Int, gap: Span, minimum_gap: Int) -> Bool {
 
 // Only she can say that a task is done, so there's always some of an open one left to plan.
 pub fn Task.minutes_left(self, focused: Size) -> Size {
-  claim if focused < @estimate { result == @estimate - focused } else { 1 <= result <= extension }
+  claim if focused < @estimate {
+    result == @estimate - focused
+  } else {
+    1 <= result <= promised.extension
+  }
 
   if focused < @estimate { return @estimate - focused }
   extension - (focused - @estimate) % extension

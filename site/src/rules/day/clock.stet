@@ -17,7 +17,8 @@ pub spec fn Day.period_end(self) -> Int {
 // Whether this period has ten minutes left for a task, or else enough to finish it.
 pub spec fn Day.is_worth_beginning(self, id: TaskId) -> Bool {
   task = @agenda.tasks.get(id) else return false
-  @period_end() - @now() >= min(10, @pace().warm_up_left + @minutes_left(task))
+  @period_end() - @now()
+    >= min(promised.shortest_period, @pace().warm_up_left + @minutes_left(task))
 }
 
 // Returns what this minute is for, unless she says otherwise before it ends.

@@ -165,7 +165,9 @@ spec fn Day.has_gone_to_work(self, before: Day) -> Bool {
     picked: @picked,
     wanted: @wanted,
     no_break_before: @no_break_before,
-  }) and (@no_break_before == before.no_break_before or @no_break_before == @now() + 10)
+  })
+    and (@no_break_before == before.no_break_before
+      or @no_break_before == @now() + promised.put_off_length)
 }
 
 // Coming back from an interruption leads to a break if one is due. From anywhere else she's asking

@@ -3,6 +3,9 @@
 // to be worked out by those rules.
 part of day
 
+// This is as it was then, whatever becomes of today's.
+const old_long_absence = 10
+
 // Logs the period of work that she was in, as far as `now`. What follows it doesn't depend on gaps.
 pub fn Day.log_period_by_old_gaps(edit self, now: Minute) {
   claim identical(@agenda, old @agenda) and @is_running() == old @is_running()
@@ -30,7 +33,7 @@ fn Day.minutes_into_old_gap(self) -> Size {
     idle = if is_idle { idle + 1 } else { 0 }
     is_disturbed =
       activity is :appointment(_) | :interruption or @was_interrupted_at(@log.start + i + 1)
-    minutes = if is_disturbed or idle >= 10 { 0 } else { minutes + 1 }
+    minutes = if is_disturbed or idle >= old_long_absence { 0 } else { minutes + 1 }
     pace.pass(activity, @agenda.rhythm, @agenda.appointments)
   }
 

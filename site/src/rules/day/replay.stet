@@ -16,7 +16,7 @@ fn Day.replay(self) -> Pace {
   claim never panics
   claim terminates
   claim result.is_possible_at(@now())
-  claim if result.idle >= 10 { result.undisturbed == 0 }
+  claim if result.idle >= promised.long_absence { result.undisturbed == 0 }
   claim if @was_interrupted_at(@now()) or @log.minutes.last() == :interruption {
     result.warm_up_left > 0
   }
@@ -37,7 +37,7 @@ fn Day.replay(self) -> Pace {
     }
 
     invariant pace.rest_owed(@rhythm_at(@log.start + i - 1)) <= most_rest_earned * i
-    invariant 0 <= pace.idle <= i and (pace.idle < 10 or pace.undisturbed == 0)
+    invariant 0 <= pace.idle <= i and (pace.idle < promised.long_absence or pace.undisturbed == 0)
     invariant if i > 0 and @log.minutes[i - 1] == :interruption { pace.warm_up_left > 0 }
     invariant every j in i - pace.undisturbed..i { @log.minutes[j] != :interruption }
     invariant every j in i - pace.idle..i { not @log.minutes[j].is_work() }
@@ -86,7 +86,8 @@ spec fn Day.may_open_gap(self, count: Int) -> Bool {
   if count == 0 or @was_interrupted_at(minute) { return true }
   if not is_free(@agenda.appointments, minute - 1) { return true }
   @log.minutes[count - 1] is :appointment(_) | :interruption
-    or (count >= 10 and every i in count - 10..count { not @log.minutes[i].is_work() })
+    or (count >= promised.long_absence
+      and every i in count - promised.long_absence..count { not @log.minutes[i].is_work() })
 }
 
 // Returns the hours that gaps are measured in. An interruption cuts a gap short as an appointment
@@ -101,7 +102,7 @@ pub fn Day.hours(self) -> Span {
 
   // One that was too short to reach the log counts too, and so does a long absence.
   claim every minute in result.start + 1..=@now() { not @was_interrupted_at(minute) }
-  claim if @pace().idle >= 10 { result.start == @now() }
+  claim if @pace().idle >= promised.long_absence { result.start == @now() }
 
   // Once a gap has begun, neither work nor a short break ever cuts it.
   claim @may_begin_gap(result.start - @log.start)

@@ -8,12 +8,13 @@ spec fn Planner.is_next_due(self, next: Minute?, progress: Progress) -> Bool {
 
 // One of the two ways that the plan may go on would be in time.
 spec fn Planner.is_on_course(self, now: Minute, progress: Progress) -> Bool {
-  @meets_due_times(:due_first, 0, now, progress) or @meets_due_times(:usual, 15, now, progress)
+  @meets_due_times(:due_first, 0, now, progress)
+    or @meets_due_times(:usual, promised.margin, now, progress)
 }
 
 proof fn early_is_in_time(planner: Planner, now: Minute, progress: Progress) {
   require progress.pace.is_possible_at(now)
-  claim if planner.meets_due_times(:due_first, 15, now, progress) {
+  claim if planner.meets_due_times(:due_first, promised.margin, now, progress) {
     planner.meets_due_times(:due_first, 0, now, progress)
   }
 

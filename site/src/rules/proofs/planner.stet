@@ -62,7 +62,9 @@ proof fn stays_assured(
       and (now >= until or before.left_of(id) == 0 or activity.task_id() == id)
   }
 
-  claim if activity.task_id() == id and before.pace.last.task_id() != id and until == now + 10 {
+  claim if activity.task_id() == id
+      and before.pace.last.task_id() != id
+      and until == now + promised.shortest_period {
     planner.is_assured(id, until, now + 1, after)
   }
 }
@@ -85,8 +87,8 @@ spec fn Planner.keeps_periods_whole(
     and progress.pace.last == (minutes.last() else first.pace.last)
     and every begin in 0..minutes.size {
       if task_begun_at(minutes, begin, first.pace.last.task_id()) is some(id) {
-        @is_assured(id, start + begin + 10, start + minutes.size, progress)
-          and every end in begin + 1..min(begin + 10, minutes.size) {
+        @is_assured(id, start + begin + promised.shortest_period, start + minutes.size, progress)
+          and every end in begin + 1..min(begin + promised.shortest_period, minutes.size) {
             minutes[end].task_id() == id or focused(minutes[..end], id) >= first.left_of(id)
           }
       }
@@ -111,11 +113,20 @@ proof fn periods_stay_whole(
 
   prove every begin in 0..minutes.size + 1 {
     if task_begun_at(minutes + [activity], begin, first.pace.last.task_id()) is some(id) {
-      planner.is_assured(id, start + begin + 10, now + 1, after)
+      planner.is_assured(id, start + begin + promised.shortest_period, now + 1, after)
     }
   } by {
     if task_begun_at(minutes + [activity], begin, first.pace.last.task_id()) is some(begun) {
-      stays_assured(planner, order, begun, start + begin + 10, now, before, activity, after)
+      stays_assured(
+        planner,
+        order,
+        begun,
+        start + begin + promised.shortest_period,
+        now,
+        before,
+        activity,
+        after,
+      )
     }
   }
 }
