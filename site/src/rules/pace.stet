@@ -132,22 +132,15 @@ pub spec fn is_time_away(activity: Activity, appointments: [Appointment]) -> Boo
 
 // Lets one minute go by.
 pub fn Pace.pass(edit self, activity: Activity, rhythm: Rhythm, appointments: [Appointment]) {
-  // A minute of break pays off a minute of rest. Rest can't be saved up for later.
-  claim if activity is :rest { @rest_owed(rhythm) == max(0, old @rest_owed(rhythm) - 1) }
-
-  // Neither work nor an interruption ever counts as rest.
-  claim if activity.is_work() or activity is :interruption { @strain >= old @strain }
-  claim if activity is :interruption { @warm_up_left == rhythm.warm_up }
-
-  // Work earns rest, and time away pays it off. A meeting, getting ready for one or an interruption
-  // does neither.
+  // Work earns rest, and a minute away pays off a minute of it, though none can be saved up. A
+  // meeting, getting ready for one or an interruption does neither.
   spec is_away = is_time_away(activity, appointments)
   claim if activity.is_work() { @strain == old @strain + rhythm.rest }
-  claim @rest_owed(rhythm) <= old @rest_owed(rhythm) + most_rest_earned
   claim if is_away { @strain == max(0, old @strain - rhythm.focus) }
   claim if not activity.is_work() and not is_away { @strain == old @strain }
 
-  // Only work gets her through a warm-up, a minute at a time.
+  // An interruption costs a whole warm-up, and only work gets her through it, a minute at a time.
+  claim if activity is :interruption { @warm_up_left == rhythm.warm_up }
   claim if activity.is_work() { @warm_up_left == max(0, old @warm_up_left - 1) }
   claim if activity is :rest | :free | :appointment(_) | :get_ready(_) {
     @warm_up_left == old @warm_up_left

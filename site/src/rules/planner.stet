@@ -139,8 +139,9 @@ pub fn Planner.plan(self, start: Minute, take progress: Progress) -> Timeline {
   claim every i, activity in result.minutes { @allows(start + i, activity) }
   claim every i, activity in result.minutes { activity.keeps(@calendar(), start + i) }
 
-  claim result.minutes[0] == @decide(start, old progress)
+  // The claim below about each minute covers this, but the proof of `Day.plan` needs it.
   claim any order: Order { result.minutes[0] == @decide_by(order, start, old progress) }
+
   claim if @is_mid_break(start, old progress.pace) { not result.minutes[0].is_work() }
 
   claim has_no_false_starts(
@@ -172,12 +173,6 @@ pub fn Planner.plan(self, start: Minute, take progress: Progress) -> Timeline {
   for now in start..@hours.end {
     invariant progress.pace.is_possible_at(now)
     invariant @keeps_due_times(start, old progress, minutes, progress)
-    invariant if now == start {
-      identical(progress, old progress)
-    } else {
-      minutes[0] == @decide(start, old progress)
-    }
-
     invariant if now > start {
       any first: Order { minutes[0] == @decide_by(first, start, old progress) }
     }

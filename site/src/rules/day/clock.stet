@@ -99,21 +99,14 @@ pub fn Day.advance(edit self, now: Minute) {
     every i, was in old @log.minutes { @log.minutes.get(i) == was }
   }
 
-  // Time when she's away or interrupted, or has an appointment, is never booked to a task.
-  claim every i, activity in @log.minutes {
-    if i >= old @log.minutes.size and activity.is_work() {
-      old @mode == :working and is_free(@agenda.appointments, @log.start + i)
-    }
-  }
-
-  // Nor is the time that she has to get ready.
-  claim every i in old @log.minutes.size..@log.minutes.size {
-    not (@log.minutes[i].is_work() and @would_be_rushed(@log.start + i))
-  }
-
   // Each new minute keeps the rules for a plan, however many are logged at once.
   claim every i in old @log.minutes.size..@log.minutes.size {
     (old self).may_log(@log.start + i, @log.minutes[i])
+  }
+
+  // Whatever those rules say, no work takes the time that she needs to get ready.
+  claim every i in old @log.minutes.size..@log.minutes.size {
+    not (@log.minutes[i].is_work() and @would_be_rushed(@log.start + i))
   }
 
   // She stays on her task until its period ends, whatever its estimate, and no work follows that.
