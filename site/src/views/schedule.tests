@@ -5,6 +5,7 @@ import ../steps {
 
 with test_tabs
 
+// This is the example in README.md.
 test "the small task fills the scrap, and concentration waits for the long gap" {
   tab = open_planned_day()
   expect coming_up(tab) == [
