@@ -31,6 +31,8 @@ pub data Planner {
 }
 
 fn Planner.calendar(self) -> Calendar {
+  claim result.appointments == @appointments and result.get_ready == @rhythm.get_ready
+
   Calendar { appointments: @appointments, get_ready: @rhythm.get_ready }
 }
 
